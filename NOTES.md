@@ -1,0 +1,30 @@
+# Notes
+
+## Open questions
+SPEC.md is a brief, so these were decided here. The owner may want them otherwise.
+
+- **Do the gauges read on a shared clock?** Taken as yes. A station has a step, such as a minute,
+  and a reading between steps counts as a damaged line. It isn't moved to the nearest step.
+- **Which copy counts when files overlap?** A card beats the radio. Between two of a kind the later
+  delivery wins, and within a file the later line. Only that copy is judged: if it's a spike, the
+  series turns to another gauge, and not to the gauge's other copy.
+- **Which gauge is the best?** The keepers rank the three when they make the store. The ranking and
+  the thresholds can't be changed afterward.
+- **Is a flicker better than a gap?** Taken as yes. If the gauge in use fails, any usable gauge
+  takes over at once, even one that has only just recovered.
+- **Do offsets add up?** No. An offset is a gauge's whole correction, from its time until that
+  gauge's next offset.
+- **How is a mistake mended, if keepers only append?** By appending a withdrawal. A withdrawn note
+  no longer marks anything bad.
+
+## Rules that must always hold
+1. A file that was delivered is kept byte for byte, and nothing that a keeper recorded is lost or
+   rewritten.
+2. Every height is a reading that a gauge really sent for that time, plus its recorded offset, in
+   whole millimeters, and it names its gauge, file and correction.
+3. A reading that is marked bad, stuck or a spike is never chosen.
+4. A time with no usable reading is a gap, and a time with one isn't.
+5. The series uses the best gauge that has been steady, and doesn't flicker: it leaves a working
+   gauge only for a better one that has been steady.
+6. Rebuilding only the affected blocks gives the same series as rebuilding everything.
+7. A command happens completely or not at all, even if the power fails or another is running.
