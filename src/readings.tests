@@ -1,0 +1,52 @@
+fn flaw_of(line: Str) -> Flaw? { parse(line, 60).damaged.first()?.flaw }
+
+expect flaw_of("1970-01-01T00:01:00Z") == :no_comma
+expect flaw_of("1970-02-30T00:01:00Z,5") == :bad_time
+expect flaw_of("1970-01-01T00:01:01Z,5") == :off_step
+expect flaw_of("1970-01-01T00:01:00Z,5.5") == :bad_height
+expect flaw_of("1970-01-01T00:01:00Z,5,6") == :bad_height
+expect flaw_of("1970-01-01T00:01:00Z,1000000001") == :bad_height
+
+test "headers, comments and blanks are passed over, and lines keep their numbers" {
+  file = "\u{feff}time,height_mm\r\n# card 7\r\n\r\n1970-01-01T00:02:00Z , -12\r\n"
+    + "1970-01-01T00:03:00Z, \r\nnoise\r\n1969-12-31T23:59:00Z,+7"
+  expect parse(file, 60) == Parsed {
+    readings: [
+      Reading { time: -60, height: 7, line: 7 },
+      Reading { time: 120, height: -12, line: 4 },
+    ],
+    damaged: [DamagedLine { line: 6, flaw: :no_comma }],
+  }
+}
+
+test "what's written reads back, in order of time and then of line" (
+  rows: List<(i8, Millimeters)>,
+) {
+  var file = "", expected = List<Reading>()
+  for index, (minute, height) in rows {
+    time = Int(minute) * 60
+    file.add("{times.format(time)},{height}\n")
+    expected.push(Reading { time, height, line: index + 1 })
+  }
+
+  expected.sort_by(reading => (reading.time, reading.line))
+  expect parse(file, 60) == Parsed { readings: expected, damaged: [] }
+}
+
+test "a damaged byte spoils only its own line" (position: u8, new_byte: u8) {
+  line = "1970-01-01T00:01:00Z,1234"
+  var file = copy "{line}\n1970-01-01T00:02:00Z,77\n".bytes
+  file[Int(position) % line.size] = new_byte
+  expect parse(file, 60).readings.any(reading => reading.time == 120 and reading.height == 77)
+}
+
+test "spans hold every reading, and touch no day without one" (hours: List<i8>) {
+  readings = hours.sorted().map(hour => Reading { time: Int(hour) * 3600, height: 0, line: 1 })
+  found = spans(readings)
+  expect readings.all(reading => found.any(span => span.has(reading.time)))
+  for day in -6..6 {
+    period = times.whole_day(day)
+    expect found.any(span => span.overlaps(period))
+      == readings.any(reading => period.has(reading.time))
+  }
+}

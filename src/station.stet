@@ -1,0 +1,25 @@
+// What's fixed when a store is made: the gauges, their clock and the thresholds.
+import ./times
+
+pub const gauge_count = 3
+
+// A gauge is known by its rank, and 0 is the best.
+pub type Gauge = Int where 0 <= it < gauge_count
+
+pub type Millimeters = Int where -1_000_000_000 <= it <= 1_000_000_000
+
+// The seconds between readings. Every day begins on a step.
+pub type Step = Int where 1 <= it <= times.day_seconds and times.day_seconds % it == 0
+
+// A block is built with a margin that grows with the length of a stuck run, so that has a limit.
+pub type StuckReadings = Int where 2 <= it <= 100_000, "has to be 2 to 100000"
+pub type SettleReadings = Int where it >= 1, "has to be 1 or more"
+pub type SpikeHeight = Int where it >= 1, "has to be 1 or more"
+
+pub data Station {
+  names: [Text; gauge_count],
+  step: Step,
+  stuck_readings: StuckReadings,    // This many equal readings in a row are stuck.
+  spike_mm: SpikeHeight,            // A reading that stands out by more than this is a spike.
+  settle_readings: SettleReadings,  // A gauge is steady after this many usable readings in a row.
+}
