@@ -1,0 +1,134 @@
+// All that the keepers have recorded, in order. Entries are numbered from 1, and only ever added.
+import ./offsets { Correction, Offset, Offsets }
+import ./station { Gauge }
+import ./times { Period }
+
+// Where files overlap, a later case here beats an earlier one.
+pub type Medium = radio | card
+
+// A file's SHA-256.
+pub type Digest = [u8; 32]
+
+pub data Delivery {
+  gauge: Gauge,
+  medium: Medium,
+  name: Text,  // The file's name when it was delivered.
+  digest: Digest,
+  spans: List<Period>,  // Where it has readings, so that it's only opened when it's needed.
+}
+
+// Marks a gauge's readings in a period as bad, including those that are delivered later.
+pub data Note { gauge: Gauge, period: Period, reason: Text }
+
+pub type Entry = delivery(Delivery) | offset(Offset) | note(Note) | withdrawal(Int)
+
+pub data CannotWithdraw { number: Int }
+
+pub type Journal { pub readonly entries: List<Entry> = [] }
+  claim every method { @entries.starts_with(old @entries) }
+
+pub fn Journal.new() -> Journal { Journal {} }
+
+pub data Recorded { number: Int, is_new: Bool }
+
+// An entry that would change nothing isn't added again, so a command can be repeated safely.
+pub fn Journal.record(edit self, entry: Entry) -> Recorded {
+  claim if succeeds and result.is_new {
+    @entries == old @entries + [entry] and result.number == @entries.size
+  }
+
+  if entry is :withdrawal(number) and not @can_withdraw(number) { fail CannotWithdraw { number } }
+  if @find_repeat(entry) is some(number) { return Recorded { number, is_new: false } }
+  @entries.push(entry)
+  Recorded { number: @entries.size, is_new: true }
+}
+
+fn Journal.can_withdraw(self, number: Int) -> Bool {
+  1 <= number <= @entries.size and @entries[number - 1] is not :withdrawal(_)
+}
+
+fn Journal.find_repeat(self, entry: Entry) -> Int? {
+  match entry {
+    :delivery(new) => for number, had in @deliveries() {
+      if (had.gauge, had.medium, had.digest) == (new.gauge, new.medium, new.digest) {
+        return number
+      }
+    }
+    :offset(new) => if @offsets().at(new.gauge, new.from) is some(had) and had.offset == new {
+      return had.entry
+    }
+    :note(new) => for number, had in @notes() {
+      if had == new { return number }
+    }
+    :withdrawal(_) => return 1 + try @entries.find(entry)
+  }
+
+  none
+}
+
+pub fn Journal.withdrawn(self) -> Set<Int> {
+  claim every number: Int { result.has(number) == @entries.has(:withdrawal(number)) }
+
+  var numbers = Set<Int>()
+  for entry in @entries {
+    if entry is :withdrawal(number) { numbers.add(number) }
+  }
+
+  numbers
+}
+
+pub spec fn Journal.is_in_force(self, number: Int, entry: Entry) -> Bool {
+  @entries.get(number - 1) == entry and not @entries.has(:withdrawal(number))
+}
+
+// The entries that haven't been withdrawn, by their numbers.
+
+pub fn Journal.deliveries(self) -> Map<Int, Delivery> {
+  claim every number: Int, delivery: Delivery {
+    (result.get(number) == delivery) == @is_in_force(number, :delivery(delivery))
+  }
+
+  withdrawn = @withdrawn()
+  var found = Map<Int, Delivery>()
+  for index, entry in @entries {
+    if entry is :delivery(delivery) and not withdrawn.has(index + 1) { found[index + 1] = delivery }
+  }
+
+  found
+}
+
+pub fn Journal.notes(self) -> Map<Int, Note> {
+  claim every number: Int, note: Note {
+    (result.get(number) == note) == @is_in_force(number, :note(note))
+  }
+
+  withdrawn = @withdrawn()
+  var found = Map<Int, Note>()
+  for index, entry in @entries {
+    if entry is :note(note) and not withdrawn.has(index + 1) { found[index + 1] = note }
+  }
+
+  found
+}
+
+pub fn Journal.offsets(self) -> Offsets {
+  claim every correction: Correction {
+    result.all.has(correction) == @is_in_force(correction.entry, :offset(correction.offset))
+  }
+
+  withdrawn = @withdrawn()
+  var found = List<Correction>()
+  for index, entry in @entries {
+    invariant every correction: Correction {
+      found.has(correction)
+        == (correction.entry <= index
+          and @is_in_force(correction.entry, :offset(correction.offset)))
+    }
+
+    if entry is :offset(offset) and not withdrawn.has(index + 1) {
+      found.push(Correction { entry: index + 1, offset })
+    }
+  }
+
+  Offsets(found)
+}

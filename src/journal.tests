@@ -1,0 +1,45 @@
+const weed = Note { gauge: 0, period: Period { from: 0, until: 60 }, reason: "weed" }
+
+fn offset_of(mm: station.Millimeters) -> Entry { :offset(Offset { gauge: 0, from: 0, mm }) }
+
+fn delivery_of(gauge: Gauge, medium: Medium, name: Str) -> Entry {
+  :delivery(Delivery { gauge, medium, name, digest: [7; 32], spans: [] })
+}
+
+test "the same bytes are one delivery, whatever the file is called" {
+  var journal = Journal()
+  expect journal.record(delivery_of(0, :radio, "a")) == Recorded { number: 1, is_new: true }
+  expect journal.record(delivery_of(0, :radio, "b")) == Recorded { number: 1, is_new: false }
+  expect journal.record(delivery_of(0, :card, "a")).is_new
+  expect journal.record(delivery_of(1, :radio, "a")).is_new
+}
+
+test "an offset that was replaced can be recorded again" {
+  var journal = Journal()
+  expect journal.record(offset_of(10)).is_new
+  expect not journal.record(offset_of(10)).is_new
+  expect journal.record(offset_of(20)).is_new
+  expect journal.record(offset_of(10)).is_new
+  expect journal.offsets().at(0, 0)?.entry == 3
+}
+
+test "a withdrawn entry stays in the journal, counts no more, and can be recorded again" {
+  entry = each(Entry.note(weed), offset_of(10), delivery_of(0, :card, "a"))
+  var journal = Journal()
+  _ = journal.record(entry)
+  expect journal.record(:withdrawal(1)) == Recorded { number: 2, is_new: true }
+  expect journal.record(:withdrawal(1)) == Recorded { number: 2, is_new: false }
+  expect journal.entries == [entry, :withdrawal(1)]
+  expect journal.notes().size + journal.deliveries().size + journal.offsets().all.size == 0
+  expect journal.record(entry) == Recorded { number: 3, is_new: true }
+  expect journal.record(entry) == Recorded { number: 3, is_new: false }
+}
+
+test "neither a withdrawal nor a missing entry can be withdrawn" {
+  var journal = Journal()
+  _ = journal.record(:note(weed))
+  _ = journal.record(:withdrawal(1))
+  number = each(Int.min_value(), 0, 2, 3)
+  expect journal.record(:withdrawal(number)) fails CannotWithdraw { .. }
+  expect journal.entries.size == 2
+}
