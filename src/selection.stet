@@ -1,6 +1,6 @@
 // Chooses a gauge at each step, given which of them have a usable reading.
 import arrays
-import ./station { Gauge, SettleReadings, gauge_count }
+import ./station { Gauge, SettleReadings, gauge_count, ranks }
 
 // All that the choice remembers of the past, and so all that one block hands to the next.
 pub data Selector {
@@ -41,8 +41,6 @@ pub fn Selector.choose(edit self, usable: [Bool; gauge_count], settle: SettleRea
   @in_use = chosen
   chosen
 }
-
-const ranks: [Gauge; gauge_count] = [0, 1, 2]
 
 // Returns the gauge with the longest streak, or the best of those that tie.
 fn Selector.steadiest(self) -> Gauge {

@@ -5,6 +5,7 @@ pub const gauge_count = 3
 
 // A gauge is known by its rank, and 0 is the best.
 pub type Gauge = Int where 0 <= it < gauge_count
+pub const ranks: [Gauge; gauge_count] = [0, 1, 2]
 
 pub type Millimeters = Int where -1_000_000_000 <= it <= 1_000_000_000
 

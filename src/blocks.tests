@@ -1,0 +1,61 @@
+const hour = 3600
+
+const hourly = Station {
+  names: ["a", "b", "c"],
+  step: hour,
+  stuck_readings: 4,
+  spike_mm: 100,
+  settle_readings: 3,
+}
+
+fn source(
+  delivery: Int,
+  gauge: Gauge,
+  first_hour: Int,
+  heights: [station.Millimeters],
+) -> Frozen<Source> {
+  readings = List.filled_by(heights.size, at => {
+    Reading { time: (first_hour + at) * hour, height: heights[at], line: at + 1 }
+  })
+
+  Frozen.of(Source { delivery, gauge, readings })
+}
+
+// Builds day 0, and returns the hour, delivery and height of each sample.
+fn chosen(sources: [Frozen<Source>], notes: [Note] = []) -> List<(Int, Int, Int)> {
+  build(hourly, 0, Selector {}, sources, notes).samples
+    .map(it => (it.reading.time / hour, it.delivery, Int(it.reading.height)))
+}
+
+test "the later source wins where two overlap, and the earlier fills in" {
+  expect chosen([source(1, 0, 0, [10, 11, 12]), source(2, 0, 1, [21])])
+    == [(0, 1, 10), (1, 2, 21), (2, 1, 12)]
+}
+
+test "a spike gives way to the next gauge" {
+  expect chosen([source(1, 0, 0, [10, 11, 900, 13, 14, 15]), source(2, 1, 0, [0, 1, 2, 3, 4, 5])])
+    == [(0, 1, 10), (1, 1, 11), (2, 2, 2), (3, 2, 3), (4, 2, 4), (5, 1, 15)]
+}
+
+test "a marked reading leaves a gap, and a note is about one gauge" {
+  period = Period { from: hour, until: 2 * hour }
+  sources = [source(1, 0, 0, [10, 11, 12])]
+  expect chosen(sources, [Note { gauge: 0, period, reason: "" }]) == [(0, 1, 10), (2, 1, 12)]
+  expect chosen(sources, [Note { gauge: 1, period, reason: "" }]).size == 3
+}
+
+test "a run that crosses midnight is stuck on both sides" {
+  expect chosen([source(1, 0, -3, [5, 5, 5, 5, 6])]) == [(1, 1, 6)]
+  expect chosen([source(1, 0, 22, [4, 5, 5, 5, 5])]) == [(22, 1, 4)]
+}
+
+test "marking most of a stuck run doesn't free the rest" {
+  note = Note { gauge: 0, period: Period { from: 0, until: 3 * hour }, reason: "" }
+  expect chosen([source(1, 0, 0, [5, 5, 5, 5])], [note]) == []
+}
+
+test "a day begins with the gauge that the last one ended with" {
+  sources = [source(1, 0, 23, [1, 2, 3, 4]), source(2, 1, 20, [1, 2, 3, 4, 5, 6, 7])]
+  first = build(hourly, 0, Selector {}, sources, [])
+  expect build(hourly, 1, first.end, sources, []).samples.map(it => it.gauge) == [1, 0, 0]
+}
