@@ -1,4 +1,5 @@
 // All that the keepers have recorded, in order. Entries are numbered from 1, and only ever added.
+import bytes { Bytes }
 import ./offsets { Correction, Offset, Offsets }
 import ./station { Gauge }
 import ./times { Period }
@@ -26,6 +27,8 @@ pub data CannotWithdraw { number: Int }
 
 pub type Journal { pub readonly entries: List<Entry> = [] }
   claim every method { @entries.starts_with(old @entries) }
+
+pub Journal is Bytes
 
 pub fn Journal.new() -> Journal { Journal {} }
 

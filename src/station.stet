@@ -10,7 +10,8 @@ pub const ranks: [Gauge; gauge_count] = [0, 1, 2]
 pub type Millimeters = Int where -1_000_000_000 <= it <= 1_000_000_000
 
 // The seconds between readings. Every day begins on a step.
-pub type Step = Int where 1 <= it <= times.day_seconds and times.day_seconds % it == 0
+pub type Step = Int
+  where 1 <= it <= times.day_seconds and times.day_seconds % it == 0, "has to divide a day evenly"
 
 // A block is built with a margin that grows with the length of a stuck run, so that has a limit.
 pub type StuckReadings = Int where 2 <= it <= 100_000, "has to be 2 to 100000"

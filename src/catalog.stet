@@ -1,0 +1,32 @@
+// The one file that says what a store holds. Saving it is what commits a change.
+import bytes { Bytes }
+import sha256
+import ./journal { Journal }
+import ./station { Station }
+
+pub data Catalog { station: Station, journal: Journal = Journal() }
+
+Catalog is Bytes { is_saved = true }
+
+const digest_size = 32
+
+// The file begins with the SHA-256 of the rest, so that damage can't pass for another offset.
+pub fn Catalog.encode(self) -> List<u8> {
+  body = bytes.encode(self)
+  concat([sha256.sha256(body), body])
+}
+
+pub fn decode(file: [u8]) -> Catalog? {
+  body = try file.slice(digest_size, file.size)
+  if sha256.sha256(body)[..] != file[..digest_size] { return none }
+  bytes.try_decode<Catalog>(body)
+}
+
+test "a catalog reads back, unless it's damaged" (catalog: Catalog, position: u16) {
+  var file = catalog.encode()
+  expect decode(file) == catalog
+  at = Int(position) % file.size
+  expect decode(file[..at]) is none
+  file[at] ^= 1
+  expect decode(file) is none
+}
