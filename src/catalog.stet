@@ -2,9 +2,14 @@
 import bytes { Bytes }
 import sha256
 import ./journal { Journal }
+import ./rebuild { Built }
 import ./station { Station }
 
-pub data Catalog { station: Station, journal: Journal = Journal() }
+pub data Catalog {
+  station: Station,
+  journal: Journal = Journal(),
+  index: List<Built> = [],  // The blocks, in order of day.
+}
 
 Catalog is Bytes { is_saved = true }
 

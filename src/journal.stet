@@ -69,6 +69,12 @@ fn Journal.find_repeat(self, entry: Entry) -> Int? {
   none
 }
 
+// Returns the delivery that a block names by its number.
+pub fn Journal.delivery(self, number: Int) -> read Delivery {
+  :delivery(found) = @entries[number - 1] else panic("blocks name only deliveries")
+  found
+}
+
 pub fn Journal.withdrawn(self) -> Set<Int> {
   claim every number: Int { result.has(number) == @entries.has(:withdrawal(number)) }
 

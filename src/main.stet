@@ -33,6 +33,7 @@ fn run(folder: Path, command: Command) {
   match command {
     :init(best, second, third, settings) => init(folder, [best, second, third], settings)
     :deliver(gauge, medium, file, how) => deliver(folder, gauge, medium, file, how.skip_damaged)
+    :query(range) => reports.query(store.open(folder, :reading), range.period())
     :log => io.write_stdout(reports.log(store.open(folder, :reading).catalog))
   }
 }
@@ -68,10 +69,10 @@ fn deliver(folder: Path, gauge_name: Str, medium: Medium, file: cli.File, skip_d
 }
 
 fn record(take opened: Store, entry: Entry) {
-  recorded = opened.record(entry)
-  Console.print(
-    "{if recorded.is_new { "recorded" } else { "already recorded" }} as entry {recorded.number}"
-  )
+  outcome = opened.record(entry)
+  verb = if outcome.recorded.is_new { "recorded" } else { "already recorded" }
+  blocks = outcome.rebuilt.with_noun("block", "blocks")
+  Console.print("{verb} as entry {outcome.recorded.number}; rebuilt {blocks}")
 }
 
 fn find_gauge(opened: Store, name: Str) -> Gauge {

@@ -3,7 +3,7 @@ import codec
 import sha256
 import server/scenarios { CommandResult, read_file, run_command, write_file }
 
-// Three hours of each gauge, which the store reads hourly.
+// The store reads hourly, and this crosses midnight.
 const radar = "time,height_mm\n2027-01-01T22:00:00Z,100\n2027-01-01T23:00:00Z,110\n"
   + "2027-01-02T00:00:00Z,120\n"
 
@@ -32,8 +32,9 @@ fn sealed(contents: Str) -> Text { "sealed/{codec.hex(sha256.sha256(contents))}.
 
 test "a delivery is sealed unchanged, and logged once" with scenarios {
   with_store(() => {
-    expect output("deliver radar radio in/radar.csv").starts_with("recorded as entry 1")
-    expect output("deliver radar radio in/radar.csv").starts_with("already recorded as entry 1")
+    expect output("deliver radar radio in/radar.csv") == "recorded as entry 1; rebuilt 2 blocks\n"
+    expect output("deliver radar radio in/radar.csv")
+      == "already recorded as entry 1; rebuilt 0 blocks\n"
     expect read_file("s/{sealed(radar)}") == radar
     expect output("log")
       == "gauges radar, pressure, float; step 3600 s, stuck 3, spike 300 mm, settle 2\n"
@@ -84,5 +85,45 @@ test "mistakes are refused" with scenarios {
     for wrong in ["t init a b c --step 7", "t init a b c --stuck 1", "s deliver radar post x"] {
       expect run_command(wrong).exit_code == 2
     }
+  })
+}
+
+const columns = "time,height_mm,gauge,file,delivery,line,reading_mm,offset_mm,offset_entry\n"
+
+test "a card beats the radio even if it comes first, and each height is traced" with scenarios {
+  with_store(() => {
+    write_file("card, 7.csv", "2027-01-01T23:00:00Z,111\n")
+    expect output("query") == columns
+    _ = output("deliver radar card 'card, 7.csv'")
+    _ = output("deliver radar radio in/radar.csv")
+    expect output("query")
+      == columns
+        + "2027-01-01T22:00:00Z,100,radar,radar.csv,2,2,100,0,\n"
+        + "2027-01-01T23:00:00Z,111,radar,\"card, 7.csv\",1,1,111,0,\n"
+        + "2027-01-02T00:00:00Z,120,radar,radar.csv,2,4,120,0,\n"
+  })
+}
+
+// Returns the second column of a query.
+fn heights(range: Str = "") -> Text {
+  output("query {range}").lines()[1..].map(row => "{row.split(',').get(1) else "?"}").join(" ")
+}
+
+test "a query includes --from, and leaves out --until" with scenarios {
+  with_store(() => {
+    _ = output("deliver radar radio in/radar.csv")
+    expect heights("--from 2027-01-02") == "120"
+    expect heights("--until 2027-01-02") == "100 110"
+    expect heights("--from 2027-01-01T23:00:01+01:00 --until 2027-01-01T23:00:01Z") == "110"
+    expect run_command("s query --from 2027-01-02 --until 2027-01-02").exit_code == 2
+    expect run_command("s query --from yesterday").exit_code == 2
+  })
+}
+
+test "the first and last days of the calendar can be stored" with scenarios {
+  with_store(() => {
+    write_file("far.csv", "9999-12-31T23:00:00Z,2\n0000-01-01T00:00:00Z,1\n")
+    expect output("deliver float card far.csv") == "recorded as entry 1; rebuilt 2 blocks\n"
+    expect heights() == "1 2"
   })
 }

@@ -1,7 +1,9 @@
 // The command line.
 import cli
+import time
 import ./journal { Medium }
 import ./station { SettleReadings, SpikeHeight, Step, StuckReadings }
+import ./times { Period, Second }
 
 // Keeps three tide gauges' files intact in the folder STORE, and derives one series from them.
 pub data Options { store: cli.File, command: Command }
@@ -9,6 +11,7 @@ pub data Options { store: cli.File, command: Command }
 pub type Command =
   | init(best: Name, second: Name, third: Name, Settings)  // make a store for three gauges
   | deliver(gauge: Text, medium: Medium, file: cli.File, Deliver)  // seal a radio or card file
+  | query(Range)  // print each preferred height as CSV, with its gauge, file and correction
   | log  // list all that has been recorded
 
 pub type Name = Text where not it.is_blank(), "can't be blank"
@@ -22,6 +25,36 @@ pub data Settings {
 
 pub data Deliver {
   skip_damaged: Bool,  // seal the file even if it has damaged lines, and use the rest
+}
+
+pub data Range {
+  from: When?,   // the first time to include
+  until: When?,  // the first time to leave out
+}
+  where not (from is some(first) and until is some(end) and end.second <= first.second),
+    "--until has to be after --from"
+
+pub fn Range.period(self) -> Period {
+  Period { from: @from?.second else times.earliest, until: @until?.second else times.latest + 1 }
+}
+
+// A time, or a date that stands for its first second in UTC.
+pub data When { second: Second }
+
+pub When is Shown {
+  fn text(self) -> Text { times.format(@second) }
+}
+
+pub When is FromText {
+  misfit = "must be a date or a time, such as 2027-01-08 or 2027-01-08T06:30:00Z"
+
+  fn read(text: Str) -> When? {
+    if time.Date.parse(text) is some(date) {
+      return When { second: times.whole_day(date.day_number()).from }
+    }
+
+    When { second: try times.parse(text) }
+  }
 }
 
 pub Options is cli.Cli { store as "STORE", command as "COMMAND" }

@@ -1,10 +1,44 @@
 // What the commands print.
+import csv
+import io
 import printf
 import ./catalog { Catalog }
 import ./journal { Entry }
+import ./series { Point }
 import ./station { Station }
-import ./store
+import ./store { Store }
 import ./times { Period }
+
+// Prints a row for each preferred height. A gap has no rows.
+pub fn query(opened: Store, period: Period) {
+  catalog = opened.catalog
+  offsets = catalog.journal.offsets()
+  io.with_stdout(print => {
+    print("time,height_mm,gauge,file,delivery,line,reading_mm,offset_mm,offset_entry\n")
+    opened.each_sample(period, sample => print(point_row(Point(sample, offsets), catalog)))
+  })
+}
+
+fn point_row(point: Point, catalog: Catalog) -> Text {
+  sample = point.sample
+  csv_row([
+    times.format(sample.reading.time),
+    "{point.height}",
+    catalog.station.names[sample.gauge],
+    catalog.journal.delivery(sample.delivery).name,
+    "{sample.delivery}",
+    "{sample.reading.line}",
+    "{sample.reading.height}",
+    "{point.correction?.offset.mm else 0}",
+    if point.correction is some(it) { "{it.entry}" } else { "" },
+  ])
+}
+
+fn csv_row(cells: [Text]) -> Text {
+  var row = ""
+  csv.add_exact_row(edit row, cells, ',', :lf)
+  row
+}
 
 pub fn log(catalog: Catalog) -> Text {
   station = catalog.station

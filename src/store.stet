@@ -1,18 +1,30 @@
 // The files of a store, which is a folder:
 //
-//     catalog               the station and the journal
+//     catalog               the station, the journal and the index of blocks
 //     sealed/SHA256.csv     each delivered file, byte for byte
+//     blocks/DATE.HASH      a day of the preferred series, which can be built again
 //
 // A change writes its new files first, and then replaces the catalog, so a crash leaves the old
 // state or the new.
+import bytes { Bytes }
 import codec
 import io
 import sha256
+import ./blocks { Sample, Source }
 import ./catalog { Catalog }
-import ./journal { Digest, Entry, Recorded }
+import ./journal { Digest, Entry, Journal, Recorded }
+import ./readings
+import ./rebuild { Built }
 import ./station { Station }
+import ./times { Day, Period }
 
-pub type Problem = no_store | other_settings | lost_catalog | damaged_catalog
+pub type Problem =
+  | no_store
+  | other_settings
+  | lost_catalog
+  | damaged_catalog
+  | damaged_delivery(Int)
+  | damaged_block(Day)
 
 pub Problem is Shown {
   fn text(self) -> Text {
@@ -21,6 +33,9 @@ pub Problem is Shown {
       :other_settings => "there's a store there already, with other settings"
       :lost_catalog => "that folder has a store's files, but no catalog"
       :damaged_catalog => "the catalog is damaged, or is from a newer version"
+      :damaged_delivery(number) => "the sealed file of entry {number} is damaged or missing. "
+        + "Deliver a good copy again, or withdraw it"
+      :damaged_block(day) => "the block for {times.format_day(day)} is damaged or missing"
     }
   }
 }
@@ -36,7 +51,10 @@ pub fn create(folder: Path, station: Station) {
   _lock = io.lock("{folder}/")
   existing = load_catalog(folder)
   if existing is some(had) and had.station != station { fail Problem.other_settings }
-  if existing is none and io.exists("{folder}/sealed") { fail Problem.lost_catalog }
+  if existing is none and (io.exists("{folder}/sealed") or io.exists("{folder}/blocks")) {
+    fail Problem.lost_catalog
+  }
+
   io.sync_parent(folder)
   save_catalog(folder, existing else Catalog { station })
 }
@@ -50,8 +68,12 @@ pub fn open(folder: Path, access: Access) -> Store {
   Store { folder, lock, catalog }
 }
 
+fn read_if_there(path: Path) -> List<u8>? {
+  io.read(path) catch io.Error { reason: :missing, .. } { none }
+}
+
 fn load_catalog(folder: Path) -> Catalog? {
-  file = io.read("{folder}/catalog") catch io.Error { reason: :missing, .. } { return none }
+  file = try read_if_there("{folder}/catalog")
   catalog.decode(file) else fail Problem.damaged_catalog
 }
 
@@ -68,10 +90,90 @@ pub fn Store.seal(self, contents: [u8]) -> Digest {
   digest
 }
 
-// Adds an entry to the journal. A delivery's file has to be sealed first.
-pub fn Store.record(take self, entry: Entry) -> Recorded {
-  var next = copy @catalog
-  recorded = next.journal.record(entry)
-  save_catalog(@folder, next)
-  recorded
+// Reads a delivery's sealed file, after checking that it hasn't changed.
+fn Store.load_source(self, journal: Journal, number: Int) -> Source {
+  delivery = journal.delivery(number)
+  file = read_intact("{@folder}/sealed/{sealed_name(delivery.digest)}", delivery.digest)
+    else fail Problem.damaged_delivery(number)
+  parsed = readings.parse(file, @catalog.station.step)
+  Source { delivery: number, gauge: delivery.gauge, readings: parsed.readings }
+}
+
+fn read_intact(path: Path, digest: Digest) -> List<u8>? {
+  file = try read_if_there(path)
+  if sha256.sha256(file) == digest { file } else { none }
+}
+
+data BlockFile { samples: List<Sample> }
+
+BlockFile is Bytes { is_saved = true }
+
+// A new version of a block has a new name, so the old one is there until the catalog is replaced.
+fn block_name(day: Day, digest: Digest) -> Text { "{times.format_day(day)}.{codec.hex(digest)}" }
+
+fn Store.block_path(self, day: Day, digest: Digest) -> Path {
+  "{@folder}/blocks/{block_name(day, digest)}"
+}
+
+fn Store.load_block(self, built: Built) -> List<Sample> {
+  day = built.recipe.day
+  file =
+    read_intact(@block_path(day, built.digest), built.digest) else fail Problem.damaged_block(day)
+  (bytes.try_decode<BlockFile>(file) else fail Problem.damaged_block(day)).samples
+}
+
+// Passes on the preferred samples in a period, in order.
+pub fn Store.each_sample<E>(self, period: Period, visit: fn(Sample) fails E) {
+  for built in @catalog.index {
+    if not times.whole_day(built.recipe.day).overlaps(period) { continue }
+    for sample in @load_block(built) {
+      if period.has(sample.reading.time) { visit(sample) }
+    }
+  }
+}
+
+pub data Outcome { recorded: Recorded, rebuilt: Int }
+
+// Adds an entry to the journal, and rebuilds what it affects. A delivery has to be sealed first.
+pub fn Store.record(take self, entry: Entry) -> Outcome {
+  var journal = copy @catalog.journal
+  recorded = journal.record(entry)
+  Outcome { recorded, rebuilt: @commit(journal, @catalog.index) }
+}
+
+// Saves a journal with its blocks, and returns how many of them had to be built.
+fn Store.commit(self, journal: Journal, reusable: [Built]) -> Int {
+  io.make_folders("{@folder}/blocks")
+  var written = List<Path>()
+  station = @catalog.station
+  index = rebuild.refresh(
+    station,
+    journal,
+    reusable,
+    number => @load_source(journal, number),
+    (day, samples) => {
+      file = bytes.encode(BlockFile { samples })
+      digest = sha256.sha256(file)
+      path = @block_path(day, digest)
+
+      // A block that came out the same is still in use, and a power cut could tear a second write.
+      if read_intact(path, digest) is none { io.save(path, file, durable: false) }
+      written.push(path)
+      digest
+    },
+  )
+
+  io.sync_all(written)
+  io.sync("{@folder}/blocks")
+  save_catalog(@folder, Catalog { station, journal, index })
+  @remove_blocks_except(index)
+  written.size
+}
+
+// This also clears away whatever an interrupted change left among the blocks.
+fn Store.remove_blocks_except(self, index: [Built]) {
+  in_use = Set.of(index.map(built => block_name(built.recipe.day, built.digest)))
+  for name in io.list_names("{@folder}/blocks") {
+    if not in_use.has(name) { io.remove("{@folder}/blocks/{name}", durable: false) }
+  }
 }
