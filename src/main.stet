@@ -4,12 +4,14 @@
 import cli
 import io
 import system
-import ./journal { Delivery, Entry, Medium }
-import ./options { Command, Options, Settings }
+import ./journal { Delivery, Entry, Medium, Note }
+import ./offsets { Offset }
+import ./options { Command, Mark, Options, Settings }
 import ./readings
 import ./reports
-import ./station { Gauge, Station }
+import ./station { Gauge, Millimeters, Station }
 import ./store { Store }
+import ./times { Period, Second }
 
 data Refusal { message: Text }
 
@@ -33,6 +35,9 @@ fn run(folder: Path, command: Command) {
   match command {
     :init(best, second, third, settings) => init(folder, [best, second, third], settings)
     :deliver(gauge, medium, file, how) => deliver(folder, gauge, medium, file, how.skip_damaged)
+    :offset(gauge, mm, start) => offset(folder, gauge, mm, start.from.second)
+    :mark(gauge, bad) => mark(folder, gauge, bad)
+    :withdraw(numbers) => withdraw(folder, numbers)
     :query(range) => reports.query(store.open(folder, :reading), range.period())
     :log => io.write_stdout(reports.log(store.open(folder, :reading).catalog))
   }
@@ -65,14 +70,38 @@ fn deliver(folder: Path, gauge_name: Str, medium: Medium, file: cli.File, skip_d
   digest = opened.seal(contents)
   name = file.text().split('/').last() else panic("a split has at least one part")
   spans = readings.spans(parsed.readings)
-  record(opened, :delivery(Delivery { gauge, medium, name, digest, spans }))
+  record(opened, [:delivery(Delivery { gauge, medium, name, digest, spans })])
 }
 
-fn record(take opened: Store, entry: Entry) {
-  outcome = opened.record(entry)
-  verb = if outcome.recorded.is_new { "recorded" } else { "already recorded" }
-  blocks = outcome.rebuilt.with_noun("block", "blocks")
-  Console.print("{verb} as entry {outcome.recorded.number}; rebuilt {blocks}")
+fn offset(folder: Path, gauge_name: Str, mm: Millimeters, from: Second) {
+  opened = store.open(folder, :writing)
+  gauge = find_gauge(opened, gauge_name)
+  record(opened, [:offset(Offset { gauge, from, mm })])
+}
+
+fn mark(folder: Path, gauge_name: Str, bad: Mark) {
+  opened = store.open(folder, :writing)
+  gauge = find_gauge(opened, gauge_name)
+  period = Period { from: bad.from.second, until: bad.until.second }
+  record(opened, [:note(Note { gauge, period, reason: bad.why })])
+}
+
+// Several can go at once, since withdrawing one lost file may rebuild a block that needs another.
+fn withdraw(folder: Path, numbers: [Int]) {
+  record(store.open(folder, :writing), numbers.map(number => Entry.withdrawal(number)))
+}
+
+fn record(take opened: Store, entries: [Entry]) {
+  outcome = opened.record(entries)
+  lines = outcome.recorded.map(it => {
+    if it.is_new {
+      "recorded as entry {it.number}"
+    } else {
+      "already recorded as entry {it.number}"
+    }
+  })
+
+  Console.print("{lines.join(", ")}; rebuilt {outcome.rebuilt.with_noun("block", "blocks")}")
 }
 
 fn find_gauge(opened: Store, name: Str) -> Gauge {

@@ -127,3 +127,54 @@ test "the first and last days of the calendar can be stored" with scenarios {
     expect heights() == "1 2"
   })
 }
+
+test "an offset corrects heights from its time on, and rebuilds nothing" with scenarios {
+  with_store(() => {
+    _ = output("deliver radar radio in/radar.csv")
+    expect output("offset radar -15 --from 2027-01-01T22:30:00Z")
+      == "recorded as entry 2; rebuilt 0 blocks\n"
+    _ = output("offset radar 7 --from 2027-01-02")
+    _ = output("offset float 500 --from 2020-01-01")
+    expect output("query")
+      == columns
+        + "2027-01-01T22:00:00Z,100,radar,radar.csv,1,2,100,0,\n"
+        + "2027-01-01T23:00:00Z,95,radar,radar.csv,1,3,110,-15,2\n"
+        + "2027-01-02T00:00:00Z,127,radar,radar.csv,1,4,120,7,3\n"
+  })
+}
+
+const mark_eleven = "mark radar --from 2027-01-01T23:00:00Z --until 2027-01-02 --why weed"
+
+test "a note holds for files that arrive after it" with scenarios {
+  with_store(() => {
+    _ = output("deliver radar radio in/radar.csv")
+    _ = output(mark_eleven)
+    expect heights() == "100 120"
+    write_file("card.csv", "2027-01-01T23:00:00Z,111\n")
+    _ = output("deliver radar card card.csv")
+    expect heights() == "100 120"
+    _ = output("deliver float card card.csv")
+    expect heights() == "100 111 120"
+    expect run_command("s mark radar --from 2027-01-02 --until 2027-01-01 --why x").exit_code == 2
+  })
+}
+
+test "withdrawing undoes an entry's effect, and keeps its record and its file" with scenarios {
+  with_store(() => {
+    _ = output("deliver radar radio in/radar.csv")
+    _ = output(mark_eleven)
+    _ = output("offset radar 5 --from 2027-01-01")
+    expect refusal("withdraw 2 9") == "tide: there's no delivery, offset or note numbered 9\n"
+    expect heights() == "105 125"
+    expect output("withdraw 2 3") == "recorded as entry 4, recorded as entry 5; rebuilt 2 blocks\n"
+    expect heights() == "100 110 120"
+    _ = output("withdraw 1")
+    expect heights() == ""
+    expect read_file("s/{sealed(radar)}") == radar
+    expect output("log").lines()[2..5] == [
+      "2: (withdrawn) radar bad from 2027-01-01T23:00:00Z until 2027-01-02T00:00:00Z: weed",
+      "3: (withdrawn) radar offset 5 mm from 2027-01-01T00:00:00Z",
+      "4: withdraws 2",
+    ]
+  })
+}

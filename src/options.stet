@@ -2,7 +2,7 @@
 import cli
 import time
 import ./journal { Medium }
-import ./station { SettleReadings, SpikeHeight, Step, StuckReadings }
+import ./station { Millimeters, SettleReadings, SpikeHeight, Step, StuckReadings }
 import ./times { Period, Second }
 
 // Keeps three tide gauges' files intact in the folder STORE, and derives one series from them.
@@ -11,10 +11,14 @@ pub data Options { store: cli.File, command: Command }
 pub type Command =
   | init(best: Name, second: Name, third: Name, Settings)  // make a store for three gauges
   | deliver(gauge: Text, medium: Medium, file: cli.File, Deliver)  // seal a radio or card file
+  | offset(gauge: Text, mm: Millimeters, Start)  // correct a gauge's heights, until its next offset
+  | mark(gauge: Text, Mark)  // mark a period of a gauge's readings as bad
+  | withdraw(entries: Numbers)  // stop using deliveries, offsets or notes that were mistakes
   | query(Range)  // print each preferred height as CSV, with its gauge, file and correction
   | log  // list all that has been recorded
 
 pub type Name = Text where not it.is_blank(), "can't be blank"
+pub type Numbers = List<Int> where it.size > 0
 
 pub data Settings {
   step: Step = 60,              // the seconds between readings
@@ -26,6 +30,16 @@ pub data Settings {
 pub data Deliver {
   skip_damaged: Bool,  // seal the file even if it has damaged lines, and use the rest
 }
+
+pub data Start {
+  from: When,  // the first time to correct
+}
+
+pub data Mark {
+  from: When,   // the first bad time
+  until: When,  // the first time that isn't bad
+  why: Text,    // what was wrong
+} where from.second < until.second, "--until has to be after --from"
 
 pub data Range {
   from: When?,   // the first time to include

@@ -132,12 +132,12 @@ pub fn Store.each_sample<E>(self, period: Period, visit: fn(Sample) fails E) {
   }
 }
 
-pub data Outcome { recorded: Recorded, rebuilt: Int }
+pub data Outcome { recorded: List<Recorded>, rebuilt: Int }
 
-// Adds an entry to the journal, and rebuilds what it affects. A delivery has to be sealed first.
-pub fn Store.record(take self, entry: Entry) -> Outcome {
+// Adds entries to the journal, and rebuilds what they affect. A delivery has to be sealed first.
+pub fn Store.record(take self, entries: [Entry]) -> Outcome {
   var journal = copy @catalog.journal
-  recorded = journal.record(entry)
+  recorded = entries.map(entry => journal.record(entry))
   Outcome { recorded, rebuilt: @commit(journal, @catalog.index) }
 }
 
