@@ -40,6 +40,8 @@ fn run(folder: Path, command: Command) {
     :withdraw(numbers) => withdraw(folder, numbers)
     :query(range) => reports.query(store.open(folder, :reading), range.period())
     :log => io.write_stdout(reports.log(store.open(folder, :reading).catalog))
+    :verify => verify(store.open(folder, :reading))
+    :rebuild => Console.print(rebuilt(store.open(folder, :writing).rebuild()))
   }
 }
 
@@ -101,7 +103,19 @@ fn record(take opened: Store, entries: [Entry]) {
     }
   })
 
-  Console.print("{lines.join(", ")}; rebuilt {outcome.rebuilt.with_noun("block", "blocks")}")
+  Console.print("{lines.join(", ")}; {rebuilt(outcome.rebuilt)}")
+}
+
+fn rebuilt(count: Int) -> Text { "rebuilt {count.with_noun("block", "blocks")}" }
+
+fn verify(opened: Store) {
+  problems = opened.verify()
+  for problem in problems { io.print_error("{problem}") }
+  if not problems.is_empty() {
+    fail Refusal { message: "found {problems.size.with_noun("problem", "problems")}" }
+  }
+
+  Console.print("every sealed file is intact, and the series is what a full rebuild gives")
 }
 
 fn find_gauge(opened: Store, name: Str) -> Gauge {

@@ -1,7 +1,8 @@
 // These tests run the real main on a simulated machine.
 import codec
 import sha256
-import server/scenarios { CommandResult, read_file, run_command, write_file }
+import server/scenarios { CommandResult, read_file, read_file_bytes, run_command, write_file }
+import ./catalog
 
 // The store reads hourly, and this crosses midnight.
 const radar = "time,height_mm\n2027-01-01T22:00:00Z,100\n2027-01-01T23:00:00Z,110\n"
@@ -176,5 +177,62 @@ test "withdrawing undoes an entry's effect, and keeps its record and its file" w
       "3: (withdrawn) radar offset 5 mm from 2027-01-01T00:00:00Z",
       "4: withdraws 2",
     ]
+  })
+}
+
+const all_is_well = "every sealed file is intact, and the series is what a full rebuild gives\n"
+
+test "a changed sealed file is never used, and a good copy mends it" with scenarios {
+  with_store(() => {
+    _ = output("deliver radar radio in/radar.csv")
+    expect output("verify") == all_is_well
+    write_file("s/{sealed(radar)}", radar.replace("110", "119"))
+    complaint = "the sealed file of entry 1 is damaged or missing. "
+      + "Deliver a good copy again, or withdraw it\n"
+    expect refusal("verify") == complaint + "tide: found 1 problem\n"
+    expect refusal("rebuild") == "tide: {complaint}"
+    expect refusal(mark_eleven) == "tide: {complaint}"
+    expect heights() == "100 110 120"
+    _ = output("deliver radar radio in/radar.csv")
+    expect output("verify") == all_is_well
+  })
+}
+
+test "files that are lost for good can be withdrawn together" with scenarios {
+  with_store(() => {
+    _ = output("deliver radar radio in/radar.csv")
+    _ = output("deliver radar card in/radar.csv")
+    write_file("s/{sealed(radar)}", "")
+    _ = output("withdraw 1 2")
+    expect output("rebuild") == "rebuilt 0 blocks\n"
+  })
+}
+
+fn saved_catalog() -> catalog.Catalog {
+  catalog.decode(read_file_bytes("s/catalog") else panic("no catalog")) else panic("bad catalog")
+}
+
+test "a damaged block is noticed, and rebuild mends it" with scenarios {
+  with_store(() => {
+    _ = output("deliver radar radio in/radar.csv")
+    write_file("s/blocks/2027-01-02.{codec.hex(saved_catalog().index[1].digest)}", "")
+    complaint = "the block for 2027-01-02 is damaged or missing. Run rebuild\n"
+    expect refusal("verify") == complaint + "tide: found 1 problem\n"
+    result = run_command("s query")
+    expect (result.exit_code, result.stderr) == (1, "tide: {complaint}")
+    expect heights("--until 2027-01-02") == "100 110"
+    expect output("rebuild") == "rebuilt 2 blocks\n"
+    expect heights() == "100 110 120"
+  })
+}
+
+test "verify notices blocks that are behind the journal" with scenarios {
+  with_store(() => {
+    _ = output("deliver radar radio in/radar.csv")
+    var tampered = saved_catalog()
+    note = Note { gauge: 0, period: Period { from: 0, until: times.latest }, reason: "" }
+    _ = tampered.journal.record(:note(note))
+    write_file("s/catalog", tampered.encode())
+    expect refusal("verify").starts_with("the series isn't what a full rebuild gives")
   })
 }

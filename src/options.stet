@@ -16,6 +16,8 @@ pub type Command =
   | withdraw(entries: Numbers)  // stop using deliveries, offsets or notes that were mistakes
   | query(Range)  // print each preferred height as CSV, with its gauge, file and correction
   | log  // list all that has been recorded
+  | verify  // check the sealed files, and that the series is what a full rebuild would give
+  | rebuild  // build every block again from the sealed files
 
 pub type Name = Text where not it.is_blank(), "can't be blank"
 pub type Numbers = List<Int> where it.size > 0

@@ -25,6 +25,7 @@ pub type Problem =
   | damaged_catalog
   | damaged_delivery(Int)
   | damaged_block(Day)
+  | stale_index
 
 pub Problem is Shown {
   fn text(self) -> Text {
@@ -35,7 +36,9 @@ pub Problem is Shown {
       :damaged_catalog => "the catalog is damaged, or is from a newer version"
       :damaged_delivery(number) => "the sealed file of entry {number} is damaged or missing. "
         + "Deliver a good copy again, or withdraw it"
-      :damaged_block(day) => "the block for {times.format_day(day)} is damaged or missing"
+      :damaged_block(day) =>
+        "the block for {times.format_day(day)} is damaged or missing. Run rebuild"
+      :stale_index => "the series isn't what a full rebuild gives. Run rebuild"
     }
   }
 }
@@ -93,10 +96,13 @@ pub fn Store.seal(self, contents: [u8]) -> Digest {
 // Reads a delivery's sealed file, after checking that it hasn't changed.
 fn Store.load_source(self, journal: Journal, number: Int) -> Source {
   delivery = journal.delivery(number)
-  file = read_intact("{@folder}/sealed/{sealed_name(delivery.digest)}", delivery.digest)
-    else fail Problem.damaged_delivery(number)
+  file = @read_sealed(delivery.digest) else fail Problem.damaged_delivery(number)
   parsed = readings.parse(file, @catalog.station.step)
   Source { delivery: number, gauge: delivery.gauge, readings: parsed.readings }
+}
+
+fn Store.read_sealed(self, digest: Digest) -> List<u8>? {
+  read_intact("{@folder}/sealed/{sealed_name(digest)}", digest)
 }
 
 fn read_intact(path: Path, digest: Digest) -> List<u8>? {
@@ -139,6 +145,38 @@ pub fn Store.record(take self, entries: [Entry]) -> Outcome {
   var journal = copy @catalog.journal
   recorded = entries.map(entry => journal.record(entry))
   Outcome { recorded, rebuilt: @commit(journal, @catalog.index) }
+}
+
+// Builds every block again, and returns how many there are.
+pub fn Store.rebuild(take self) -> Int { @commit(@catalog.journal, []) }
+
+// Returns all that's wrong with the store, and changes nothing.
+pub fn Store.verify(self) -> List<Problem> {
+  journal = @catalog.journal
+  var problems = List<Problem>()
+  for index, entry in journal.entries {
+    if entry is :delivery(delivery) and @read_sealed(delivery.digest) is none {
+      problems.push(:damaged_delivery(index + 1))
+    }
+  }
+
+  for built in @catalog.index {
+    day = built.recipe.day
+    if read_intact(@block_path(day, built.digest), built.digest) is none {
+      problems.push(:damaged_block(day))
+    }
+  }
+
+  if not problems.is_empty() { return problems }
+  from_scratch = rebuild.refresh(
+    @catalog.station,
+    journal,
+    [],
+    number => @load_source(journal, number),
+    (_, samples) => sha256.sha256(bytes.encode(BlockFile { samples })),
+  )
+
+  if from_scratch == @catalog.index { [] } else { [:stale_index] }
 }
 
 // Saves a journal with its blocks, and returns how many of them had to be built.
