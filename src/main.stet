@@ -39,6 +39,9 @@ fn run(folder: Path, command: Command) {
     :mark(gauge, bad) => mark(folder, gauge, bad)
     :withdraw(numbers) => withdraw(folder, numbers)
     :query(range) => reports.query(store.open(folder, :reading), range.period())
+    :sources(range) =>
+      io.write_stdout(reports.sources(store.open(folder, :reading), range.period()))
+    :explain(time) => explain(store.open(folder, :reading), time.second)
     :log => io.write_stdout(reports.log(store.open(folder, :reading).catalog))
     :verify => verify(store.open(folder, :reading))
     :rebuild => Console.print(rebuilt(store.open(folder, :writing).rebuild()))
@@ -107,6 +110,14 @@ fn record(take opened: Store, entries: [Entry]) {
 }
 
 fn rebuilt(count: Int) -> Text { "rebuilt {count.with_noun("block", "blocks")}" }
+
+fn explain(opened: Store, time: Second) {
+  if time % opened.catalog.station.step != 0 {
+    fail Refusal { message: readings.Flaw.off_step.message }
+  }
+
+  io.write_stdout(reports.explain(opened, time))
+}
 
 fn verify(opened: Store) {
   problems = opened.verify()

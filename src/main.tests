@@ -236,3 +236,57 @@ test "verify notices blocks that are behind the journal" with scenarios {
     expect refusal("verify").starts_with("the series isn't what a full rebuild gives")
   })
 }
+
+// Delivers hourly heights from the start of 2027, with _ for an hour that has none.
+fn deliver_hours(gauge_and_medium: Str, levels: Str) {
+  var file = ""
+  for hour, level in levels.words().list() {
+    file.add("2027-01-01T{hour.zero_pad(2)}:00:00Z,{level.trim_prefix("_")}\n")
+  }
+
+  write_file("hours.csv", file)
+  _ = output("deliver {gauge_and_medium} hours.csv")
+}
+
+test "sources lists the switches and the gaps" with scenarios {
+  with_store(() => {
+    deliver_hours("radar radio", "1 2 900 4 5 6 _ _ 9")
+    deliver_hours("float radio", "1 2 3 4 5 6")
+    expect output("sources") == """
+      first,last,steps,gauge
+      2027-01-01T00:00:00Z,2027-01-01T01:00:00Z,2,radar
+      2027-01-01T02:00:00Z,2027-01-01T03:00:00Z,2,float
+      2027-01-01T04:00:00Z,2027-01-01T05:00:00Z,2,radar
+      2027-01-01T06:00:00Z,2027-01-01T07:00:00Z,2,
+      2027-01-01T08:00:00Z,2027-01-01T08:00:00Z,1,radar
+
+      """
+  })
+}
+
+test "explain accounts for every copy of a reading" with scenarios {
+  with_store(() => {
+    deliver_hours("radar radio", "1 2 3 4 5")
+    deliver_hours("radar card", "_ _ 900")
+    deliver_hours("pressure radio", "7 7 7 7 8")
+    deliver_hours("float radio", "1 2 3 4 5")
+    _ = output("mark pressure --from 2027-01-01T04:00:00Z --until 2027-01-02 --why silt")
+    expect output("explain 2027-01-01T02:00:00Z") == """
+      gauge,file,delivery,line,reading_mm,status
+      radar,hours.csv,1,3,3,superseded
+      radar,hours.csv,2,3,900,spike
+      pressure,hours.csv,3,3,7,stuck
+      float,hours.csv,4,3,3,chosen
+
+      """
+    expect output("explain 2027-01-01T04:00:00Z").lines()[1..] == [
+      "radar,hours.csv,1,5,5,chosen",
+      "pressure,hours.csv,3,5,8,marked bad",
+      "float,hours.csv,4,5,5,usable",
+    ]
+
+    expect output("explain 2026-01-01").lines().size == 1
+    expect refusal("explain 2027-01-01T04:30:00Z")
+      == "tide: the time falls between the station's steps\n"
+  })
+}

@@ -15,6 +15,8 @@ pub type Command =
   | mark(gauge: Text, Mark)  // mark a period of a gauge's readings as bad
   | withdraw(entries: Numbers)  // stop using deliveries, offsets or notes that were mistakes
   | query(Range)  // print each preferred height as CSV, with its gauge, file and correction
+  | sources(Range)  // print the stretches that each gauge supplied, and the gaps between them
+  | explain(time: When)  // print every reading for one time, and why it was or wasn't chosen
   | log  // list all that has been recorded
   | verify  // check the sealed files, and that the series is what a full rebuild would give
   | rebuild  // build every block again from the sealed files

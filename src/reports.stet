@@ -2,12 +2,13 @@
 import csv
 import io
 import printf
+import ./blocks { Candidate, Sample }
 import ./catalog { Catalog }
 import ./journal { Entry }
-import ./series { Point }
-import ./station { Station }
+import ./series { Point, Stretch }
+import ./station { Station, ranks }
 import ./store { Store }
-import ./times { Period }
+import ./times { Period, Second }
 
 // Prints a row for each preferred height. A gap has no rows.
 pub fn query(opened: Store, period: Period) {
@@ -32,6 +33,68 @@ fn point_row(point: Point, catalog: Catalog) -> Text {
     "{point.correction?.offset.mm else 0}",
     if point.correction is some(it) { "{it.entry}" } else { "" },
   ])
+}
+
+// Covers the period from its first height to its last. A gap is a row with no gauge.
+pub fn sources(opened: Store, period: Period) -> Text {
+  station = opened.catalog.station
+  var stretches = List<Stretch>()
+  opened.each_sample(
+    period,
+    sample => series.extend_stretches(edit stretches, sample, station.step),
+  )
+  var text = "first,last,steps,gauge\n"
+  for stretch in stretches {
+    text.add(csv_row([
+      times.format(stretch.first),
+      times.format(stretch.last),
+      "{(stretch.last - stretch.first) / station.step + 1}",
+      if stretch.gauge is some(gauge) { station.names[gauge] } else { "" },
+    ]))
+  }
+
+  text
+}
+
+// Has a row for each copy of each gauge's reading. The time has to be on a step.
+pub fn explain(opened: Store, time: Second) -> Text {
+  Catalog { station, journal, .. } = opened.catalog
+  period = Period { from: time, until: time + station.step }
+  var chosen: Sample? = none
+  opened.each_sample(period, sample => chosen = sample)
+  delivered = opened.sources_for(times.day_of(time))
+  notes = journal.notes()
+  var text = "gauge,file,delivery,line,reading_mm,status\n"
+  for gauge in ranks {
+    candidate =
+      blocks.candidates(station, period, gauge, delivered, notes.values())[0] else continue
+    for source in delivered {
+      if source.gauge != gauge { continue }
+      for reading in source.readings_in(period) {
+        sample = Sample { delivery: source.delivery, gauge, reading }
+        text.add(csv_row([
+          station.names[gauge],
+          journal.delivery(source.delivery).name,
+          "{source.delivery}",
+          "{reading.line}",
+          "{reading.height}",
+          if sample == chosen { "chosen" } else { why_not_chosen(sample, candidate) },
+        ]))
+      }
+    }
+  }
+
+  text
+}
+
+fn why_not_chosen(sample: Sample, candidate: Candidate) -> Text {
+  if sample != candidate.sample { return "superseded" }
+  if candidate.is_marked { return "marked bad" }
+  match candidate.quality {
+    :good => "usable"
+    :stuck => "stuck"
+    :spike => "spike"
+  }
 }
 
 fn csv_row(cells: [Text]) -> Text {

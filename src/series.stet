@@ -1,6 +1,8 @@
-// Turns a block's samples into the heights that a query returns.
+// Turns a block's samples into the heights that a query returns, and sums them up by gauge.
 import ./blocks { Sample }
 import ./offsets { Correction, Offsets }
+import ./station { Gauge, Step }
+import ./times { Second }
 
 pub type Point {
   pub readonly height: Int,
@@ -20,4 +22,25 @@ pub fn Point.new(sample: Sample, recorded: Offsets) -> Point {
 
   correction = recorded.at(sample.gauge, sample.reading.time)
   Point { height: sample.reading.height + (correction?.offset.mm else 0), sample, correction }
+}
+
+// Steps in a row that one gauge supplied, or that are a gap.
+pub data Stretch { first: Second, last: Second, gauge: Gauge? }
+
+// Adds a sample that's later than all of the stretches so far.
+pub fn extend_stretches(edit stretches: List<Stretch>, sample: Sample, step: Step) {
+  time = sample.reading.time
+  if edit stretches.last() is some(latest) {
+    next = latest.last + step
+    if next == time and latest.gauge == sample.gauge {
+      latest.last = time
+      return
+    }
+
+    if next < time {
+      stretches.push(Stretch { first: next, last: time - step, gauge: none })
+    }
+  }
+
+  stretches.push(Stretch { first: time, last: time, gauge: sample.gauge })
 }

@@ -101,6 +101,12 @@ fn Store.load_source(self, journal: Journal, number: Int) -> Source {
   Source { delivery: number, gauge: delivery.gauge, readings: parsed.readings }
 }
 
+// Returns the deliveries that can affect a day's block.
+pub fn Store.sources_for(self, day: Day) -> List<Frozen<Source>> {
+  built = @catalog.index.first_where(it => it.recipe.day == day) else return []
+  built.recipe.deliveries.map(number => Frozen.of(@load_source(@catalog.journal, number)))
+}
+
 fn Store.read_sealed(self, digest: Digest) -> List<u8>? {
   read_intact("{@folder}/sealed/{sealed_name(digest)}", digest)
 }
