@@ -1,8 +1,10 @@
 // These tests run the real main on a simulated machine.
 import codec
+import random
 import sha256
 import server/scenarios { CommandResult, read_file, read_file_bytes, run_command, write_file }
 import ./catalog
+import ./model { Event, Model, Rank, Rules, slot_text }
 
 // The store reads hourly, and this crosses midnight.
 const radar = "time,height_mm\n2027-01-01T22:00:00Z,100\n2027-01-01T23:00:00Z,110\n"
@@ -288,5 +290,63 @@ test "explain accounts for every copy of a reading" with scenarios {
     expect output("explain 2026-01-01").lines().size == 1
     expect refusal("explain 2027-01-01T04:30:00Z")
       == "tide: the time falls between the station's steps\n"
+  })
+}
+
+// Heights are few, so that runs are common. They're also at, and just past, the spike threshold.
+fn random_event(edit rng: random.Rng, events: [Event]) -> Event {
+  gauge = rng.below(3)
+  from = rng.below(25) - 12
+  kind = rng.below(10)
+  if kind == 0 { return :corrected(gauge, from, rng.below(21) - 10) }
+  if kind <= 2 { return :marked(gauge, from, from + 1 + rng.below(4)) }
+  if kind == 3 and not events.is_empty() {
+    at = rng.below(events.size)
+    if events[at] is not :withdrew(_) { return :withdrew(at + 1) }
+  }
+
+  var rows = List<(Int, Int)>()
+  stride = [1, 1, 1, 2, 3][rng.below(5)]
+  for slot in from..from + 1 + rng.below(16) by stride {
+    for _ in 0..[0, 1, 1, 1, 1, 1, 1, 2][rng.below(8)] {
+      rows.push((slot, [0, 0, 0, 1, 2, 100, 101, -900][rng.below(8)]))
+    }
+  }
+
+  if rng.below(4) == 0 { rng.shuffle(edit rows) }
+  :delivered(gauge, rng.below(2) == 0, rows)
+}
+
+fn perform(event: Event) -> Text {
+  output(match event {
+    :delivered(gauge, is_card, rows) => {
+      write_file("in.csv", rows.map(((slot, height)) => "{slot_text(slot)},{height}\n").join(""))
+      "deliver {model.names[gauge]} {if is_card { "card" } else { "radio" }} in.csv"
+    }
+    :corrected(gauge, from, mm) => "offset {model.names[gauge]} {mm} --from {slot_text(from)}"
+    :marked(gauge, from, until) =>
+      "mark {model.names[gauge]} --from {slot_text(from)} --until {slot_text(until)} --why x"
+    :withdrew(number) => "withdraw {number}"
+  })
+}
+
+test "after each change, the series is the model's, and a full rebuild's" (seed: u32)
+    with scenarios {
+  set_time_limit(120s)
+  var rng = random.new(seed)
+  rules = Rules { stuck: 2 + rng.below(3), spike: 100, settle: 1 + rng.below(6) }
+  var expected = Model { rules }
+  scenarios.run(main, autostart: false, () => {
+    _ = output(
+      "init a b c --step {model.step_seconds} --stuck {rules.stuck} "
+        + "--spike {rules.spike} --settle {rules.settle}"
+    )
+    for _ in 0..16 {
+      event = random_event(edit rng, expected.events)
+      if perform(event).starts_with("recorded") { expected.events.push(event) }
+      expect output("query") == columns + expected.rows()
+    }
+
+    expect output("verify") == all_is_well
   })
 }
