@@ -2,7 +2,10 @@
 import codec
 import random
 import sha256
-import server/scenarios { CommandResult, read_file, read_file_bytes, run_command, write_file }
+import server/scenarios {
+  CommandResult, check_all_or_nothing, check_concurrent, read_file, read_file_bytes, run_command,
+  write_file,
+}
 import ./catalog
 import ./model { Event, Model, Rank, Rules, slot_text }
 
@@ -349,4 +352,50 @@ test "after each change, the series is the model's, and a full rebuild's" (seed:
 
     expect output("verify") == all_is_well
   })
+}
+
+table Action | arguments: Str {
+  deliver    | "s deliver radar card card.csv"
+  redeliver  | "s deliver radar radio in/radar.csv"
+  offset     | "s offset radar 5 --from 2027-01-01"
+  mark       | "s {mark_eleven}"
+  withdraw   | "s withdraw 1"
+  rebuild    | "s rebuild"
+  query      | "s query"
+}
+
+const whole_state: List<Text> = ["s log", "s query", "s verify"]
+
+fn with_one_delivery(scene: fn()) {
+  with_store(() => {
+    _ = output("deliver radar radio in/radar.csv")
+    write_file("card.csv", "2027-01-01T23:00:00Z,111\n")
+    scene()
+  })
+}
+
+test "whatever fails, a command happens completely or not at all" with scenarios {
+  set_time_limit(120s)
+  action = each(Action.all.filter(it => it is not :query))
+  with_one_delivery(() => check_all_or_nothing(action.arguments, reads: whole_state))
+}
+
+test "whatever fails, init can be run again" with scenarios {
+  scenarios.run(main, autostart: false, () => check_all_or_nothing("s init a b c", reads: [
+    "s log",
+  ]))
+}
+
+test "two commands at once act as if one ran after the other" (first: Action, second: Action)
+    with scenarios {
+  set_time_limit(120s)
+  with_one_delivery(() => check_concurrent(first.arguments, second.arguments, reads: whole_state))
+}
+
+test "of two inits at once, one wins" with scenarios {
+  scenarios.run(
+    main,
+    autostart: false,
+    () => check_concurrent("s init a b c", "s init c b a", reads: ["s log"]),
+  )
 }

@@ -188,35 +188,45 @@ pub fn Store.verify(self) -> List<Problem> {
 // Saves a journal with its blocks, and returns how many of them had to be built.
 fn Store.commit(self, journal: Journal, reusable: [Built]) -> Int {
   io.make_folders("{@folder}/blocks")
-  var written = List<Path>()
-  station = @catalog.station
+  committed = block_names(@catalog.index)
+  var built_count = 0, unsynced = List<Path>()
   index = rebuild.refresh(
-    station,
+    @catalog.station,
     journal,
     reusable,
     number => @load_source(journal, number),
     (day, samples) => {
+      built_count += 1
       file = bytes.encode(BlockFile { samples })
       digest = sha256.sha256(file)
       path = @block_path(day, digest)
+      if committed.has(block_name(day, digest)) {
+        // The block came out the same, and is in use, so a power cut mustn't tear it.
+        if read_intact(path, digest) is none { io.save(path, file) }
+      } else {
+        // Write it even if it's there. If its sync once failed, it reads well but isn't on disk.
+        io.save(path, file, durable: false)
+        unsynced.push(path)
+      }
 
-      // A block that came out the same is still in use, and a power cut could tear a second write.
-      if read_intact(path, digest) is none { io.save(path, file, durable: false) }
-      written.push(path)
       digest
     },
   )
 
-  io.sync_all(written)
+  io.sync_all(unsynced)
   io.sync("{@folder}/blocks")
-  save_catalog(@folder, Catalog { station, journal, index })
+  save_catalog(@folder, Catalog { station: @catalog.station, journal, index })
   @remove_blocks_except(index)
-  written.size
+  built_count
+}
+
+fn block_names(index: [Built]) -> Set<Text> {
+  Set.of(index.map(built => block_name(built.recipe.day, built.digest)))
 }
 
 // This also clears away whatever an interrupted change left among the blocks.
 fn Store.remove_blocks_except(self, index: [Built]) {
-  in_use = Set.of(index.map(built => block_name(built.recipe.day, built.digest)))
+  in_use = block_names(index)
   for name in io.list_names("{@folder}/blocks") {
     if not in_use.has(name) { io.remove("{@folder}/blocks/{name}", durable: false) }
   }
