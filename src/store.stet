@@ -187,6 +187,10 @@ pub fn Store.verify(self) -> List<Problem> {
 
 // Saves a journal with its blocks, and returns how many of them had to be built.
 fn Store.commit(self, journal: Journal, reusable: [Built]) -> Int {
+  // The new blocks are on disk before the catalog names them, and the old ones stay until it does.
+  claim before save_catalog(_, _) { io.sync_all returned _ and io.sync returned _ }
+  claim before io.remove(_, _) { save_catalog returned _ }
+
   io.make_folders("{@folder}/blocks")
   committed = block_names(@catalog.index)
   var built_count = 0, unsynced = List<Path>()
