@@ -2,7 +2,29 @@
 # Tries the built program, $PROGRAM, on a real disk. It runs in an empty folder.
 set -eu
 
-printf 'time,height_mm\r\n2027-01-01T00:00:00Z,100\r\n2027-01-01T00:01:00Z,110' > radar.csv
 "$PROGRAM" store init radar pressure float
-"$PROGRAM" store deliver radar radio radar.csv
-cmp radar.csv store/sealed/*.csv
+
+# Twenty deliveries at once are all kept, byte for byte.
+running=""
+for minute in $(seq 10 29); do
+  printf 'time,height_mm\r\n2027-01-01T00:%s:00Z,%s' "$minute" "$minute" > "$minute.csv"
+  "$PROGRAM" store deliver radar radio "$minute.csv" &
+  running="$running $!"
+done
+for job in $running; do wait "$job"; done
+
+for minute in $(seq 10 29); do
+  digest=$(sha256sum < "$minute.csv" | cut -d' ' -f1)
+  cmp "$minute.csv" "store/sealed/$digest.csv"
+done
+
+seq 10 29 > expected
+"$PROGRAM" store query | tail -n +2 | cut -d, -f2 | diff expected -
+
+# Old versions of a block don't pile up, and the blocks can be made again from nothing.
+test "$(ls -A store/blocks | wc -l)" -eq 1
+"$PROGRAM" store query > before
+rm -r store/blocks
+"$PROGRAM" store rebuild
+"$PROGRAM" store query | diff before -
+"$PROGRAM" store verify

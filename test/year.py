@@ -1,0 +1,58 @@
+#!/usr/bin/env python3
+"""Runs a year of minute readings through the built program, with faults planted in a known tide."""
+import csv
+import math
+import os
+import subprocess
+import time
+
+START = 1798761600  # 2027-01-01
+DAY = 1440
+MINUTES = 365 * DAY
+STAMPS = [time.strftime("%Y-%m-%dT%H:%M:%SZ", time.gmtime(START + 60 * m)) for m in range(MINUTES)]
+TIDE = [round(2000 + 1200 * math.sin(m / 118.61) + 400 * math.sin(m / 114.59)) for m in range(MINUTES)]
+BIAS = {"radar": 0, "pressure": 40, "float": -25}
+OUTAGE = range(200 * DAY, 201 * DAY + 30)
+
+
+def tide(*arguments):
+    command = [os.environ["PROGRAM"], "store", *arguments]
+    return subprocess.run(command, check=True, stdout=subprocess.PIPE, text=True).stdout
+
+
+def height(gauge, minute):
+    if gauge == "radar" and minute % 10_007 < 90:
+        return TIDE[minute - minute % 10_007]  # Stuck for an hour and a half.
+    if minute % 1009 == {"radar": 500, "pressure": 510, "float": 900}[gauge]:
+        return TIDE[minute] + 2000  # A spike.
+    return TIDE[minute] + BIAS[gauge]
+
+
+def deliver(gauge, medium, minutes):
+    with open(f"{gauge}-{medium}.csv", "w") as file:
+        file.writelines(f"{STAMPS[m]},{height(gauge, m)}\n" for m in minutes if m not in OUTAGE)
+    return tide("deliver", gauge, medium, f"{gauge}-{medium}.csv")
+
+
+tide("init", *BIAS)
+for gauge, bias in BIAS.items():
+    deliver(gauge, "radio", (m for m in range(MINUTES) if m % 97 != 0))
+    deliver(gauge, "card", range(MINUTES))
+    tide("offset", gauge, str(-bias), "--from", "2027-01-01")
+
+morning = range(100 * DAY + 360, 100 * DAY + 720)
+assert deliver("float", "radio", morning).endswith("rebuilt 1 block\n")
+
+# Every fault is gone, every minute but the outage's is there, and the best gauge has most of them.
+series = tide("query")
+rows = list(csv.DictReader(series.splitlines()))
+expected = [(STAMPS[m], TIDE[m]) for m in range(MINUTES) if m not in OUTAGE]
+assert [(row["time"], int(row["height_mm"])) for row in rows] == expected
+assert sum(row["gauge"] == "radar" for row in rows) > 0.95 * len(rows)
+
+gaps = [line for line in tide("sources").splitlines() if line.endswith(",")]
+assert gaps == [f"{STAMPS[OUTAGE[0]]},{STAMPS[OUTAGE[-1]]},{len(OUTAGE)},"]
+
+tide("verify")
+tide("rebuild")
+assert tide("query") == series
