@@ -12,6 +12,8 @@ SPEC.md is a brief, so these were decided here. The owner may want them otherwis
   the thresholds can't be changed afterward.
 - **Is a flicker better than a gap?** Taken as yes. If the gauge in use fails, any usable gauge
   takes over at once, even one that has only just recovered.
+- **Should the gauges be compared with each other?** They aren't. Wrong readings that last longer
+  than a spike's three steps, and aren't stuck, are used until a keeper marks them.
 - **Do offsets add up?** No. An offset is a gauge's whole correction, from its time until that
   gauge's next offset.
 - **How is a mistake mended, if keepers only append?** By appending a withdrawal. A withdrawn note
@@ -28,3 +30,20 @@ SPEC.md is a brief, so these were decided here. The owner may want them otherwis
    gauge only for a better one that has been steady.
 6. Rebuilding only the affected blocks gives the same series as rebuilding everything.
 7. A command happens completely or not at all, even if the power fails or another is running.
+
+## Other rules that a user would notice
+- Repeating a command records nothing new. The same bytes from the same gauge and medium are one
+  delivery, whatever the file is called.
+- Of two offsets that begin at the same time, the one recorded later applies. Before a gauge's first
+  offset, nothing is added.
+- Stuck values and spikes are found in the heights as they were sent, whatever the notes and offsets.
+- A reading with fewer than two neighbors is never a spike. Later readings can change the verdict on
+  earlier ones, as when a run grows long enough to be stuck.
+- A gap doesn't change the gauge in use, but every gauge has to become steady again after it.
+- A height or an offset is within 1,000,000,000 mm of zero, a step divides a day evenly, and
+  `--stuck` is 2 to 100,000.
+- A change that needs a damaged sealed file is refused. Delivering a good copy mends the file. If
+  there's none, withdraw its entry, and `verify` goes on reporting the loss.
+- Nothing in sealed/ is ever removed, so a delivery that failed partway may leave a file that no
+  entry names.
+- A change waits for running queries to finish, and a query for a running change.
