@@ -2,7 +2,6 @@
 //
 // A block holds heights as they were sent. Offsets are added as it's read, so a new offset, which
 // may reach years ahead, rebuilds nothing.
-import arrays
 import ./journal { Note }
 import ./quality { Quality }
 import ./readings { Reading }
@@ -52,7 +51,7 @@ pub fn build(
   claim every sample in result.samples { not is_marked_bad(sample, notes) }
 
   period = times.whole_day(day)
-  tracks = arrays.map(ranks, gauge => candidates(station, period, gauge, sources, notes))
+  tracks = ranks.map(gauge => candidates(station, period, gauge, sources, notes))
   var selector = copy start, samples = List<Sample>()
   for at in 0..tracks[0].size {
     usable = [
@@ -60,8 +59,8 @@ pub fn build(
       usable_sample(tracks[1][at]),
       usable_sample(tracks[2][at]),
     ]
-    gauge = selector.choose(arrays.map(usable, it => it is not none), station.settle_readings)
-      else continue
+    is_usable = [usable[0] is not none, usable[1] is not none, usable[2] is not none]
+    gauge = selector.choose(is_usable, station.settle_readings) else continue
     samples.push(usable[gauge] else panic("a chosen gauge has a usable reading"))
   }
 

@@ -1,6 +1,5 @@
 // Chooses a gauge at each step, given which of them have a usable reading.
-import arrays
-import ./station { Gauge, SettleReadings, gauge_count, ranks }
+import ./station { Gauge, SettleReadings, gauge_count }
 
 // All that the choice remembers of the past, and so all that one block hands to the next.
 pub data Selector {
@@ -30,8 +29,10 @@ pub fn Selector.choose(edit self, usable: [Bool; gauge_count], settle: SettleRea
     if @streaks[gauge] == settle { result is some(chosen) and chosen <= gauge }
   }
 
-  @streaks =
-    arrays.map(ranks, gauge => if usable[gauge] { min(@streaks[gauge] + 1, settle) } else { 0 })
+  for gauge in 0..gauge_count {
+    @streaks[gauge] = if usable[gauge] { min(@streaks[gauge] + 1, settle) } else { 0 }
+  }
+
   var chosen = @steadiest()
   if not usable[chosen] { return none }
   if @in_use is some(was) and usable[was] and not (chosen < was and @streaks[chosen] == settle) {
