@@ -91,7 +91,8 @@ Proved, for every input:
 - Given which gauges are usable at a step, there's a gap only if none is. A working gauge is left
   only for a better, steady one, and a steady one is never passed over for a worse.
 - After a change, each block is listed with the entries and the start that its day now calls for.
-- New blocks are synced before the catalog is saved, and old ones are removed only after that.
+- A change saves the catalog only after its syncs have succeeded, and removes old blocks only after
+  that. That those syncs cover every new block is only tested.
 
 Only tested:
 
