@@ -34,11 +34,41 @@ pub fn Journal.new() -> Journal { Journal {} }
 
 pub data Recorded { number: Int, is_new: Bool }
 
+// The entry with this number counts, and does all that `entry` asks for. An offset that a later one
+// replaced doesn't.
+pub spec fn Journal.stands_for(self, number: Int, entry: Entry) -> Bool {
+  match entry {
+    :delivery(new) => @entries.get(number - 1) is some(:delivery(had))
+      and @is_in_force(number, :delivery(had))
+      and (had.gauge, had.medium, had.digest) == (new.gauge, new.medium, new.digest)
+    :offset(new) => @is_in_force(number, entry) and every other: Correction {
+      if @is_in_force(other.entry, :offset(other.offset)) and other.entry > number {
+        other.offset.gauge != new.gauge or other.offset.from != new.from
+      }
+    }
+    :note(_) => @is_in_force(number, entry)
+    :withdrawal(_) => @entries.get(number - 1) == entry
+  }
+}
+
 // An entry that would change nothing isn't added again, so a command can be repeated safely.
 pub fn Journal.record(edit self, entry: Entry) -> Recorded {
   claim if succeeds and result.is_new {
     @entries == old @entries + [entry] and result.number == @entries.size
   }
+
+  claim if fails or not result.is_new { @entries == old @entries }
+
+  // Nothing is dropped as a repeat unless it counts already, and no repeat is added.
+  claim if succeeds and not result.is_new { @stands_for(result.number, entry) }
+  claim if succeeds and result.is_new {
+    every number in 1..@entries.size { not (old self).stands_for(number, entry) }
+  }
+
+  // All that's refused is withdrawing something other than a delivery, an offset or a note.
+  claim fails
+    == (entry is :withdrawal(number)
+      and (old @entries).get(number - 1) is none | some(:withdrawal(_)))
 
   if entry is :withdrawal(number) and not @can_withdraw(number) { fail CannotWithdraw { number } }
   if @find_repeat(entry) is some(number) { return Recorded { number, is_new: false } }
@@ -51,14 +81,24 @@ fn Journal.can_withdraw(self, number: Int) -> Bool {
 }
 
 fn Journal.find_repeat(self, entry: Entry) -> Int? {
+  claim if result is some(number) { @stands_for(number, entry) }
+  claim if result is none {
+    every number in 1..=@entries.size { not @stands_for(number, entry) }
+  }
+
   match entry {
     :delivery(new) => for number, had in @deliveries() {
       if (had.gauge, had.medium, had.digest) == (new.gauge, new.medium, new.digest) {
         return number
       }
     }
-    :offset(new) => if @offsets().at(new.gauge, new.from) is some(had) and had.offset == new {
-      return had.entry
+    :offset(new) => {
+      recorded = @offsets()
+      prove every number in 1..=@entries.size {
+        @is_in_force(number, entry) == recorded.all.has(Correction { entry: number, offset: new })
+      }
+
+      if recorded.at(new.gauge, new.from) is some(had) and had.offset == new { return had.entry }
     }
     :note(new) => for number, had in @notes() {
       if had == new { return number }
