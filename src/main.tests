@@ -7,7 +7,7 @@ import server/scenarios {
   write_file,
 }
 import ./catalog
-import ./model { Event, Model, Rank, Rules, slot_text }
+import ./model { Event, File, Model, Rules, time_text }
 
 // The store reads hourly, and this crosses midnight.
 const radar = "time,height_mm\n2027-01-01T22:00:00Z,100\n2027-01-01T23:00:00Z,110\n"
@@ -296,18 +296,15 @@ test "explain accounts for every copy of a reading" with scenarios {
   })
 }
 
-// Heights are few, so that runs are common. They're also at, and just past, the spike threshold.
-fn random_event(edit rng: random.Rng, events: [Event]) -> Event {
-  gauge = rng.below(3)
-  from = rng.below(25) - 12
-  kind = rng.below(10)
-  if kind == 0 { return :corrected(gauge, from, rng.below(21) - 10) }
-  if kind <= 2 { return :marked(gauge, from, from + 1 + rng.below(4)) }
-  if kind == 3 and not events.is_empty() {
-    at = rng.below(events.size)
-    if events[at] is not :withdrew(_) { return :withdrew(at + 1) }
-  }
+// Returns the time of a slot, or a second before or after it.
+fn random_time(edit rng: random.Rng, slot: Int, step: Int) -> Int {
+  slot * step + [-1, 0, 0, 1][rng.below(4)]
+}
 
+const file_names: [Str; 3] = ["in.csv", "in, again.csv", "log"]
+
+// Heights are few, so that runs are common. They're also at, and just past, the spike threshold.
+fn random_file(edit rng: random.Rng, gauge: model.Rank, from: Int) -> File {
   var rows = List<(Int, Int)>()
   stride = [1, 1, 1, 2, 3][rng.below(5)]
   for slot in from..from + 1 + rng.below(16) by stride {
@@ -317,40 +314,99 @@ fn random_event(edit rng: random.Rng, events: [Event]) -> Event {
   }
 
   if rng.below(4) == 0 { rng.shuffle(edit rows) }
-  :delivered(gauge, rng.below(2) == 0, rows)
+  File { gauge, is_card: rng.below(2) == 0, name: file_names[rng.below(3)], rows }
 }
 
-fn perform(event: Event) -> Text {
+// Returns the same event again, or one that could be mistaken for it.
+fn random_echo(edit rng: random.Rng, event: Event) -> Event {
+  change = rng.below(2)
+  match event {
+    :delivered(file) =>
+      :delivered(File { ..file, is_card: rng.below(2) == 0, name: file_names[rng.below(3)] })
+    :corrected(gauge, from, mm) => :corrected(gauge, from, mm + change)
+    :marked(gauge, from, until) => :marked(gauge, from, until + change)
+    :withdrew(_) => event
+  }
+}
+
+fn random_event(edit rng: random.Rng, events: [Event], step: Int) -> Event {
+  gauge = rng.below(3)
+  slot = rng.below(25) - 12
+  from = random_time(edit rng, slot, step)
+  kind = rng.below(11)
+  if kind == 0 { return :corrected(gauge, from, rng.below(21) - 10) }
+  if kind <= 2 {
+    return :marked(gauge, from, random_time(edit rng, slot + [1, 2, 3, 4, 11][rng.below(5)], step))
+  }
+
+  if kind <= 4 and not events.is_empty() {
+    at = rng.below(events.size)
+    if kind == 4 { return random_echo(edit rng, events[at]) }
+    if events[at] is not :withdrew(_) { return :withdrew(at + 1) }
+  }
+
+  :delivered(random_file(edit rng, gauge, slot))
+}
+
+fn contents_of(file: File, expected: Model) -> Text {
+  file.rows.map(((slot, height)) => "{expected.slot_text(slot)},{height}\n").join("")
+}
+
+fn perform(event: Event, expected: Model) -> Text {
   output(match event {
-    :delivered(gauge, is_card, rows) => {
-      write_file("in.csv", rows.map(((slot, height)) => "{slot_text(slot)},{height}\n").join(""))
-      "deliver {model.names[gauge]} {if is_card { "card" } else { "radio" }} in.csv"
+    :delivered(file) => {
+      write_file("in/{file.name}", contents_of(file, expected))
+      medium = if file.is_card { "card" } else { "radio" }
+      "deliver {model.names[file.gauge]} {medium} 'in/{file.name}'"
     }
-    :corrected(gauge, from, mm) => "offset {model.names[gauge]} {mm} --from {slot_text(from)}"
+    :corrected(gauge, from, mm) => "offset {model.names[gauge]} {mm} --from {time_text(from)}"
     :marked(gauge, from, until) =>
-      "mark {model.names[gauge]} --from {slot_text(from)} --until {slot_text(until)} --why x"
+      "mark {model.names[gauge]} --from {time_text(from)} --until {time_text(until)} --why x"
     :withdrew(number) => "withdraw {number}"
   })
 }
 
-test "after each change, the series is the model's, and a full rebuild's" (seed: u32)
+fn check_random_reports(edit rng: random.Rng, expected: Model) {
+  step = expected.rules.step
+  first = rng.below(30) - 14
+  from = random_time(edit rng, first, step)
+  until = random_time(edit rng, first + 1 + rng.below(30), step)
+  range = "--from {time_text(from)} --until {time_text(until)}"
+  expect output("query {range}") == columns + expected.query(from, until)
+  expect output("sources {range}") == "first,last,steps,gauge\n" + expected.sources(from, until)
+
+  slot = rng.below(30) - 12
+  expect output("explain {expected.slot_text(slot)}")
+    == "gauge,file,delivery,line,reading_mm,status\n" + expected.explain(slot)
+}
+
+// With a long step, nearly every change is close to a midnight, and a margin covers several days.
+test "after each change, every report is the model's, and the series a full rebuild's" (seed: u32)
     with scenarios {
   set_time_limit(120s)
   var rng = random.new(seed)
-  rules = Rules { stuck: 2 + rng.below(3), spike: 100, settle: 1 + rng.below(6) }
+  step = [86_400, 43_200, 28_800, 21_600, 21_600, 9600, 3600, 675][rng.below(8)]
+  rules = Rules { step, stuck: 2 + rng.below(4), spike: 100, settle: 1 + rng.below(6) }
   var expected = Model { rules }
   scenarios.run(main, autostart: false, () => {
     _ = output(
-      "init a b c --step {model.step_seconds} --stuck {rules.stuck} "
+      "init a b c --step {step} --stuck {rules.stuck} "
         + "--spike {rules.spike} --settle {rules.settle}"
     )
-    for _ in 0..16 {
-      event = random_event(edit rng, expected.events)
-      if perform(event).starts_with("recorded") { expected.events.push(event) }
-      expect output("query") == columns + expected.rows()
+    for _ in 0..18 {
+      event = random_event(edit rng, expected.events, step)
+      expect perform(event, expected).cut(';').0 == expected.record(event)
+      expect output("query") == columns + expected.query()
+      check_random_reports(edit rng, expected)
     }
 
     expect output("verify") == all_is_well
+    for event in expected.events {
+      if event is :delivered(file) {
+        contents = contents_of(file, expected)
+        expect read_file("s/{sealed(contents)}") == contents
+      }
+    }
   })
 }
 

@@ -2,30 +2,34 @@
 // has happened, and calls nothing of the program's.
 import time
 
-// Four steps a day, around the start of 1970, so that nearly every change is close to a midnight.
-pub const step_seconds = 6 * 3600
+// A slot is a number of steps from the start of 1970, and every reading is in one of these.
 const first_slot = -12
 const end_slot = 28
 pub const names: [Str; 3] = ["a", "b", "c"]
 
 pub type Rank = Int where 0 <= it <= 2
 
-pub data Rules { stuck: Int, spike: Int, settle: Int }
+pub data Rules { step: Int, stuck: Int, spike: Int, settle: Int }
 
+// Each row is a slot and a height.
+pub data File { gauge: Rank, is_card: Bool, name: Text, rows: List<(Int, Int)> }
+
+// These times are in seconds, and needn't fall on a step.
 pub type Event =
-  // Each row is a slot and a height.
-  | delivered(gauge: Rank, is_card: Bool, rows: List<(Int, Int)>)
+  | delivered(File)
   | corrected(gauge: Rank, from: Int, mm: Int)
   | marked(gauge: Rank, from: Int, until: Int)
   | withdrew(Int)
 
 pub data Model { rules: Rules, events: List<Event> = [] }
 
-data Found { number: Int, line: Int, height: Int }
+data Found { name: Text, number: Int, line: Int, height: Int }
 
-pub fn slot_text(slot: Int) -> Text {
-  time.format(Moment.from_seconds(slot * step_seconds)).replace(".000", "")
+pub fn time_text(second: Int) -> Text {
+  time.format(Moment.from_seconds(second)).replace(".000", "")
 }
+
+pub fn Model.slot_text(self, slot: Int) -> Text { time_text(slot * @rules.step) }
 
 fn Model.live(self) -> List<(Int, Event)> {
   List
@@ -33,16 +37,55 @@ fn Model.live(self) -> List<(Int, Event)> {
     .filter(((number, _)) => not @events.has(:withdrew(number)))
 }
 
+// Returns what the command has to say first.
+pub fn Model.record(edit self, event: Event) -> Text {
+  if @find_repeat(event) is some(number) { return "already recorded as entry {number}" }
+  @events.push(event)
+  "recorded as entry {@events.size}"
+}
+
+fn Model.find_repeat(self, event: Event) -> Int? {
+  for _, (number, had) in reverse @live() {
+    if had == event { return number }
+    if event is :delivered(new)
+        and had is :delivered(file)
+        and File { ..file, name: new.name } == new {
+      return number
+    }
+
+    if event is :corrected(gauge, from, _) and had is :corrected(which, since, _) {
+      if (which, since) == (gauge, from) { return none }
+    }
+  }
+
+  none
+}
+
+// Every copy of a gauge's reading, with the one that counts last.
+fn Model.copies(self, gauge: Int, slot: Int) -> List<Found> {
+  var found = List<Found>()
+  live = @live()
+  for wants_card in [false, true] {
+    for (number, event) in live {
+      if event is :delivered(file) and file.gauge == gauge and file.is_card == wants_card {
+        for at, (row_slot, height) in file.rows {
+          if row_slot == slot {
+            found.push(Found { name: file.name, number, line: at + 1, height })
+          }
+        }
+      }
+    }
+  }
+
+  found
+}
+
 // The copy that counts for each gauge and slot.
 fn Model.merged(self) -> Map<(Int, Int), Found> {
   var found = Map<(Int, Int), Found>()
-  for wants_card in [false, true] {
-    for (number, event) in @live() {
-      if event is :delivered(gauge, is_card, rows) and is_card == wants_card {
-        for at, (slot, height) in rows {
-          found[(gauge, slot)] = Found { number, line: at + 1, height }
-        }
-      }
+  for gauge in 0..3 {
+    for slot in first_slot..end_slot {
+      if @copies(gauge, slot).last() is some(last) { found[(gauge, slot)] = last }
     }
   }
 
@@ -61,8 +104,8 @@ fn run_from(merged: Map<(Int, Int), Found>, gauge: Int, slot: Int, direction: In
   0
 }
 
-fn Model.is_usable(self, merged: Map<(Int, Int), Found>, gauge: Int, slot: Int) -> Bool {
-  height = merged.get((gauge, slot))?.height else return false
+fn Model.status(self, merged: Map<(Int, Int), Found>, gauge: Int, slot: Int) -> Text {
+  height = merged.get((gauge, slot))?.height else return "missing"
   is_stuck =
     run_from(merged, gauge, slot, -1) + 1 + run_from(merged, gauge, slot, 1) >= @rules.stuck
   near = [-3, -2, -1, 1, 2, 3].filter_map(distance => merged.get((gauge, slot + distance))?.height)
@@ -70,32 +113,40 @@ fn Model.is_usable(self, merged: Map<(Int, Int), Found>, gauge: Int, slot: Int) 
   is_spike = near.count(it => it < height - @rules.spike) >= most
     or near.count(it => it > height + @rules.spike) >= most
   is_marked = @live().any(((_, event)) => {
-    event is :marked(which, from, until) and which == gauge and from <= slot < until
+    event is :marked(which, from, until) and which == gauge and from <= slot * @rules.step < until
   })
 
-  not (is_stuck or is_spike or is_marked)
+  if is_marked {
+    "marked bad"
+  } else if is_stuck {
+    "stuck"
+  } else if is_spike {
+    "spike"
+  } else {
+    "usable"
+  }
 }
 
 // Returns the offset and its entry.
 fn Model.offset(self, gauge: Int, slot: Int) -> (Int, Text) {
-  for earlier in reverse first_slot..slot + 1 {
-    for _, (number, event) in reverse @live() {
-      if event is :corrected(which, from, mm) and which == gauge and from == earlier {
-        return (mm, "{number}")
-      }
+  var found: (Int, Text) = (0, ""), since = Int.min_value()
+  for (number, event) in @live() {
+    if event is :corrected(which, from, mm)
+        and which == gauge
+        and since <= from <= slot * @rules.step {
+      (found, since) = ((mm, "{number}"), from)
     }
   }
 
-  (0, "")
+  found
 }
 
-// Returns the rows of a query, given that every file was delivered as in.csv.
-pub fn Model.rows(self) -> Text {
-  merged = @merged()
-  var rows = "", in_use: Int? = none, streaks = [0, 0, 0]
+// The gauge that's chosen for each slot that isn't a gap, from one time until another.
+fn Model.choices(self, merged: Map<(Int, Int), Found>, from: Int, until: Int) -> Map<Int, Int> {
+  var chosen = Map<Int, Int>(), in_use: Int? = none, streaks = [0, 0, 0]
   for slot in first_slot..end_slot {
     for gauge in 0..3 {
-      streaks[gauge] = if @is_usable(merged, gauge, slot) { streaks[gauge] + 1 } else { 0 }
+      streaks[gauge] = if @status(merged, gauge, slot) == "usable" { streaks[gauge] + 1 } else { 0 }
     }
 
     if streaks == [0, 0, 0] { continue }
@@ -107,10 +158,56 @@ pub fn Model.rows(self) -> Text {
     }
 
     in_use = gauge
-    Found { number, line, height } = merged[(gauge, slot)]
+    if from <= slot * @rules.step < until { chosen[slot] = gauge }
+  }
+
+  chosen
+}
+
+fn Found.cells(self) -> Text {
+  name = if @name.contains(",") { "\"{@name}\"" } else { @name }
+  "{name},{@number},{@line},{@height}"
+}
+
+// The rest return what each command prints below its header.
+
+pub fn Model.query(self, from: Int = Int.min_value(), until: Int = Int.max_value()) -> Text {
+  merged = @merged()
+  var rows = ""
+  for slot, gauge in @choices(merged, from, until) {
+    found = merged[(gauge, slot)]
     (mm, entry) = @offset(gauge, slot)
-    rows.add("{slot_text(slot)},{height + mm},{names[gauge]},in.csv,")
-    rows.add("{number},{line},{height},{mm},{entry}\n")
+    rows.add("{@slot_text(slot)},{found.height + mm},{names[gauge]},{found.cells()},{mm},{entry}\n")
+  }
+
+  rows
+}
+
+pub fn Model.sources(self, from: Int, until: Int) -> Text {
+  chosen = @choices(@merged(), from, until)
+  var first = chosen.keys().min() else return ""
+  last = chosen.keys().max() else first
+  var rows = ""
+  for slot in first..=last {
+    if chosen.get(slot + 1) == chosen.get(slot) { continue }
+    gauge = if chosen.get(slot) is some(rank) { names[rank] } else { "" }
+    rows.add("{@slot_text(first)},{@slot_text(slot)},{slot - first + 1},{gauge}\n")
+    first = slot + 1
+  }
+
+  rows
+}
+
+pub fn Model.explain(self, slot: Int) -> Text {
+  merged = @merged()
+  chosen = @choices(merged, Int.min_value(), Int.max_value()).get(slot)
+  var rows = ""
+  for gauge in 0..3 {
+    verdict: Text = if chosen == gauge { "chosen" } else { @status(merged, gauge, slot) }
+    for found in @copies(gauge, slot) {
+      status = if found == merged[(gauge, slot)] { verdict } else { "superseded" }
+      rows.add("{names[gauge]},{found.cells()},{status}\n")
+    }
   }
 
   rows
