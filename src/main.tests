@@ -436,6 +436,21 @@ test "whatever fails, a command happens completely or not at all" with scenarios
   with_one_delivery(() => check_all_or_nothing(action.arguments, reads: whole_state))
 }
 
+// This is the command that makes the folders sealed/ and blocks/.
+test "whatever fails, the first delivery happens completely or not at all" with scenarios {
+  set_time_limit(120s)
+  with_store(() => check_all_or_nothing(Action.redeliver.arguments, reads: whole_state))
+}
+
+test "whatever fails, entries are withdrawn together or not at all" with scenarios {
+  set_time_limit(120s)
+  with_one_delivery(() => {
+    _ = output(mark_eleven)
+    _ = output("offset radar 5 --from 2027-01-01")
+    check_all_or_nothing("s withdraw 2 3", reads: whole_state)
+  })
+}
+
 test "whatever fails, init can be run again" with scenarios {
   scenarios.run(main, autostart: false, () => check_all_or_nothing("s init a b c", reads: [
     "s log",
