@@ -10,8 +10,47 @@ pub data Selector {
   streaks: [Size; gauge_count] = [0; gauge_count],
 }
 
+// The limit of a Size is only here to give every selector an answer.
+pub spec fn next_streak(streak: Size, is_usable: Bool, settle: SettleReadings) -> Size {
+  if is_usable { min(min(streak + 1, settle), Size.largest()) } else { 0 }
+}
+
+// The whole rule. The series stays with its gauge until that isn't usable, or a better one is
+// steady. Then it takes the best steady gauge, or else the one that has been usable for longest.
+pub spec fn Selector.after_step(
+  self,
+  usable: [Bool; gauge_count],
+  settle: SettleReadings,
+) -> Selector {
+  a = next_streak(@streaks[0], usable[0], settle)
+  b = next_streak(@streaks[1], usable[1], settle)
+  c = next_streak(@streaks[2], usable[2], settle)
+  steady: Gauge? = if a == settle {
+    0
+  } else if b == settle {
+    1
+  } else if c == settle {
+    2
+  } else {
+    none
+  }
+
+  longest: Gauge = if a >= max(b, c) { 0 } else if b >= c { 1 } else { 2 }
+  in_use: Gauge? = if not (usable[0] or usable[1] or usable[2]) {
+    @in_use
+  } else if @in_use is some(was) and usable[was] {
+    min(was, steady else was)
+  } else {
+    steady else longest
+  }
+
+  Selector { in_use, streaks: [a, b, c] }
+}
+
 // Returns the gauge whose reading is preferred at the next step, or none for a gap.
 pub fn Selector.choose(edit self, usable: [Bool; gauge_count], settle: SettleReadings) -> Gauge? {
+  claim self == (old self).after_step(usable, settle)
+
   // There's a gap exactly when no gauge is usable.
   claim if result is some(chosen) { usable[chosen] and @in_use == chosen }
   claim if result is none { not usable.has(true) and @in_use == old @in_use }
@@ -54,4 +93,8 @@ fn Selector.steadiest(self) -> Gauge {
 }
 
 // Returns the selector as it is after one or more steps with no usable reading.
-pub fn Selector.after_gap(self) -> Selector { Selector { in_use: @in_use } }
+pub fn Selector.after_gap(self) -> Selector {
+  claim every settle: SettleReadings { result == @after_step([false; gauge_count], settle) }
+
+  Selector { in_use: @in_use }
+}
