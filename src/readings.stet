@@ -21,10 +21,58 @@ pub data Parsed {
 const header = "time,height_mm"
 const byte_order_mark = "\u{feff}"
 
+// They fall on steps, and are in order of time, and then of line.
+pub spec fn are_in_order(readings: [Reading], step: Step) -> Bool {
+  (every reading in readings { reading.time % step == 0 }) and every i in 0..readings.size {
+    every j in i + 1..readings.size {
+      readings[i].time < readings[j].time
+        or (readings[i].time == readings[j].time and readings[i].line < readings[j].line)
+    }
+  }
+}
+
+pub spec fn are_within(readings: [Reading], spans: [Period]) -> Bool {
+  every reading in readings {
+    any span in spans { span.from <= reading.time < span.until }
+  }
+}
+
+pub spec fn lines_of(file: [u8]) -> List<[u8]> {
+  (file.strip_prefix(byte_order_mark) else file).parts('\n')
+}
+
+pub spec fn says(text: [u8], reading: Reading) -> Bool {
+  (time_text, some(height_text)) = text.cut(',') else return false
+  times.parse(time_text.trim()) == reading.time and height_text.trim().to_int() == reading.height
+}
+
+// The line that the reading names gives its time and height, and isn't a comment or the header.
+pub spec fn is_in_file(reading: Reading, file: [u8]) -> Bool {
+  untrimmed = lines_of(file).get(reading.line - 1) else return false
+  text = untrimmed.trim()
+  says(text, reading) and not text.starts_with("#") and text != header.bytes
+}
+
 // A sealed file is parsed again at each rebuild, so a change here changes what old files say.
 pub fn parse(file: [u8], step: Step) -> Parsed {
+  claim are_in_order(result.readings, step)
+  claim every reading: Reading {
+    result.readings.has(reading) == (is_in_file(reading, file) and reading.time % step == 0)
+  }
+
   var readings = List<Reading>(), damaged = List<DamagedLine>(), line = 0
   for untrimmed in (file.strip_prefix(byte_order_mark) else file).split('\n') {
+    invariant 0 <= line <= lines_of(file).size and _rest.remaining() == lines_of(file)[line..]
+    invariant every reading: Reading {
+      readings.has(reading)
+        == (reading.line <= line and is_in_file(reading, file) and reading.time % step == 0)
+    }
+
+    invariant every reading in readings { reading.time % step == 0 and reading.line <= line }
+    invariant every i in 0..readings.size {
+      every j in i + 1..readings.size { readings[i].line < readings[j].line }
+    }
+
     line += 1
     text = untrimmed.trim()
     if text.is_empty() or text.starts_with("#") or text == header.bytes { continue }
@@ -42,6 +90,11 @@ pub fn parse(file: [u8], step: Step) -> Parsed {
 
 // Returns none if the height is blank, which is how a logger says that it took no reading.
 fn parse_line(text: [u8], line: Int, step: Step) -> Reading? {
+  claim every reading: Reading {
+    (succeeds and result == reading)
+      == (says(text, reading) and reading.time % step == 0 and reading.line == line)
+  }
+
   (time_text, some(height_text)) = text.cut(',') else fail Flaw.no_comma
   time = times.parse(time_text.trim()) else fail Flaw.bad_time
   if time % step != 0 { fail Flaw.off_step }
@@ -53,8 +106,16 @@ fn parse_line(text: [u8], line: Int, step: Step) -> Reading? {
 // Returns periods that hold all of these readings, which are in order of time. A silence of more
 // than a day begins a new period, so each day that a period touches has a reading.
 pub fn spans(readings: [Reading]) -> List<Period> {
+  proved require every i in 1..readings.size { readings[i - 1].time <= readings[i].time }
+  claim are_within(readings, result)
+
   var found = List<Period>()
-  for reading in readings {
+  for at, reading in readings {
+    invariant are_within(readings[..at], found)
+    invariant if found.last() is some(span) {
+      at > 0 and span.from < span.until and span.until == readings[at - 1].time + 1
+    }
+
     if edit found.last() is some(span) and reading.time < span.until + times.day_seconds {
       span.until = reading.time + 1
     } else {
