@@ -130,16 +130,28 @@ pub spec fn Journal.is_in_force(self, number: Int, entry: Entry) -> Bool {
   @entries.get(number - 1) == entry and not @entries.has(:withdrawal(number))
 }
 
+pub spec fn Journal.delivery_in_force(self, number: Int) -> Delivery? {
+  some(:delivery(found)) = @entries.get(number - 1) else return none
+  if @entries.has(:withdrawal(number)) { none } else { found }
+}
+
+pub spec fn Journal.note_in_force(self, number: Int) -> Note? {
+  some(:note(found)) = @entries.get(number - 1) else return none
+  if @entries.has(:withdrawal(number)) { none } else { found }
+}
+
 // The entries that haven't been withdrawn, by their numbers.
 
 pub fn Journal.deliveries(self) -> Map<Int, Delivery> {
-  claim every number: Int, delivery: Delivery {
-    (result.get(number) == delivery) == @is_in_force(number, :delivery(delivery))
-  }
+  claim every number: Int { result.get(number) == @delivery_in_force(number) }
 
   withdrawn = @withdrawn()
   var found = Map<Int, Delivery>()
   for index, entry in @entries {
+    invariant every number: Int {
+      found.get(number) == if number <= index { @delivery_in_force(number) } else { none }
+    }
+
     if entry is :delivery(delivery) and not withdrawn.has(index + 1) { found[index + 1] = delivery }
   }
 
@@ -147,13 +159,15 @@ pub fn Journal.deliveries(self) -> Map<Int, Delivery> {
 }
 
 pub fn Journal.notes(self) -> Map<Int, Note> {
-  claim every number: Int, note: Note {
-    (result.get(number) == note) == @is_in_force(number, :note(note))
-  }
+  claim every number: Int { result.get(number) == @note_in_force(number) }
 
   withdrawn = @withdrawn()
   var found = Map<Int, Note>()
   for index, entry in @entries {
+    invariant every number: Int {
+      found.get(number) == if number <= index { @note_in_force(number) } else { none }
+    }
+
     if entry is :note(note) and not withdrawn.has(index + 1) { found[index + 1] = note }
   }
 

@@ -3,7 +3,8 @@
 // Journal entries never change, so a block is up to date as long as it has the same recipe, and the
 // day before hands it the same selector. Nothing has to track which command spoiled which block.
 import ./blocks
-import ./journal { Journal }
+import ./journal { Delivery, Journal }
+import ./quality
 import ./station { Station }
 import ./times { Day, Period }
 
@@ -14,33 +15,226 @@ pub data Recipe {
   notes: List<Int> = [],
 }
 
+pub spec fn touches(from: Int, until: Int, day: Int) -> Bool {
+  from < (day + 1) * times.day_seconds and day * times.day_seconds < until
+}
+
+// The delivery is in force, and one of its spans touches the day, or comes within `margin` seconds.
+pub spec fn delivery_reaches(journal: Journal, number: Int, day: Int, margin: Int) -> Bool {
+  journal.delivery_in_force(number) is some(delivery)
+    and any span in delivery.spans { touches(span.from - margin, span.until + margin, day) }
+}
+
+pub spec fn note_reaches(journal: Journal, number: Int, day: Int) -> Bool {
+  journal.note_in_force(number) is some(note) and touches(note.period.from, note.period.until, day)
+}
+
+spec fn is_card(journal: Journal, number: Int) -> Bool {
+  journal.delivery_in_force(number) is some(delivery) and delivery.medium is :card
+}
+
+// A card beats the radio, and between two of a kind the later delivery wins.
+pub spec fn beats(journal: Journal, winner: Int, loser: Int) -> Bool {
+  if is_card(journal, winner) == is_card(journal, loser) {
+    winner > loser
+  } else {
+    is_card(journal, winner)
+  }
+}
+
+pub spec fn are_ranked(journal: Journal, numbers: [Int]) -> Bool {
+  every i in 0..numbers.size {
+    every j in i + 1..numbers.size { beats(journal, numbers[j], numbers[i]) }
+  }
+}
+
+spec fn are_by_day(in_order: [Recipe]) -> Bool {
+  every i in 0..in_order.size {
+    every j in i + 1..in_order.size { in_order[i].day < in_order[j].day }
+  }
+}
+
+// Each day that a delivery in force touches has one recipe. That lists every delivery and note in
+// force that reaches the day, and nothing else.
+pub spec fn is_plan(found: [Recipe], station: Station, journal: Journal) -> Bool {
+  margin = quality.margin(station) * station.step
+  are_by_day(found)
+    and (every day: Day, number: Int {
+      if delivery_reaches(journal, number, day, 0) {
+        any recipe in found { recipe.day == day }
+      }
+    })
+    and every recipe in found {
+      are_ranked(journal, recipe.deliveries) and every number: Int {
+        recipe.deliveries.has(number) == delivery_reaches(journal, number, recipe.day, margin)
+          and recipe.notes.has(number) == note_reaches(journal, number, recipe.day)
+      }
+    }
+}
+
 // Returns a recipe for each day that has a reading, in order.
 pub fn recipes(station: Station, journal: Journal) -> List<Recipe> {
+  claim is_plan(result, station, journal)
+
   deliveries = journal.deliveries()
-  var days = Set<Day>()
-  for _, delivery in deliveries {
-    for span in delivery.spans {
-      for day in times.day_of(span.from)..=times.day_of(span.until - 1) { days.add(day) }
-    }
+  var found = days_touched(deliveries).map(day => Recipe { day })
+  spec days = found.map(it => it.day)
+  spec margin = quality.margin(station) * station.step
+  ranked = deliveries.keys().sorted_by(number => (Int(deliveries[number].medium), number))
+  prove are_ranked(journal, ranked)
+  prove every number: Int {
+    ranked.has(number) == (journal.delivery_in_force(number) is not none)
   }
 
-  var found = days.keys().sorted().map(day => Recipe { day })
-  for number in deliveries.keys().sorted_by(number => (Int(deliveries[number].medium), number)) {
-    for span in deliveries[number].spans {
-      (first, end) = positions_touching(found, blocks.with_margin(span, station))
-      for at in first..end { found[at].deliveries.push_unique(number) }
+  for done, number in ranked {
+    invariant found.size == days.size and are_by_day(found)
+    invariant every at, recipe in found { recipe.day == days[at] and recipe.notes == [] }
+    invariant every recipe in found { are_ranked(journal, recipe.deliveries) }
+    invariant every recipe in found {
+      every it: Int {
+        recipe.deliveries.has(it)
+          == (ranked[..done].has(it) and delivery_reaches(journal, it, recipe.day, margin))
+      }
     }
+
+    add_delivery(edit found, number, deliveries[number].spans, station)
   }
 
-  for number, note in journal.notes() {
-    (first, end) = positions_touching(found, note.period)
-    for at in first..end { found[at].notes.push(number) }
+  spec before = found
+  notes = journal.notes()
+  for number, note in notes {
+    invariant found.size == days.size and are_by_day(found)
+    invariant every at, recipe in found {
+      recipe.day == days[at] and recipe.deliveries == before[at].deliveries
+    }
+
+    invariant every recipe in found {
+      every it: Int {
+        recipe.notes.has(it) == (not _rest.has(it) and note_reaches(journal, it, recipe.day))
+      }
+    }
+
+    add_note(edit found, number, note.period)
   }
 
   found
 }
 
+fn days_touched(deliveries: Map<Int, Delivery>) -> List<Day> {
+  claim every i in 0..result.size {
+    every j in i + 1..result.size { result[i] < result[j] }
+  }
+
+  claim every _, delivery in deliveries {
+    every span in delivery.spans {
+      every day: Day {
+        if touches(span.from, span.until, day) { result.has(day) }
+      }
+    }
+  }
+
+  var days = Set<Day>()
+  for _, delivery in deliveries {
+    invariant every number, done in deliveries {
+      if not _rest.has(number) { has_days(days, done.spans) }
+    }
+
+    add_days(edit days, delivery.spans)
+  }
+
+  days.keys().sorted()
+}
+
+spec fn has_days(days: Set<Day>, spans: [Period]) -> Bool {
+  every span in spans {
+    every day: Day {
+      if touches(span.from, span.until, day) { days.has(day) }
+    }
+  }
+}
+
+fn add_days(edit days: Set<Day>, spans: [Period]) {
+  claim has_days(days, spans)
+  claim every day: Day {
+    if (old days).has(day) { days.has(day) }
+  }
+
+  for done, span in spans {
+    invariant has_days(days, spans[..done])
+    invariant every day: Day {
+      if (old days).has(day) { days.has(day) }
+    }
+
+    first = times.day_of(span.from)
+    for day in first..times.day_of(span.until - 1) + 1 {
+      invariant has_days(days, spans[..done])
+      invariant every it: Day {
+        if (old days).has(it) or first <= it < day { days.has(it) }
+      }
+
+      days.add(day)
+    }
+  }
+}
+
+fn add_delivery(edit found: List<Recipe>, number: Int, spans: [Period], station: Station) {
+  spec margin = quality.margin(station) * station.step
+  proved require are_by_day(found), every recipe in found { not recipe.deliveries.has(number) }
+  claim found.size == (old found).size
+  claim every at, was in old found {
+    found[at].day == was.day
+      and found[at].notes == was.notes
+      and found[at].deliveries
+        == if any span in spans { touches(span.from - margin, span.until + margin, was.day) } {
+          was.deliveries + [number]
+        } else {
+          was.deliveries
+        }
+  }
+
+  for done, span in spans {
+    invariant found.size == (old found).size
+    invariant every at, was in old found {
+      found[at].day == was.day
+        and found[at].notes == was.notes
+        and found[at].deliveries
+          == if any it in spans[..done] { touches(it.from - margin, it.until + margin, was.day) } {
+            was.deliveries + [number]
+          } else {
+            was.deliveries
+          }
+    }
+
+    (first, end) = positions_touching(found, blocks.with_margin(span, station))
+    for at in first..end { found[at].deliveries.push_unique(number) }
+  }
+}
+
+fn add_note(edit found: List<Recipe>, number: Int, period: Period) {
+  proved require are_by_day(found)
+  claim found.size == (old found).size
+  claim every at, was in old found {
+    found[at].day == was.day
+      and found[at].deliveries == was.deliveries
+      and found[at].notes
+        == if touches(period.from, period.until, was.day) {
+          was.notes + [number]
+        } else {
+          was.notes
+        }
+  }
+
+  (first, end) = positions_touching(found, period)
+  for at in first..end { found[at].notes.push(number) }
+}
+
 fn positions_touching(in_order: [Recipe], period: Period) -> (Int, Int) {
+  proved require are_by_day(in_order)
+  claim 0 <= result.0 and result.1 <= in_order.size
+  claim every at, recipe in in_order {
+    (result.0 <= at < result.1) == touches(period.from, period.until, recipe.day)
+  }
+
   first = in_order.partition_point(recipe => times.whole_day(recipe.day).until <= period.from)
   end = in_order.partition_point(recipe => times.whole_day(recipe.day).from < period.until)
   (first, end)
