@@ -5,9 +5,12 @@
 import ./journal { Note }
 import ./quality { Quality }
 import ./readings { Reading }
+import ./rules { Evidence }
 import ./selection { Selector }
 import ./station { Gauge, Station, Step, ranks }
 import ./times { Day, Period }
+
+part proofs/blocks
 
 // A delivery's readings, in order of time.
 pub data Source { delivery: Int, gauge: Gauge, readings: List<Reading> }
@@ -18,6 +21,12 @@ pub data Sample { delivery: Int, gauge: Gauge, reading: Reading }
 pub data Candidate { sample: Sample, quality: Quality, is_marked: Bool }
 
 pub data Block { samples: List<Sample>, end: Selector }
+
+pub fn read_source(delivery: Int, gauge: Gauge, file: [u8], step: Step) -> Frozen<Source> {
+  claim readings.are_in_order(result.readings, step)
+
+  Frozen.of(Source { delivery, gauge, readings: readings.parse(file, step).readings })
+}
 
 pub spec fn was_delivered(sample: Sample, sources: [Frozen<Source>]) -> Bool {
   any source in sources {
@@ -47,18 +56,38 @@ pub fn build(
   sources: [Frozen<Source>],
   notes: [Note],
 ) -> Block {
+  spec evidence = Evidence { station, sources, notes }
+  spec from = rules.first_slot(day, station.step)
+  spec until = rules.first_slot(day + 1, station.step)
+  proved require rules.are_on_steps(sources, station.step)
+  claim result.samples == evidence.series(start, from, until)
+  claim result.end == evidence.selector(start, from, until)
   claim every sample in result.samples { was_delivered(sample, sources) }
   claim every sample in result.samples { not is_marked_bad(sample, notes) }
 
   period = times.whole_day(day)
+  proof whole_steps(from, station.step)
+  proof whole_steps(until, station.step)
   tracks = ranks.map(gauge => candidates(station, period, gauge, sources, notes))
   var selector = copy start, samples = List<Sample>()
+  prove every track in tracks { track.size == until - from }
+  prove every gauge in 0..3 {
+    every at, place in tracks[gauge] { place == evidence.candidate(gauge, from + at) }
+  }
+
   for at in 0..tracks[0].size {
+    invariant selector == evidence.selector(start, from, from + at)
+    invariant samples == evidence.series(start, from, from + at)
+    invariant every sample in samples {
+      was_delivered(sample, sources) and not is_marked_bad(sample, notes)
+    }
+
     usable = [
       usable_sample(tracks[0][at]),
       usable_sample(tracks[1][at]),
       usable_sample(tracks[2][at]),
     ]
+    prove every gauge in 0..3 { usable[gauge] == evidence.usable(gauge, from + at) }
     is_usable = [usable[0] is not none, usable[1] is not none, usable[2] is not none]
     gauge = selector.choose(is_usable, station.settle_readings) else continue
     samples.push(usable[gauge] else panic("a chosen gauge has a usable reading"))
@@ -80,17 +109,36 @@ pub fn candidates(
   sources: [Frozen<Source>],
   notes: [Note],
 ) -> List<Candidate?> {
+  spec evidence = Evidence { station, sources, notes }
+  spec from = period.from / station.step
+  spec until = period.until / station.step
+  proved require rules.are_on_steps(sources, station.step), is_on_steps(period, station.step)
+  claim result.size == until - from
+  claim every at, place in result { place == evidence.candidate(gauge, from + at) }
   claim every place in result {
     if place is some(it) {
       was_delivered(it.sample, sources) and it.is_marked == is_marked_bad(it.sample, notes)
     }
   }
 
-  samples = lay_out(with_margin(period, station), station.step, gauge, sources)
-  qualities = quality.assess(samples.map(sample => sample?.reading.height), station)
   margin = quality.margin(station)
+  proof whole_steps(from - margin, station.step)
+  proof whole_steps(until + margin, station.step)
+  samples = lay_out(with_margin(period, station), station.step, gauge, sources)
+  heights = samples.map(sample => sample?.reading.height)
+  prove heights == evidence.heights(gauge, from - margin, until + margin)
+  qualities = quality.assess(heights, station)
   var found = List<Candidate?>()
   for at in margin..samples.size - margin {
+    invariant found.size == at - margin
+    invariant every i, place in found { place == evidence.candidate(gauge, from + i) }
+    invariant every place in found {
+      if place is some(it) {
+        was_delivered(it.sample, sources) and it.is_marked == is_marked_bad(it.sample, notes)
+      }
+    }
+
+    proof judged_in_window(evidence, gauge, from - margin, until + margin, at)
     found.push(samples[at].map(sample => {
       is_marked = notes.any(note => note.gauge == gauge and note.period.has(sample.reading.time))
       Candidate { sample, quality: qualities[at], is_marked }
@@ -100,28 +148,88 @@ pub fn candidates(
   found
 }
 
+pub spec fn is_on_steps(period: Period, step: Step) -> Bool {
+  period.from <= period.until and period.from % step == 0 and period.until % step == 0
+}
+
 // Merges a gauge's overlapping deliveries into one place for each step.
 fn lay_out(period: Period, step: Step, gauge: Gauge, sources: [Frozen<Source>]) -> List<Sample?> {
-  claim every place in result {
-    if place is some(sample) { sample.gauge == gauge and was_delivered(sample, sources) }
-  }
+  spec from = period.from / step
+  proved require rules.are_on_steps(sources, step), is_on_steps(period, step)
+  claim result.size == period.until / step - from
+  claim every at, place in result { place == rules.copy_at(sources, gauge, (from + at) * step) }
 
+  proof steps_between(period.from, period.until, step)
   var samples = List<Sample?>.filled((period.until - period.from) / step, none)
-  for source in sources {
-    if source.gauge != gauge { continue }
-    for reading in source.readings_in(period) {
-      samples[(reading.time - period.from) / step] = Sample {
-        delivery: source.delivery,
-        gauge,
-        reading,
-      }
+  for done, source in sources {
+    invariant samples.size == period.until / step - from
+    invariant every at, place in samples {
+      place == rules.copy_at(sources[..done], gauge, (from + at) * step)
     }
+
+    if source.gauge == gauge { overlay(edit samples, period, step, source) }
   }
 
   samples
 }
 
+fn overlay(edit samples: List<Sample?>, period: Period, step: Step, source: Source) {
+  spec from = period.from / step
+  proved require readings.are_in_order(source.readings, step), is_on_steps(period, step)
+  proved require samples.size == period.until / step - from
+  claim samples.size == (old samples).size
+  claim every at, place in samples {
+    place
+      == if rules.last_at(source.readings, (from + at) * step) is some(reading) {
+        Sample { delivery: source.delivery, gauge: source.gauge, reading }
+      } else {
+        (old samples)[at]
+      }
+  }
+
+  inside = source.readings_in(period)
+  for done, reading in inside {
+    invariant samples.size == (old samples).size
+    invariant every at, place in samples {
+      place
+        == if rules.last_at(inside[..done], (from + at) * step) is some(it) {
+          Sample { delivery: source.delivery, gauge: source.gauge, reading: it }
+        } else {
+          (old samples)[at]
+        }
+    }
+
+    prove every at in 0..samples.size {
+      (at == (reading.time - period.from) / step) == (reading.time == (from + at) * step)
+    } by {
+      place_of(period.from, reading.time, step, at)
+    }
+
+    samples[(reading.time - period.from) / step] = Sample {
+      delivery: source.delivery,
+      gauge: source.gauge,
+      reading,
+    }
+  }
+
+  prove every at in 0..samples.size {
+    rules.last_at(inside, (from + at) * step) == rules.last_at(source.readings, (from + at) * step)
+  } by {
+    slot_is_inside(period, step, from + at)
+    last_at_in_period(source.readings, period, (from + at) * step)
+  }
+}
+
 pub fn Source.readings_in(self, period: Period) -> [Reading] {
-  rest = @readings[@readings.partition_point(reading => reading.time < period.from)..]
-  rest[..rest.partition_point(reading => reading.time < period.until)]
+  proved require every i in 0..@readings.size {
+    every j in i..@readings.size { @readings[i].time <= @readings[j].time }
+  }
+
+  claim result == @readings.filter(it => period.from <= it.time < period.until)
+
+  first = @readings.partition_point(reading => reading.time < period.from)
+  rest = @readings[first..]
+  count = rest.partition_point(reading => reading.time < period.until)
+  proof filter_is_slice(@readings, period, first, first + count)
+  rest[..count]
 }

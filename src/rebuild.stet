@@ -2,6 +2,7 @@
 import ./blocks { Sample, Source }
 import ./journal { Digest, Journal }
 import ./plan { Recipe }
+import ./readings
 import ./selection { Selector }
 import ./station { Station }
 import ./times { Day }
@@ -15,13 +16,13 @@ fn start_after(earlier: [Built], day: Day) -> Selector {
   if last.recipe.day == day - 1 { last.end } else { last.end.after_gap() }
 }
 
-// Returns an index of the journal's blocks. `load` reads a delivery, given its number, and `keep`
-// stores a block that had to be built. To rebuild everything, pass no `old_index`.
+// Returns an index of the journal's blocks. `load` reads a delivery's file, given its number, and
+// `keep` stores a block that had to be built. To rebuild everything, pass no `old_index`.
 pub fn refresh<E>(
   station: Station,
   journal: Journal,
   old_index: [Built],
-  load: fn(Int) -> Source fails E,
+  load: fn(Int) -> List<u8> fails E,
   keep: fn(Day, List<Sample>) -> Digest fails E,
 ) -> List<Built> {
   // No block is left with a recipe or a start that's out of date.
@@ -37,6 +38,8 @@ pub fn refresh<E>(
   notes = journal.notes()
   var index = List<Built>(), loaded = Map<Int, Frozen<Source>>()
   for recipe in plan.recipes(station, journal) {
+    invariant every _, source in loaded { readings.are_in_order(source.readings, station.step) }
+
     start = start_after(index, recipe.day)
     if reusable.get(recipe.day) is some(had) and had.recipe == recipe and had.start == start {
       index.push(had)
@@ -47,7 +50,11 @@ pub fn refresh<E>(
     window = blocks.with_margin(times.whole_day(recipe.day), station)
     loaded.retain((_, source) => source.readings.last() is some(last) and last.time >= window.from)
     for number in recipe.deliveries {
-      if not loaded.has(number) { loaded[number] = Frozen.of(load(number)) }
+      invariant every _, source in loaded { readings.are_in_order(source.readings, station.step) }
+
+      if loaded.has(number) { continue }
+      gauge = journal.delivery(number).gauge
+      loaded[number] = blocks.read_source(number, gauge, load(number), station.step)
     }
 
     sources = recipe.deliveries.map(number => loaded[number])

@@ -14,18 +14,14 @@ const hourly = Station {
 }
 
 // A store in memory. Its methods return the days that they rebuilt.
-type Bench {
-  journal: Journal = Journal(),
-  sources: Map<Int, Source> = Map(),
-  index: List<Built> = [],
-}
+type Bench { journal: Journal = Journal(), files: Map<Int, Text> = Map(), index: List<Built> = [] }
 
 fn Bench.deliver(edit self, gauge: Gauge, hours: [Int]) -> List<Day> {
   found = hours.map(at => Reading { time: at * hour, height: at, line: 1 })
   digest = [u8(@journal.entries.size); 32]
   delivery = Delivery { gauge, medium: :radio, name: "", digest, spans: readings.spans(found) }
   number = @journal.record(:delivery(delivery)).number
-  @sources[number] = Source { delivery: number, gauge, readings: found }
+  @files[number] = found.map(it => "{times.format(it.time)},{it.height}\n").join("")
   @refresh()
 }
 
@@ -41,7 +37,7 @@ fn Bench.refresh(edit self) -> List<Day> {
     hourly,
     @journal,
     @index,
-    number => @sources[number],
+    number => copy @files[number].bytes,
     (day, _) => {
       rebuilt.push(day)
       [0; 32]

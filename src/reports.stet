@@ -56,8 +56,10 @@ pub fn sources(opened: Store, period: Period) -> Text {
   text
 }
 
-// Has a row for each copy of each gauge's reading. The time has to be on a step.
+// Has a row for each copy of each gauge's reading.
 pub fn explain(opened: Store, time: Second) -> Text {
+  proved require time % opened.catalog.station.step == 0
+
   Catalog { station, journal, .. } = opened.catalog
   period = Period { from: time, until: time + station.step }
   var chosen: Sample? = none

@@ -13,8 +13,8 @@ import sha256
 import ./blocks { Sample, Source }
 import ./catalog { Catalog }
 import ./journal { Digest, Entry, Journal, Recorded }
-import ./readings
 import ./rebuild { Built }
+import ./rules
 import ./station { Station }
 import ./times { Day, Period }
 
@@ -94,17 +94,20 @@ pub fn Store.seal(self, contents: [u8]) -> Digest {
 }
 
 // Reads a delivery's sealed file, after checking that it hasn't changed.
-fn Store.load_source(self, journal: Journal, number: Int) -> Source {
-  delivery = journal.delivery(number)
-  file = @read_sealed(delivery.digest) else fail Problem.damaged_delivery(number)
-  parsed = readings.parse(file, @catalog.station.step)
-  Source { delivery: number, gauge: delivery.gauge, readings: parsed.readings }
+fn Store.load_delivery(self, journal: Journal, number: Int) -> List<u8> {
+  @read_sealed(journal.delivery(number).digest) else fail Problem.damaged_delivery(number)
 }
 
 // Returns the deliveries that can affect a day's block.
 pub fn Store.sources_for(self, day: Day) -> List<Frozen<Source>> {
+  claim if succeeds { rules.are_on_steps(result, @catalog.station.step) }
+
   built = @catalog.index.first_where(it => it.recipe.day == day) else return []
-  built.recipe.deliveries.map(number => Frozen.of(@load_source(@catalog.journal, number)))
+  Catalog { station, journal, .. } = @catalog
+  built.recipe.deliveries.map(number => {
+    file = @load_delivery(journal, number)
+    blocks.read_source(number, journal.delivery(number).gauge, file, station.step)
+  })
 }
 
 fn Store.read_sealed(self, digest: Digest) -> List<u8>? {
@@ -178,7 +181,7 @@ pub fn Store.verify(self) -> List<Problem> {
     @catalog.station,
     journal,
     [],
-    number => @load_source(journal, number),
+    number => @load_delivery(journal, number),
     (_, samples) => sha256.sha256(bytes.encode(BlockFile { samples })),
   )
 
@@ -198,7 +201,7 @@ fn Store.commit(self, journal: Journal, reusable: [Built]) -> Int {
     @catalog.station,
     journal,
     reusable,
-    number => @load_source(journal, number),
+    number => @load_delivery(journal, number),
     (day, samples) => {
       built_count += 1
       file = bytes.encode(BlockFile { samples })

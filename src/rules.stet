@@ -1,0 +1,97 @@
+// What the preferred series has to be, said a step at a time, with no blocks or recipes. None of
+// this runs: claims compare the code with it. A slot is a number of steps from the start of 1970.
+import ./blocks { Candidate, Sample, Source }
+import ./journal { Note }
+import ./quality
+import ./readings
+import ./selection { Selector }
+import ./station { Gauge, Millimeters, Station, Step }
+import ./times
+
+// Where sources overlap, the later in the list wins.
+pub spec data Evidence { station: Station, sources: List<Frozen<Source>>, notes: List<Note> }
+
+pub spec fn are_on_steps(sources: [Frozen<Source>], step: Step) -> Bool {
+  every source in sources { readings.are_in_order(source.readings, step) }
+}
+
+pub spec fn first_slot(day: Int, step: Step) -> Int {
+  claim result * step == day * times.day_seconds
+
+  day * (times.day_seconds / step)
+}
+
+// Returns the copy that counts, which is the last in the last source that has one.
+pub spec fn copy_at(sources: [Frozen<Source>], gauge: Gauge, time: Int) -> Sample? {
+  claim if result is some(sample) {
+    sample.gauge == gauge and sample.reading.time == time and blocks.was_delivered(sample, sources)
+  }
+
+  last = sources.last() else return none
+  if last.gauge == gauge and last_at(last.readings, time) is some(reading) {
+    return Sample { delivery: last.delivery, gauge, reading }
+  }
+
+  copy_at(sources[..sources.size - 1], gauge, time)
+}
+
+pub spec fn last_at(found: [readings.Reading], time: Int) -> readings.Reading? {
+  claim if result is some(reading) { reading.time == time and found.has(reading) }
+  claim if result is none {
+    every reading in found { reading.time != time }
+  }
+
+  last = found.last() else return none
+  if last.time == time { last } else { last_at(found[..found.size - 1], time) }
+}
+
+pub spec fn Evidence.heights(self, gauge: Gauge, from: Int, until: Int) -> List<Millimeters?> {
+  range_list(from, until)
+    .map(slot => copy_at(@sources, gauge, slot * @station.step)?.reading.height)
+}
+
+// Looking further than the margin would give the same verdict, by quality.margin_is_enough.
+pub spec fn Evidence.candidate(self, gauge: Gauge, slot: Int) -> Candidate? {
+  sample = copy_at(@sources, gauge, slot * @station.step) else return none
+  margin = quality.margin(@station)
+  around = @heights(gauge, slot - margin, slot + margin + 1)
+  Candidate {
+    sample,
+    quality: quality.verdict(around, margin, @station),
+    is_marked: blocks.is_marked_bad(sample, @notes),
+  }
+}
+
+pub spec fn Evidence.usable(self, gauge: Gauge, slot: Int) -> Sample? {
+  opaque
+
+  found = @candidate(gauge, slot) else return none
+  if found.quality is :good and not found.is_marked { found.sample } else { none }
+}
+
+pub spec fn Evidence.is_usable(self, gauge: Gauge, slot: Int) -> Bool {
+  @usable(gauge, slot) is not none
+}
+
+// Returns the selector after the slots in from..until.
+pub spec fn Evidence.selector(self, start: Selector, from: Int, until: Int) -> Selector {
+  decreases until - from
+
+  if until <= from { return start }
+  slot = until - 1
+  usable = [@is_usable(0, slot), @is_usable(1, slot), @is_usable(2, slot)]
+  @selector(start, from, slot).after_step(usable, @station.settle_readings)
+}
+
+pub spec fn Evidence.preferred(self, start: Selector, from: Int, slot: Int) -> Sample? {
+  gauge = @selector(start, from, slot + 1).in_use else return none
+  @usable(gauge, slot)
+}
+
+pub spec fn Evidence.series(self, start: Selector, from: Int, until: Int) -> List<Sample> {
+  decreases until - from
+
+  if until <= from { return [] }
+  earlier = @series(start, from, until - 1)
+  if @preferred(start, from, until - 1) is some(sample) { earlier + [sample] } else { earlier }
+}
