@@ -8,6 +8,8 @@ import ./selection { Selector }
 import ./station { Gauge, Millimeters, Station, Step }
 import ./times
 
+part proofs/rules
+
 // Where sources overlap, the later in the list wins.
 pub spec data Evidence { station: Station, sources: List<Frozen<Source>>, notes: List<Note> }
 
@@ -94,4 +96,100 @@ pub spec fn Evidence.series(self, start: Selector, from: Int, until: Int) -> Lis
   if until <= from { return [] }
   earlier = @series(start, from, until - 1)
   if @preferred(start, from, until - 1) is some(sample) { earlier + [sample] } else { earlier }
+}
+
+// The rest is the harm that must never happen, in case the rules above have a slip of their own.
+
+// No height is from outside the period, and no time has two.
+pub proof fn heights_are_in_order(evidence: Evidence, start: Selector, from: Int, until: Int) {
+  spec series = evidence.series(start, from, until)
+  spec step = evidence.station.step
+
+  decreases until - from
+
+  claim every sample in series { from * step <= sample.reading.time < until * step }
+  claim every i in 0..series.size {
+    every j in i + 1..series.size { series[i].reading.time < series[j].reading.time }
+  }
+
+  if until > from {
+    heights_are_in_order(evidence, start, from, until - 1)
+    mul_monotonic(from, until - 1, step)
+    preferred_is_usable(evidence, start, from, until - 1)
+  }
+}
+
+// No height is made up, superseded, marked bad, stuck or a spike.
+pub proof fn heights_are_sound(evidence: Evidence, start: Selector, from: Int, until: Int) {
+  decreases until - from
+  claim every sample in evidence.series(start, from, until) { is_sound(sample, evidence) }
+
+  if until > from {
+    heights_are_sound(evidence, start, from, until - 1)
+    preferred_is_sound(evidence, start, from, until - 1)
+  }
+}
+
+pub spec fn is_sound(sample: Sample, evidence: Evidence) -> Bool {
+  station = evidence.station
+  slot = sample.reading.time / station.step
+  margin = quality.margin(station)
+  around = evidence.heights(sample.gauge, slot - margin, slot + margin + 1)
+  blocks.was_delivered(sample, evidence.sources)
+    and copy_at(evidence.sources, sample.gauge, sample.reading.time) == sample
+    and not blocks.is_marked_bad(sample, evidence.notes)
+    and quality.run_length(around, margin) < station.stuck_readings
+    and not quality.stands_out(around, margin, station.spike_mm)
+}
+
+// A time is a gap only if no gauge is usable then.
+pub proof fn no_needless_gap(
+  evidence: Evidence,
+  start: Selector,
+  from: Int,
+  until: Int,
+  slot: Int,
+  gauge: Gauge,
+) {
+  require from <= slot < until, evidence.is_usable(gauge, slot)
+  decreases until - from
+
+  claim any sample in evidence.series(start, from, until) {
+    sample.reading.time == slot * evidence.station.step
+  }
+
+  preferred_is_usable(evidence, start, from, slot)
+  if slot < until - 1 {
+    no_needless_gap(evidence, start, from, until - 1, slot, gauge)
+  }
+}
+
+// The gauge has been usable at this slot and just before it, for long enough to be steady.
+pub spec fn Evidence.is_steady(self, gauge: Gauge, from: Int, slot: Int) -> Bool {
+  first = slot + 1 - @station.settle_readings
+  from <= first and every it in first..slot + 1 { @is_usable(gauge, it) }
+}
+
+// The series never leaves a gauge that still works, except for a better one that's steady.
+pub proof fn no_flicker(evidence: Evidence, from: Int, slot: Int, earlier: Sample, later: Sample) {
+  require from < slot < from + Size.largest()
+  require evidence.preferred(Selector {}, from, slot - 1) == earlier
+  require evidence.preferred(Selector {}, from, slot) == later
+  require later.gauge != earlier.gauge, evidence.is_usable(earlier.gauge, slot)
+
+  claim later.gauge < earlier.gauge and evidence.is_steady(later.gauge, from, slot)
+
+  preferred_is_usable(evidence, Selector {}, from, slot - 1)
+  preferred_is_usable(evidence, Selector {}, from, slot)
+  streak_is_counted(evidence, later.gauge, from, slot + 1)
+}
+
+// A steady gauge is never passed over for a worse one.
+pub proof fn best_is_favored(evidence: Evidence, from: Int, slot: Int, gauge: Gauge) {
+  require slot < from + Size.largest(), evidence.is_steady(gauge, from, slot)
+
+  claim evidence.preferred(Selector {}, from, slot) is some(sample) and sample.gauge <= gauge
+
+  preferred_is_usable(evidence, Selector {}, from, slot)
+  streak_is_counted(evidence, gauge, from, slot + 1)
 }

@@ -1,6 +1,6 @@
 part of blocks
 
-proof fn whole_steps(slot: Int, step: Step) {
+pub proof fn whole_steps(slot: Int, step: Step) {
   claim (slot * step) % step == 0 and (slot * step) / step == slot
 }
 
