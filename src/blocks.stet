@@ -24,6 +24,8 @@ pub data Block { samples: List<Sample>, end: Selector }
 
 pub fn read_source(delivery: Int, gauge: Gauge, file: [u8], step: Step) -> Frozen<Source> {
   claim readings.are_in_order(result.readings, step)
+  claim result.delivery == delivery and result.gauge == gauge
+  claim readings.known(file, step) == result.readings
 
   Frozen.of(Source { delivery, gauge, readings: readings.parse(file, step).readings })
 }

@@ -88,6 +88,13 @@ pub fn parse(file: [u8], step: Step) -> Parsed {
   Parsed { readings, damaged }
 }
 
+// This is for claims. To a proof it's none if `parse` doesn't return, as when memory runs out.
+pub fn known(file: [u8], step: Step) -> List<Reading>? {
+  claim if result is some(found) { are_in_order(found, step) }
+
+  parse(file, step).readings
+}
+
 // Returns none if the height is blank, which is how a logger says that it took no reading.
 fn parse_line(text: [u8], line: Int, step: Step) -> Reading? {
   claim every reading: Reading {

@@ -38,10 +38,7 @@ fn Bench.refresh(edit self) -> List<Day> {
     @journal,
     @index,
     number => copy @files[number].bytes,
-    (day, _) => {
-      rebuilt.push(day)
-      [0; 32]
-    },
+    (day, _, _) => rebuilt.push(day),
   )
 
   rebuilt

@@ -92,6 +92,7 @@ pub spec fn Evidence.preferred(self, start: Selector, from: Int, slot: Int) -> S
 
 pub spec fn Evidence.series(self, start: Selector, from: Int, until: Int) -> List<Sample> {
   decreases until - from
+  claim result.size <= max(until - from, 0)
 
   if until <= from { return [] }
   earlier = @series(start, from, until - 1)

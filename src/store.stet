@@ -6,10 +6,10 @@
 //
 // A change writes its new files first, and then replaces the catalog, so a crash leaves the old
 // state or the new.
-import bytes { Bytes }
 import codec
 import io
 import sha256
+import ./block_file
 import ./blocks { Sample, Source }
 import ./catalog { Catalog }
 import ./journal { Digest, Entry, Journal, Recorded }
@@ -119,10 +119,6 @@ fn read_intact(path: Path, digest: Digest) -> List<u8>? {
   if sha256.sha256(file) == digest { file } else { none }
 }
 
-data BlockFile { samples: List<Sample> }
-
-BlockFile is Bytes { is_saved = true }
-
 // A new version of a block has a new name, so the old one is there until the catalog is replaced.
 fn block_name(day: Day, digest: Digest) -> Text { "{times.format_day(day)}.{codec.hex(digest)}" }
 
@@ -134,7 +130,7 @@ fn Store.load_block(self, built: Built) -> List<Sample> {
   day = built.recipe.day
   file =
     read_intact(@block_path(day, built.digest), built.digest) else fail Problem.damaged_block(day)
-  (bytes.try_decode<BlockFile>(file) else fail Problem.damaged_block(day)).samples
+  block_file.decode(file) else fail Problem.damaged_block(day)
 }
 
 // Passes on the preferred samples in a period, in order.
@@ -182,7 +178,7 @@ pub fn Store.verify(self) -> List<Problem> {
     journal,
     [],
     number => @load_delivery(journal, number),
-    (_, samples) => sha256.sha256(bytes.encode(BlockFile { samples })),
+    (_, _, _) => {},
   )
 
   if from_scratch == @catalog.index { [] } else { [:stale_index] }
@@ -202,10 +198,8 @@ fn Store.commit(self, journal: Journal, reusable: [Built]) -> Int {
     journal,
     reusable,
     number => @load_delivery(journal, number),
-    (day, samples) => {
+    (day, digest, file) => {
       built_count += 1
-      file = bytes.encode(BlockFile { samples })
-      digest = sha256.sha256(file)
       path = @block_path(day, digest)
       if committed.has(block_name(day, digest)) {
         // The block came out the same, and is in use, so a power cut mustn't tear it.
@@ -215,8 +209,6 @@ fn Store.commit(self, journal: Journal, reusable: [Built]) -> Int {
         io.save(path, file, durable: false)
         unsynced.push(path)
       }
-
-      digest
     },
   )
 
