@@ -54,20 +54,22 @@ spec fn are_by_day(in_order: [Recipe]) -> Bool {
   }
 }
 
-// Each day that a delivery in force touches has one recipe. That lists every delivery and note in
-// force that reaches the day, and nothing else.
-pub spec fn is_plan(found: [Recipe], station: Station, journal: Journal) -> Bool {
+// The recipe lists every delivery and note in force that reaches its day, and nothing else.
+pub spec fn is_complete(recipe: Recipe, station: Station, journal: Journal) -> Bool {
   margin = quality.margin(station) * station.step
+  are_ranked(journal, recipe.deliveries) and every number: Int {
+    recipe.deliveries.has(number) == delivery_reaches(journal, number, recipe.day, margin)
+      and recipe.notes.has(number) == note_reaches(journal, number, recipe.day)
+  }
+}
+
+// Each day that a delivery in force touches has one recipe, which is complete.
+pub spec fn is_plan(found: [Recipe], station: Station, journal: Journal) -> Bool {
   are_by_day(found)
-    and (every day: Day, number: Int {
+    and (every recipe in found { is_complete(recipe, station, journal) })
+    and every day: Day, number: Int {
       if delivery_reaches(journal, number, day, 0) {
         any recipe in found { recipe.day == day }
-      }
-    })
-    and every recipe in found {
-      are_ranked(journal, recipe.deliveries) and every number: Int {
-        recipe.deliveries.has(number) == delivery_reaches(journal, number, recipe.day, margin)
-          and recipe.notes.has(number) == note_reaches(journal, number, recipe.day)
       }
     }
 }

@@ -16,9 +16,9 @@ part proofs/rebuild
 pub data Built { recipe: Recipe, start: Selector, end: Selector, digest: Digest }
 
 // Returns the selector that a day starts with, given the blocks before it.
-fn start_after(earlier: [Built], day: Day) -> Selector {
+pub fn start_after(earlier: [Built], day: Int) -> Selector {
   last = earlier.last() else return Selector {}
-  if last.recipe.day == day - 1 { last.end } else { last.end.after_gap() }
+  if last.recipe.day + 1 == day { last.end } else { last.end.after_gap() }
 }
 
 // What each delivery's sealed file holds, by the delivery's number. Only claims have this.
@@ -31,19 +31,24 @@ pub spec fn were_read(files: Files) -> Bool {
   every read_file(number, _) returned file { files.get(number) == file }
 }
 
-spec fn source_of(number: Int, station: Station, journal: Journal, files: Files) -> Frozen<Source> {
+pub spec fn source_of(
+  number: Int,
+  station: Station,
+  journal: Journal,
+  files: Files,
+) -> Frozen<Source> {
   gauge = if journal.entries.get(number - 1) is some(:delivery(it)) { it.gauge } else { 0 }
   found = readings.known(files.get(number) else [], station.step) else []
   Frozen.of(Source { delivery: number, gauge, readings: found })
 }
 
-spec fn note_of(number: Int, journal: Journal) -> Note {
+pub spec fn note_of(number: Int, journal: Journal) -> Note {
   some(:note(note)) = journal.entries.get(number - 1)
     else return Note { gauge: 0, period: Period { from: 0, until: 0 }, reason: "" }
   note
 }
 
-spec fn evidence_of(
+pub spec fn evidence_of(
   deliveries: [Int],
   notes: [Int],
   station: Station,
@@ -65,6 +70,18 @@ spec fn is_recorded(recipe: Recipe, journal: Journal) -> Bool {
     and every number in recipe.notes { 1 <= number <= journal.entries.size }
 }
 
+// Returns what the rules give for a block's own recipe and start.
+pub spec fn contents(
+  built: Built,
+  station: Station,
+  journal: Journal,
+  files: Files,
+) -> List<Sample> {
+  evidence = evidence_of(built.recipe.deliveries, built.recipe.notes, station, journal, files)
+  from = rules.first_slot(built.recipe.day, station.step)
+  evidence.series(built.start, from, rules.first_slot(built.recipe.day + 1, station.step))
+}
+
 // The block's contents and its end are what the rules give for its own recipe and start. That stays
 // true as the journal grows, even if the block goes out of date.
 pub spec fn is_faithful(built: Built, station: Station, journal: Journal, files: Files) -> Bool {
@@ -73,7 +90,7 @@ pub spec fn is_faithful(built: Built, station: Station, journal: Journal, files:
   evidence = evidence_of(built.recipe.deliveries, built.recipe.notes, station, journal, files)
   from = rules.first_slot(built.recipe.day, station.step)
   until = rules.first_slot(built.recipe.day + 1, station.step)
-  series = evidence.series(built.start, from, until)
+  series = contents(built, station, journal, files)
   is_recorded(built.recipe, journal)
     and built.end == evidence.selector(built.start, from, until)
     and series.size <= times.day_seconds

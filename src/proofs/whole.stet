@@ -1,0 +1,409 @@
+part of whole
+
+spec fn all_deliveries(journal: Journal) -> List<Int> {
+  deliveries_by(:radio, journal) + deliveries_by(:card, journal)
+}
+
+proof fn lists_are_complete(journal: Journal) {
+  claim plan.are_ranked(journal, all_deliveries(journal))
+  claim every number: Int {
+    all_deliveries(journal).has(number) == (journal.delivery_in_force(number) is not none)
+  }
+
+  claim every number in all_deliveries(journal) { journal.delivery_in_force(number) is not none }
+  claim every number: Int {
+    notes_in_force(journal).has(number) == (journal.note_in_force(number) is not none)
+  }
+
+  numbers = range_list(1, journal.entries.size + 1)
+  prove every number in 1..journal.entries.size + 1 {
+    numbers[number - 1] == number and numbers.has(number)
+  }
+
+  prove every number: Int {
+    deliveries_by(:radio, journal).has(number)
+      == (journal.delivery_in_force(number)?.medium == :radio)
+  }
+
+  prove every number: Int {
+    deliveries_by(:card, journal).has(number)
+      == (journal.delivery_in_force(number)?.medium == :card)
+  }
+}
+
+spec fn copy_among(
+  numbers: [Int],
+  gauge: Gauge,
+  time: Int,
+  station: Station,
+  journal: Journal,
+  files: Files,
+) -> Sample? {
+  rules.copy_at(
+    numbers.map(number => rebuild.source_of(number, station, journal, files)),
+    gauge,
+    time,
+  )
+}
+
+spec fn is_silent(
+  number: Int,
+  time: Int,
+  station: Station,
+  journal: Journal,
+  files: Files,
+) -> Bool {
+  rules.last_at(rebuild.source_of(number, station, journal, files).readings, time) is none
+}
+
+// Leaving out deliveries that have no reading for a time doesn't change which copy counts.
+proof fn same_copy(
+  all: [Int],
+  kept: [Int],
+  gauge: Gauge,
+  time: Int,
+  station: Station,
+  journal: Journal,
+  files: Files,
+) {
+  require plan.are_ranked(journal, all), plan.are_ranked(journal, kept)
+  require every number in kept { all.has(number) }
+  require every number in all {
+    kept.has(number) or is_silent(number, time, station, journal, files)
+  }
+
+  decreases all.size
+
+  claim copy_among(all, gauge, time, station, journal, files)
+    == copy_among(kept, gauge, time, station, journal, files)
+
+  if all.size == 0 {
+    prove if kept.size > 0 { all.has(kept[0]) }
+    return
+  }
+
+  last = all[all.size - 1]
+  copy_step(all, gauge, time, station, journal, files)
+  if kept.has(last) {
+    prove all.has(kept[kept.size - 1])
+    prove kept[kept.size - 1] == last
+    copy_step(kept, gauge, time, station, journal, files)
+    same_copy(all[..all.size - 1], kept[..kept.size - 1], gauge, time, station, journal, files)
+  } else {
+    same_copy(all[..all.size - 1], kept, gauge, time, station, journal, files)
+  }
+}
+
+proof fn copy_step(
+  numbers: [Int],
+  gauge: Gauge,
+  time: Int,
+  station: Station,
+  journal: Journal,
+  files: Files,
+) {
+  require numbers.size > 0
+
+  spec last = rebuild.source_of(numbers[numbers.size - 1], station, journal, files)
+
+  claim copy_among(numbers, gauge, time, station, journal, files)
+    == if last.gauge == gauge and rules.last_at(last.readings, time) is some(reading) {
+      Sample { delivery: last.delivery, gauge, reading }
+    } else {
+      copy_among(numbers[..numbers.size - 1], gauge, time, station, journal, files)
+    }
+
+  prove numbers.map(it => rebuild.source_of(it, station, journal, files))[..numbers.size - 1]
+    == numbers[..numbers.size - 1].map(it => rebuild.source_of(it, station, journal, files))
+}
+
+// A delivery with a reading near a day reaches that day.
+proof fn reading_reaches(
+  number: Int,
+  time: Int,
+  day: Int,
+  margin: Int,
+  station: Station,
+  journal: Journal,
+  files: Files,
+) {
+  require spans_are_true(station, journal, files), journal.delivery_in_force(number) is not none
+  require day * times.day_seconds - margin <= time < (day + 1) * times.day_seconds + margin
+
+  claim is_silent(number, time, station, journal, files)
+    or plan.delivery_reaches(journal, number, day, margin)
+}
+
+proof fn recipe_has_the_copy(
+  recipe: Recipe,
+  gauge: Gauge,
+  slot: Int,
+  station: Station,
+  journal: Journal,
+  files: Files,
+) {
+  spec margin = quality.margin(station)
+  spec step = station.step
+
+  require plan.is_complete(recipe, station, journal), spans_are_true(station, journal, files)
+  require rules.first_slot(recipe.day, step) - margin
+    <= slot
+    < rules.first_slot(recipe.day + 1, step) + margin
+
+  claim copy_among(all_deliveries(journal), gauge, slot * step, station, journal, files)
+    == copy_among(recipe.deliveries, gauge, slot * step, station, journal, files)
+
+  lists_are_complete(journal)
+  slot_in_days(slot, recipe.day, recipe.day + 1, margin, step)
+  prove every number in all_deliveries(journal) {
+    recipe.deliveries.has(number) or is_silent(number, slot * step, station, journal, files)
+  } by {
+    reading_reaches(number, slot * step, recipe.day, margin * step, station, journal, files)
+  }
+
+  same_copy(all_deliveries(journal), recipe.deliveries, gauge, slot * step, station, journal, files)
+}
+
+proof fn slot_in_days(slot: Int, first: Int, end: Int, margin: Int, step: Step) {
+  require rules.first_slot(first, step) - margin <= slot < rules.first_slot(end, step) + margin
+
+  claim first * times.day_seconds - margin * step
+    <= slot * step
+    < end * times.day_seconds + margin * step
+
+  mul_monotonic(rules.first_slot(first, step) - margin, slot, step)
+  mul_monotonic(slot + 1, rules.first_slot(end, step) + margin, step)
+}
+
+proof fn recipe_has_the_notes(recipe: Recipe, sample: Sample, station: Station, journal: Journal) {
+  require plan.is_complete(recipe, station, journal)
+  require recipe.day * times.day_seconds
+    <= sample.reading.time
+    < (recipe.day + 1) * times.day_seconds
+
+  claim blocks.is_marked_bad(
+    sample,
+    notes_in_force(journal).map(it => rebuild.note_of(it, journal)),
+  ) == blocks.is_marked_bad(sample, recipe.notes.map(it => rebuild.note_of(it, journal)))
+
+  lists_are_complete(journal)
+  prove every number in recipe.notes { notes_in_force(journal).has(number) }
+  prove every number in notes_in_force(journal) {
+    note = rebuild.note_of(number, journal)
+    if note.period.from <= sample.reading.time < note.period.until { recipe.notes.has(number) }
+  }
+}
+
+spec fn own_evidence(recipe: Recipe, station: Station, journal: Journal, files: Files) -> Evidence {
+  rebuild.evidence_of(recipe.deliveries, recipe.notes, station, journal, files)
+}
+
+proof fn recipe_is_enough(
+  recipe: Recipe,
+  gauge: Gauge,
+  slot: Int,
+  station: Station,
+  journal: Journal,
+  files: Files,
+) {
+  spec all = everything(station, journal, files)
+  spec own = own_evidence(recipe, station, journal, files)
+
+  require plan.is_complete(recipe, station, journal), spans_are_true(station, journal, files)
+  require rules.first_slot(recipe.day, station.step)
+    <= slot
+    < rules.first_slot(recipe.day + 1, station.step)
+
+  claim all.usable(gauge, slot) == own.usable(gauge, slot)
+
+  margin = quality.margin(station)
+  prove every near in slot - margin..slot + margin + 1 {
+    rules.copy_at(all.sources, gauge, near * station.step)
+      == rules.copy_at(own.sources, gauge, near * station.step)
+  } by {
+    recipe_has_the_copy(recipe, gauge, near, station, journal, files)
+  }
+
+  recipe_has_the_copy(recipe, gauge, slot, station, journal, files)
+  same_heights(all, own, gauge, slot - margin, slot + margin + 1)
+  slot_in_days(slot, recipe.day, recipe.day + 1, 0, station.step)
+  if rules.copy_at(all.sources, gauge, slot * station.step) is some(sample) {
+    recipe_has_the_notes(recipe, sample, station, journal)
+  }
+
+  prove all.candidate(gauge, slot) == own.candidate(gauge, slot)
+}
+
+proof fn same_heights(a: Evidence, b: Evidence, gauge: Gauge, from: Int, until: Int) {
+  require a.station == b.station
+  require every slot in from..until {
+    rules.copy_at(a.sources, gauge, slot * a.station.step)
+      == rules.copy_at(b.sources, gauge, slot * a.station.step)
+  }
+
+  claim a.heights(gauge, from, until) == b.heights(gauge, from, until)
+
+  prove every at in 0..until - from {
+    a.heights(gauge, from, until)[at] == b.heights(gauge, from, until)[at]
+  }
+}
+
+proof fn same_series(a: Evidence, b: Evidence, start: Selector, from: Int, until: Int) {
+  require a.station == b.station
+  require every slot in from..until {
+    every gauge: Gauge { a.usable(gauge, slot) == b.usable(gauge, slot) }
+  }
+
+  decreases until - from
+
+  claim a.selector(start, from, until) == b.selector(start, from, until)
+  claim a.series(start, from, until) == b.series(start, from, until)
+
+  if until > from { same_series(a, b, start, from, until - 1) }
+}
+
+proof fn series_joins(evidence: Evidence, start: Selector, from: Int, middle: Int, until: Int) {
+  spec carried = evidence.selector(start, from, middle)
+
+  require from <= middle <= until
+  decreases until - middle
+
+  claim evidence.selector(start, from, until) == evidence.selector(carried, middle, until)
+  claim evidence.series(start, from, until)
+    == evidence.series(start, from, middle) + evidence.series(carried, middle, until)
+
+  if until > middle { series_joins(evidence, start, from, middle, until - 1) }
+}
+
+proof fn through_a_gap(evidence: Evidence, start: Selector, from: Int, until: Int) {
+  require every slot in from..until {
+    every gauge: Gauge { not evidence.is_usable(gauge, slot) }
+  }
+
+  decreases until - from
+
+  claim evidence.series(start, from, until) == []
+  claim evidence.selector(start, from, until)
+    == if until > from { Selector { in_use: start.in_use } } else { start }
+
+  if until > from { through_a_gap(evidence, start, from, until - 1) }
+}
+
+// Nothing is usable on days that have no recipe.
+proof fn silent_days(
+  recipes: [Recipe],
+  first: Int,
+  end: Int,
+  gauge: Gauge,
+  slot: Int,
+  station: Station,
+  journal: Journal,
+  files: Files,
+) {
+  require plan.is_plan(recipes, station, journal), spans_are_true(station, journal, files)
+  require every recipe in recipes { recipe.day < first or recipe.day >= end }
+  require first_day <= first, end <= end_day
+  require rules.first_slot(first, station.step) <= slot < rules.first_slot(end, station.step)
+
+  claim not everything(station, journal, files).is_usable(gauge, slot)
+
+  time = slot * station.step
+  slot_in_days(slot, first, end, 0, station.step)
+  day: Day = first_day + (time - times.earliest) / times.day_seconds
+  lists_are_complete(journal)
+  prove every number in all_deliveries(journal) {
+    is_silent(number, time, station, journal, files)
+  } by {
+    reading_reaches(number, time, day, 0, station, journal, files)
+  }
+
+  same_copy(all_deliveries(journal), [], gauge, time, station, journal, files)
+  prove everything(station, journal, files).candidate(gauge, slot) is none
+}
+
+proof fn slots_are_in_order(earlier: Int, later: Int, step: Step) {
+  require earlier <= later
+
+  claim rules.first_slot(earlier, step) <= rules.first_slot(later, step)
+  claim if earlier < later {
+    rules.first_slot(earlier, step) < rules.first_slot(later, step)
+  }
+}
+
+// The first `count` blocks are those before `day`, and they hold the series until then.
+proof fn hold_until(
+  index: [Built],
+  count: Int,
+  day: Int,
+  station: Station,
+  journal: Journal,
+  files: Files,
+) {
+  spec all = everything(station, journal, files)
+  spec from = rules.first_slot(first_day, station.step)
+  spec until = rules.first_slot(day, station.step)
+
+  require plan.is_plan(index.map(built => built.recipe), station, journal)
+  require rebuild.are_chained(index), rebuild.are_faithful(index, station, journal, files)
+  require spans_are_true(station, journal, files)
+  require 0 <= count <= index.size, first_day <= day <= end_day
+  require every at, built in index { (at < count) == (built.recipe.day < day) }
+  decreases count
+
+  claim index[..count].flat_map(built => rebuild.contents(built, station, journal, files))
+    == all.series(Selector {}, from, until)
+  claim rebuild.start_after(index[..count], day) == all.selector(Selector {}, from, until)
+
+  recipes = index.map(built => built.recipe)
+  step = station.step
+  quiet_day = if count == 0 { first_day } else { index[count - 1].recipe.day + 1 }
+  quiet = rules.first_slot(quiet_day, step)
+  slots_are_in_order(first_day, quiet_day, step)
+  slots_are_in_order(quiet_day, day, step)
+  prove every at, built in index { recipes[at] == built.recipe }
+  prove every recipe in recipes { recipe.day < quiet_day or recipe.day >= day }
+  prove every slot in quiet..until {
+    every gauge: Gauge { not all.is_usable(gauge, slot) }
+  } by {
+    silent_days(recipes, quiet_day, day, 0, slot, station, journal, files)
+    silent_days(recipes, quiet_day, day, 1, slot, station, journal, files)
+    silent_days(recipes, quiet_day, day, 2, slot, station, journal, files)
+  }
+
+  through_a_gap(all, all.selector(Selector {}, from, quiet), quiet, until)
+  series_joins(all, Selector {}, from, quiet, until)
+  if count == 0 { return }
+
+  last = index[count - 1]
+  morning = rules.first_slot(last.recipe.day, step)
+  hold_until(index, count - 1, last.recipe.day, station, journal, files)
+  prove last.start == all.selector(Selector {}, from, morning)
+  block_is_right(last, station, journal, files)
+  slots_are_in_order(first_day, last.recipe.day, step)
+  slots_are_in_order(last.recipe.day, quiet_day, step)
+  series_joins(all, Selector {}, from, morning, quiet)
+  prove index[..count] == index[..count - 1] + [last]
+}
+
+proof fn block_is_right(built: Built, station: Station, journal: Journal, files: Files) {
+  spec all = everything(station, journal, files)
+  spec from = rules.first_slot(built.recipe.day, station.step)
+  spec until = rules.first_slot(built.recipe.day + 1, station.step)
+
+  require plan.is_complete(built.recipe, station, journal), spans_are_true(station, journal, files)
+  require rebuild.is_faithful(built, station, journal, files)
+
+  claim built.end == all.selector(built.start, from, until)
+  claim rebuild.contents(built, station, journal, files) == all.series(built.start, from, until)
+
+  own = own_evidence(built.recipe, station, journal, files)
+  prove every slot in from..until {
+    every gauge: Gauge { all.usable(gauge, slot) == own.usable(gauge, slot) }
+  } by {
+    recipe_is_enough(built.recipe, 0, slot, station, journal, files)
+    recipe_is_enough(built.recipe, 1, slot, station, journal, files)
+    recipe_is_enough(built.recipe, 2, slot, station, journal, files)
+  }
+
+  same_series(all, own, built.start, from, until)
+}

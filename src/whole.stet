@@ -1,0 +1,65 @@
+// Proves that the blocks, put end to end, are the series that the rules give for all that's in
+// force. So nothing is lost by dividing time into days, or by giving each day only its recipe.
+import ./blocks { Sample }
+import ./journal { Journal, Medium }
+import ./plan { Recipe }
+import ./quality
+import ./readings
+import ./rebuild { Built, Files }
+import ./rules { Evidence }
+import ./selection { Selector }
+import ./station { Gauge, Station, Step }
+import ./times { Day }
+
+part proofs/whole
+
+spec fn deliveries_by(medium: Medium, journal: Journal) -> List<Int> {
+  range_list(1, journal.entries.size + 1)
+    .filter(number => journal.delivery_in_force(number)?.medium == medium)
+}
+
+spec fn notes_in_force(journal: Journal) -> List<Int> {
+  range_list(1, journal.entries.size + 1)
+    .filter(number => journal.note_in_force(number) is not none)
+}
+
+// Every delivery and note in force. The cards come last, so they beat the radio.
+pub spec fn everything(station: Station, journal: Journal, files: Files) -> Evidence {
+  deliveries = deliveries_by(:radio, journal) + deliveries_by(:card, journal)
+  rebuild.evidence_of(deliveries, notes_in_force(journal), station, journal, files)
+}
+
+// Each delivery's spans hold all of its file's readings.
+pub spec fn spans_are_true(station: Station, journal: Journal, files: Files) -> Bool {
+  every number: Int {
+    if journal.delivery_in_force(number) is some(delivery) {
+      readings.are_within(
+        rebuild.source_of(number, station, journal, files).readings,
+        delivery.spans,
+      )
+    }
+  }
+}
+
+const first_day = times.earliest / times.day_seconds
+const end_day = (times.latest + 1) / times.day_seconds
+
+// The requirements are what `rebuild.refresh` claims of its result, and the truth of the spans.
+pub proof fn blocks_hold_the_series(
+  index: [Built],
+  station: Station,
+  journal: Journal,
+  files: Files,
+) {
+  spec from = rules.first_slot(first_day, station.step)
+  spec until = rules.first_slot(end_day, station.step)
+
+  require plan.is_plan(index.map(built => built.recipe), station, journal)
+  require rebuild.are_chained(index), rebuild.are_faithful(index, station, journal, files)
+  require spans_are_true(station, journal, files)
+
+  claim index.flat_map(built => rebuild.contents(built, station, journal, files))
+    == everything(station, journal, files).series(Selector {}, from, until)
+
+  hold_until(index, index.size, end_day, station, journal, files)
+}
