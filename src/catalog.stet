@@ -2,7 +2,8 @@
 import bytes { Bytes }
 import sha256
 import ./journal { Journal }
-import ./rebuild { Built }
+import ./plan
+import ./rebuild { Built, Files }
 import ./station { Station }
 
 pub data Catalog {
@@ -12,6 +13,22 @@ pub data Catalog {
 }
 
 Catalog is Bytes { is_saved = true }
+
+// What a change may do to the catalog. It keeps the settings and every entry, and leaves the index
+// as `whole.blocks_hold_the_series` requires it, if the blocks were faithful before.
+pub spec fn Catalog.may_follow(self, earlier: Catalog) -> Bool {
+  @station == earlier.station
+    and @journal.entries.starts_with(earlier.journal.entries)
+    and plan.is_plan(@index.map(built => built.recipe), @station, @journal)
+    and rebuild.are_chained(@index)
+    and every files: Files {
+      if rebuild.were_read(files) and earlier.is_faithful(files) { @is_faithful(files) }
+    }
+}
+
+pub spec fn Catalog.is_faithful(self, files: Files) -> Bool {
+  rebuild.are_faithful(@index, @station, @journal, files)
+}
 
 const digest_size = 32
 

@@ -13,6 +13,23 @@ import ./station { Gauge, Millimeters, Station }
 import ./store { Store }
 import ./times { Period, Second }
 
+// These are the only ways to change a store, and each has claims of its own.
+claim never uses files except [files.read, io.lock, store.create, Store.seal, Store.commit]
+
+// A delivery is recorded only once the file that was read has been sealed, and with true spans.
+claim before Store.record(opened, entries) {
+  every entry in entries {
+    if entry is :delivery(delivery) {
+      any Store.seal(_, contents) returned digest {
+        digest == delivery.digest
+          and io.read returned contents
+          and readings.known(contents, opened.catalog.station.step) is some(found)
+          and readings.are_within(found, delivery.spans)
+      }
+    }
+  }
+}
+
 data Refusal { message: Text }
 
 fn main() -> u8 {

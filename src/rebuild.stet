@@ -119,6 +119,10 @@ pub fn refresh<E>(
     result.map(built => built.recipe) == plan.recipes(station, journal)
   }
 
+  claim if succeeds {
+    plan.is_plan(result.map(built => built.recipe), station, journal)
+  }
+
   claim if succeeds { are_chained(result) }
 
   claim every files: Files {

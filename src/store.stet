@@ -50,6 +50,11 @@ pub type Store { folder: Path, lock: io.Lock, pub readonly catalog: Catalog }
 
 // Does nothing if the store is there already with the same settings.
 pub fn create(folder: Path, station: Station) {
+  claim never uses files except [files.read, io.lock, io.make_folders, io.sync_parent, save_catalog]
+  claim before save_catalog(_, saved) {
+    last load_catalog returned found and saved == (found else Catalog { station })
+  }
+
   io.make_folders(folder)
   _lock = io.lock("{folder}/")
   existing = load_catalog(folder)
@@ -63,6 +68,9 @@ pub fn create(folder: Path, station: Station) {
 }
 
 pub fn open(folder: Path, access: Access) -> Store {
+  claim before load_catalog(_) { io.lock(shared: access is :reading) returned _ }
+  claim if succeeds { last load_catalog returned found and found == result.catalog }
+
   lock = io.lock("{folder}/", shared: access is :reading) catch io.Error { reason: :missing, .. } {
     fail Problem.no_store
   }
@@ -84,12 +92,21 @@ fn save_catalog(folder: Path, saved: Catalog) { io.save("{folder}/catalog", save
 
 pub fn sealed_name(digest: Digest) -> Text { "{codec.hex(digest)}.csv" }
 
+fn Store.sealed_path(self, digest: Digest) -> Path { "{@folder}/sealed/{sealed_name(digest)}" }
+
 // Keeps a file under a name that only these bytes can have. So sealing one again can't change it,
 // and mends it if it was damaged.
 pub fn Store.seal(self, contents: [u8]) -> Digest {
+  claim never uses files except [io.make_folders, io.save]
+  claim before io.save(path, saved, _) {
+    saved == contents and path == @sealed_path(sha256.sha256(contents))
+  }
+
+  claim if succeeds { io.save returned _ and result == sha256.sha256(contents) }
+
   digest = sha256.sha256(contents)
   io.make_folders("{@folder}/sealed")
-  io.save("{@folder}/sealed/{sealed_name(digest)}", contents)
+  io.save(@sealed_path(digest), contents)
   digest
 }
 
@@ -111,10 +128,12 @@ pub fn Store.sources_for(self, day: Day) -> List<Frozen<Source>> {
 }
 
 fn Store.read_sealed(self, digest: Digest) -> List<u8>? {
-  read_intact("{@folder}/sealed/{sealed_name(digest)}", digest)
+  read_intact(@sealed_path(digest), digest)
 }
 
 fn read_intact(path: Path, digest: Digest) -> List<u8>? {
+  claim if succeeds and result is some(file) { sha256.sha256(file) == digest }
+
   file = try read_if_there(path)
   if sha256.sha256(file) == digest { file } else { none }
 }
@@ -124,6 +143,10 @@ fn block_name(day: Day, digest: Digest) -> Text { "{times.format_day(day)}.{code
 
 fn Store.block_path(self, day: Day, digest: Digest) -> Path {
   "{@folder}/blocks/{block_name(day, digest)}"
+}
+
+fn Store.save_block(self, day: Day, digest: Digest, file: [u8], durable: Bool) {
+  io.save(@block_path(day, digest), file, durable)
 }
 
 fn Store.load_block(self, built: Built) -> List<Sample> {
@@ -186,9 +209,38 @@ pub fn Store.verify(self) -> List<Problem> {
 
 // Saves a journal with its blocks, and returns how many of them had to be built.
 fn Store.commit(self, journal: Journal, reusable: [Built]) -> Int {
+  proved require journal.entries.starts_with(@catalog.journal.entries)
+  proved require reusable == [] or reusable == @catalog.index
+  claim before save_catalog(_, saved) { saved.journal == journal and saved.may_follow(@catalog) }
+  claim if succeeds { save_catalog returned _ }
+
+  // It writes only blocks, each under its own digest, and the catalog.
+  claim never uses files except [
+    files.read,
+    io.make_folders,
+    io.sync,
+    io.sync_all,
+    save_catalog,
+    Store.save_block,
+    Store.remove_block,
+  ]
+  claim before Store.save_block(_, _, digest, file, _) { digest == sha256.sha256(file) }
+
   // The new blocks are on disk before the catalog names them, and the old ones stay until it does.
   claim before save_catalog(_, _) { io.sync_all returned _ and io.sync returned _ }
+
   claim before io.remove(_, _) { save_catalog returned _ }
+  claim before Store.remove_blocks_except(_, index) {
+    any save_catalog(_, saved) returned _ { saved.index == index }
+  }
+
+  prove every files: rebuild.Files {
+    if @catalog.is_faithful(files) {
+      rebuild.are_faithful(reusable, @catalog.station, journal, files)
+    }
+  } by {
+    rebuild.stay_faithful(reusable, @catalog.station, @catalog.journal, journal, files)
+  }
 
   io.make_folders("{@folder}/blocks")
   committed = block_names(@catalog.index)
@@ -203,10 +255,10 @@ fn Store.commit(self, journal: Journal, reusable: [Built]) -> Int {
       path = @block_path(day, digest)
       if committed.has(block_name(day, digest)) {
         // The block came out the same, and is in use, so a power cut mustn't tear it.
-        if read_intact(path, digest) is none { io.save(path, file) }
+        if read_intact(path, digest) is none { @save_block(day, digest, file, durable: true) }
       } else {
         // Write it even if it's there. If its sync once failed, it reads well but isn't on disk.
-        io.save(path, file, durable: false)
+        @save_block(day, digest, file, durable: false)
         unsynced.push(path)
       }
     },
@@ -225,8 +277,12 @@ fn block_names(index: [Built]) -> Set<Text> {
 
 // This also clears away whatever an interrupted change left among the blocks.
 fn Store.remove_blocks_except(self, index: [Built]) {
+  claim before Store.remove_block(_, name) { not block_names(index).has(name) }
+
   in_use = block_names(index)
   for name in io.list_names("{@folder}/blocks") {
-    if not in_use.has(name) { io.remove("{@folder}/blocks/{name}", durable: false) }
+    if not in_use.has(name) { @remove_block(name) }
   }
 }
+
+fn Store.remove_block(self, name: Str) { io.remove("{@folder}/blocks/{name}", durable: false) }
