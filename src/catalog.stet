@@ -2,9 +2,9 @@
 import bytes { Bytes }
 import sha256
 import ./journal { Journal }
-import ./plan
 import ./rebuild { Built, Files }
 import ./station { Station }
+import ./whole
 
 pub data Catalog {
   station: Station,
@@ -14,15 +14,18 @@ pub data Catalog {
 
 Catalog is Bytes { is_saved = true }
 
-// What a change may do to the catalog. It keeps the settings and every entry, and leaves the index
-// as `whole.blocks_hold_the_series` requires it, if the blocks were faithful before.
+// What a change may do to the catalog. It keeps the settings and every entry. Blocks that were
+// faithful stay so, as the next change needs, and they hold the series of the new journal.
 pub spec fn Catalog.may_follow(self, earlier: Catalog) -> Bool {
   @station == earlier.station
     and @journal.entries.starts_with(earlier.journal.entries)
-    and plan.is_plan(@index.map(built => built.recipe), @station, @journal)
-    and rebuild.are_chained(@index)
     and every files: Files {
-      if rebuild.were_read(files) and earlier.is_faithful(files) { @is_faithful(files) }
+      if rebuild.were_read(files) and earlier.is_faithful(files) {
+        @is_faithful(files)
+          and if whole.spans_are_true(@station, @journal, files) {
+            whole.is_the_series(@index, @station, @journal, files)
+          }
+      }
     }
 }
 

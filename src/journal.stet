@@ -28,6 +28,11 @@ pub data CannotWithdraw { number: Int }
 pub type Journal { pub readonly entries: List<Entry> = [] }
   claim every method { @entries.starts_with(old @entries) }
 
+  // A withdrawal names an earlier entry, so it can't cancel one that's yet to be recorded.
+  claim every index, entry in @entries {
+    if entry is :withdrawal(number) { number <= index }
+  }
+
 pub Journal is Bytes
 
 pub fn Journal.new() -> Journal { Journal {} }
@@ -59,8 +64,8 @@ pub fn Journal.record(edit self, entry: Entry) -> Recorded {
 
   claim if fails or not result.is_new { @entries == old @entries }
 
-  // Nothing is dropped as a repeat unless it counts already, and no repeat is added.
-  claim if succeeds and not result.is_new { @stands_for(result.number, entry) }
+  // The entry counts now, even if it was dropped as a repeat. No repeat is added.
+  claim if succeeds { @stands_for(result.number, entry) }
   claim if succeeds and result.is_new {
     every number in 1..@entries.size { not (old self).stands_for(number, entry) }
   }

@@ -17,6 +17,7 @@ import ./rebuild { Built }
 import ./rules
 import ./station { Station }
 import ./times { Day, Period }
+import ./whole
 
 pub type Problem =
   | no_store
@@ -170,8 +171,29 @@ pub data Outcome { recorded: List<Recorded>, rebuilt: Int }
 
 // Adds entries to the journal, and rebuilds what they affect. A delivery has to be sealed first.
 pub fn Store.record(take self, entries: [Entry]) -> Outcome {
+  // Success means that a catalog was saved in which they count. Only withdrawals come in groups.
+  claim if succeeds { save_catalog returned _ }
+  claim before save_catalog(_, saved) {
+    every at, entry in entries {
+      if at == entries.size - 1 or entry is :withdrawal(_) {
+        any number: Int { saved.journal.stands_for(number, entry) }
+      }
+    }
+  }
+
   var journal = copy @catalog.journal
-  recorded = entries.map(entry => journal.record(entry))
+  var recorded = List<Recorded>()
+  for done, entry in entries {
+    invariant recorded.size == done and journal.entries.starts_with(@catalog.journal.entries)
+    invariant every at, it in recorded {
+      if at == done - 1 or entries[at] is :withdrawal(_) {
+        journal.stands_for(it.number, entries[at])
+      }
+    }
+
+    recorded.push(journal.record(entry))
+  }
+
   Outcome { recorded, rebuilt: @commit(journal, @catalog.index) }
 }
 
@@ -263,6 +285,15 @@ fn Store.commit(self, journal: Journal, reusable: [Built]) -> Int {
       }
     },
   )
+
+  prove every files: rebuild.Files {
+    if rebuild.are_faithful(index, @catalog.station, journal, files)
+        and whole.spans_are_true(@catalog.station, journal, files) {
+      whole.is_the_series(index, @catalog.station, journal, files)
+    }
+  } by {
+    whole.blocks_hold_the_series(index, @catalog.station, journal, files)
+  }
 
   io.sync_all(unsynced)
   io.sync("{@folder}/blocks")

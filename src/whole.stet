@@ -44,6 +44,21 @@ pub spec fn spans_are_true(station: Station, journal: Journal, files: Files) -> 
 const first_day = times.earliest / times.day_seconds
 const end_day = (times.latest + 1) / times.day_seconds
 
+// The blocks' contents, end to end, are the series from the first day of the calendar to the last.
+pub spec fn is_the_series(
+  index: [Built],
+  station: Station,
+  journal: Journal,
+  files: Files,
+) -> Bool {
+  opaque
+
+  from = rules.first_slot(first_day, station.step)
+  until = rules.first_slot(end_day, station.step)
+  index.flat_map(built => rebuild.contents(built, station, journal, files))
+    == everything(station, journal, files).series(Selector {}, from, until)
+}
+
 // The requirements are what `rebuild.refresh` claims of its result, and the truth of the spans.
 pub proof fn blocks_hold_the_series(
   index: [Built],
@@ -51,15 +66,11 @@ pub proof fn blocks_hold_the_series(
   journal: Journal,
   files: Files,
 ) {
-  spec from = rules.first_slot(first_day, station.step)
-  spec until = rules.first_slot(end_day, station.step)
-
   require plan.is_plan(index.map(built => built.recipe), station, journal)
   require rebuild.are_chained(index), rebuild.are_faithful(index, station, journal, files)
   require spans_are_true(station, journal, files)
 
-  claim index.flat_map(built => rebuild.contents(built, station, journal, files))
-    == everything(station, journal, files).series(Selector {}, from, until)
+  claim is_the_series(index, station, journal, files)
 
   hold_until(index, index.size, end_day, station, journal, files)
 }
