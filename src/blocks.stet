@@ -124,8 +124,6 @@ pub fn candidates(
   }
 
   margin = quality.margin(station)
-  proof whole_steps(from - margin, station.step)
-  proof whole_steps(until + margin, station.step)
   samples = lay_out(with_margin(period, station), station.step, gauge, sources)
   heights = samples.map(sample => sample?.reading.height)
   prove heights == evidence.heights(gauge, from - margin, until + margin)
@@ -133,12 +131,6 @@ pub fn candidates(
   var found = List<Candidate?>()
   for at in margin..samples.size - margin {
     invariant found.size == at - margin
-    invariant every i, place in found { place == evidence.candidate(gauge, from + i) }
-    invariant every place in found {
-      if place is some(it) {
-        was_delivered(it.sample, sources) and it.is_marked == is_marked_bad(it.sample, notes)
-      }
-    }
 
     proof judged_in_window(evidence, gauge, from - margin, until + margin, at)
     found.push(samples[at].map(sample => {
@@ -161,10 +153,8 @@ fn lay_out(period: Period, step: Step, gauge: Gauge, sources: [Frozen<Source>]) 
   claim result.size == period.until / step - from
   claim every at, place in result { place == rules.copy_at(sources, gauge, (from + at) * step) }
 
-  proof steps_between(period.from, period.until, step)
   var samples = List<Sample?>.filled((period.until - period.from) / step, none)
   for done, source in sources {
-    invariant samples.size == period.until / step - from
     invariant every at, place in samples {
       place == rules.copy_at(sources[..done], gauge, (from + at) * step)
     }
@@ -191,7 +181,6 @@ fn overlay(edit samples: List<Sample?>, period: Period, step: Step, source: Sour
 
   inside = source.readings_in(period)
   for done, reading in inside {
-    invariant samples.size == (old samples).size
     invariant every at, place in samples {
       place
         == if rules.last_at(inside[..done], (from + at) * step) is some(it) {
@@ -199,12 +188,6 @@ fn overlay(edit samples: List<Sample?>, period: Period, step: Step, source: Sour
         } else {
           (old samples)[at]
         }
-    }
-
-    prove every at in 0..samples.size {
-      (at == (reading.time - period.from) / step) == (reading.time == (from + at) * step)
-    } by {
-      place_of(period.from, reading.time, step, at)
     }
 
     samples[(reading.time - period.from) / step] = Sample {
@@ -217,7 +200,6 @@ fn overlay(edit samples: List<Sample?>, period: Period, step: Step, source: Sour
   prove every at in 0..samples.size {
     rules.last_at(inside, (from + at) * step) == rules.last_at(source.readings, (from + at) * step)
   } by {
-    slot_is_inside(period, step, from + at)
     last_at_in_period(source.readings, period, (from + at) * step)
   }
 }

@@ -161,21 +161,9 @@ fn add_days(edit days: Set<Day>, spans: [Period]) {
     if (old days).has(day) { days.has(day) }
   }
 
-  for done, span in spans {
-    invariant has_days(days, spans[..done])
-    invariant every day: Day {
-      if (old days).has(day) { days.has(day) }
-    }
-
+  for span in spans {
     first = times.day_of(span.from)
-    for day in first..times.day_of(span.until - 1) + 1 {
-      invariant has_days(days, spans[..done])
-      invariant every it: Day {
-        if (old days).has(it) or first <= it < day { days.has(it) }
-      }
-
-      days.add(day)
-    }
+    for day in first..times.day_of(span.until - 1) + 1 { days.add(day) }
   }
 }
 
@@ -195,7 +183,6 @@ fn add_delivery(edit found: List<Recipe>, number: Int, spans: [Period], station:
   }
 
   for done, span in spans {
-    invariant found.size == (old found).size
     invariant every at, was in old found {
       found[at].day == was.day
         and found[at].notes == was.notes

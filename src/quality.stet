@@ -81,7 +81,6 @@ pub proof fn margin_is_enough(
 
   run_in_slice(heights, at, from, until, false, station.stuck_readings - 1)
   run_in_slice(heights, at, from, until, true, station.stuck_readings - 1)
-  spike_in_slice(heights, at, from, until, station.spike_mm)
 }
 
 // Returns the quality of each reading. A step that has none is :good, and still has none to use.
@@ -109,6 +108,7 @@ fn find_stuck(heights: [Millimeters?], stuck_readings: StuckReadings) -> List<Bo
 
   var stuck = List.filled(heights.size, false), first = 0, last = 0, count = 0
   for at, height in heights {
+    // The run so far is first..=last, and has `count` readings. All before it is settled.
     invariant stuck.size == heights.size and 0 <= first <= last and count >= 0
     invariant if count == 0 {
       last == 0
@@ -130,7 +130,6 @@ fn find_stuck(heights: [Millimeters?], stuck_readings: StuckReadings) -> List<Bo
     }
 
     if height is none { continue }
-    proof if count == 0 { first_reading(heights, at) } else { next_reading(heights, last, at) }
     if height != heights[last] or at - last > reach { (first, count) = (at, 0) }
     last = at
     count += 1
@@ -140,7 +139,6 @@ fn find_stuck(heights: [Millimeters?], stuck_readings: StuckReadings) -> List<Bo
     }
   }
 
-  proof if count > 0 { last_reading(heights, last) }
   stuck
 }
 
@@ -156,6 +154,8 @@ fn is_spike(heights: [Millimeters?], at: Size, spike_mm: SpikeHeight) -> Bool {
     invariant neighbors
       == heights[max(at - 3, 0)..other].count(it => it is not none)
         - (if other > at { 1 } else { 0 })
+
+    // The prover could find this one alone. It's here so that the three read alike.
     invariant far_lower
       == heights[max(at - 3, 0)..other].count(it => it is some(near) and near < height - spike_mm)
     invariant far_higher

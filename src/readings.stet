@@ -68,7 +68,6 @@ pub fn parse(file: [u8], step: Step) -> Parsed {
         == (reading.line <= line and is_in_file(reading, file) and reading.time % step == 0)
     }
 
-    invariant every reading in readings { reading.time % step == 0 and reading.line <= line }
     invariant every i in 0..readings.size {
       every j in i + 1..readings.size { readings[i].line < readings[j].line }
     }
@@ -118,7 +117,6 @@ pub fn spans(readings: [Reading]) -> List<Period> {
 
   var found = List<Period>()
   for at, reading in readings {
-    invariant are_within(readings[..at], found)
     invariant if found.last() is some(span) {
       at > 0 and span.from < span.until and span.until == readings[at - 1].time + 1
     }

@@ -235,11 +235,6 @@ fn gather<E>(
   loaded.retain((_, source) => source.readings.last() is some(last) and last.time >= window.from)
   for number in recipe.deliveries {
     invariant every _, source in loaded { readings.are_in_order(source.readings, station.step) }
-    invariant every files: Files {
-      if were_read(files) and are_sources(old loaded, station, journal, files) {
-        are_sources(loaded, station, journal, files)
-      }
-    }
 
     if loaded.has(number) { continue }
     gauge = journal.delivery(number).gauge

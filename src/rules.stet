@@ -113,11 +113,7 @@ pub proof fn heights_are_in_order(evidence: Evidence, start: Selector, from: Int
     every j in i + 1..series.size { series[i].reading.time < series[j].reading.time }
   }
 
-  if until > from {
-    heights_are_in_order(evidence, start, from, until - 1)
-    mul_monotonic(from, until - 1, step)
-    preferred_is_usable(evidence, start, from, until - 1)
-  }
+  if until > from { heights_are_in_order(evidence, start, from, until - 1) }
 }
 
 // No height is made up, superseded, marked bad, stuck or a spike.
@@ -125,10 +121,7 @@ pub proof fn heights_are_sound(evidence: Evidence, start: Selector, from: Int, u
   decreases until - from
   claim every sample in evidence.series(start, from, until) { is_sound(sample, evidence) }
 
-  if until > from {
-    heights_are_sound(evidence, start, from, until - 1)
-    preferred_is_sound(evidence, start, from, until - 1)
-  }
+  if until > from { heights_are_sound(evidence, start, from, until - 1) }
 }
 
 pub spec fn is_sound(sample: Sample, evidence: Evidence) -> Bool {
@@ -159,7 +152,6 @@ pub proof fn no_needless_gap(
     sample.reading.time == slot * evidence.station.step
   }
 
-  preferred_is_usable(evidence, start, from, slot)
   if slot < until - 1 {
     no_needless_gap(evidence, start, from, until - 1, slot, gauge)
   }
@@ -180,8 +172,6 @@ pub proof fn no_flicker(evidence: Evidence, from: Int, slot: Int, earlier: Sampl
 
   claim later.gauge < earlier.gauge and evidence.is_steady(later.gauge, from, slot)
 
-  preferred_is_usable(evidence, Selector {}, from, slot - 1)
-  preferred_is_usable(evidence, Selector {}, from, slot)
   streak_is_counted(evidence, later.gauge, from, slot + 1)
 }
 
@@ -191,6 +181,5 @@ pub proof fn best_is_favored(evidence: Evidence, from: Int, slot: Int, gauge: Ga
 
   claim evidence.preferred(Selector {}, from, slot) is some(sample) and sample.gauge <= gauge
 
-  preferred_is_usable(evidence, Selector {}, from, slot)
   streak_is_counted(evidence, gauge, from, slot + 1)
 }

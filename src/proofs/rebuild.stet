@@ -21,12 +21,9 @@ proof fn stays_faithful(
   claim is_faithful(built, station, later, files)
 
   Recipe { deliveries, notes, .. } = built.recipe
-  prove is_recorded(built.recipe, earlier)
   prove deliveries.map(number => source_of(number, station, earlier, files))
     == deliveries.map(number => source_of(number, station, later, files))
   prove notes.map(number => note_of(number, earlier)) == notes.map(number => note_of(number, later))
-  prove evidence_of(deliveries, notes, station, earlier, files)
-    == evidence_of(deliveries, notes, station, later, files)
 }
 
 proof fn agree_so_far(
@@ -47,8 +44,4 @@ proof fn agree_so_far(
   if count == 0 { return }
   at = count - 1
   agree_so_far(a, b, at, station, journal, files)
-  prove a[at].recipe == b[at].recipe
-  prove a[at].start == b[at].start
-  prove is_faithful(a[at], station, journal, files) and is_faithful(b[at], station, journal, files)
-  prove a[at] == b[at]
 }

@@ -19,16 +19,6 @@ proof fn lists_are_complete(journal: Journal) {
   prove every number in 1..journal.entries.size + 1 {
     numbers[number - 1] == number and numbers.has(number)
   }
-
-  prove every number: Int {
-    deliveries_by(:radio, journal).has(number)
-      == (journal.delivery_in_force(number)?.medium == :radio)
-  }
-
-  prove every number: Int {
-    deliveries_by(:card, journal).has(number)
-      == (journal.delivery_in_force(number)?.medium == :card)
-  }
 }
 
 spec fn copy_among(
@@ -77,15 +67,11 @@ proof fn same_copy(
   claim copy_among(all, gauge, time, station, journal, files)
     == copy_among(kept, gauge, time, station, journal, files)
 
-  if all.size == 0 {
-    prove if kept.size > 0 { all.has(kept[0]) }
-    return
-  }
+  if all.size == 0 { return }
 
   last = all[all.size - 1]
   copy_step(all, gauge, time, station, journal, files)
   if kept.has(last) {
-    prove all.has(kept[kept.size - 1])
     prove kept[kept.size - 1] == last
     copy_step(kept, gauge, time, station, journal, files)
     same_copy(all[..all.size - 1], kept[..kept.size - 1], gauge, time, station, journal, files)
@@ -112,9 +98,6 @@ proof fn copy_step(
     } else {
       copy_among(numbers[..numbers.size - 1], gauge, time, station, journal, files)
     }
-
-  prove numbers.map(it => rebuild.source_of(it, station, journal, files))[..numbers.size - 1]
-    == numbers[..numbers.size - 1].map(it => rebuild.source_of(it, station, journal, files))
 }
 
 // A delivery with a reading near a day reaches that day.
@@ -155,11 +138,6 @@ proof fn recipe_has_the_copy(
 
   lists_are_complete(journal)
   slot_in_days(slot, recipe.day, recipe.day + 1, margin, step)
-  prove every number in all_deliveries(journal) {
-    recipe.deliveries.has(number) or is_silent(number, slot * step, station, journal, files)
-  } by {
-    reading_reaches(number, slot * step, recipe.day, margin * step, station, journal, files)
-  }
 
   same_copy(all_deliveries(journal), recipe.deliveries, gauge, slot * step, station, journal, files)
 }
@@ -170,9 +148,6 @@ proof fn slot_in_days(slot: Int, first: Int, end: Int, margin: Int, step: Step) 
   claim first * times.day_seconds - margin * step
     <= slot * step
     < end * times.day_seconds + margin * step
-
-  mul_monotonic(rules.first_slot(first, step) - margin, slot, step)
-  mul_monotonic(slot + 1, rules.first_slot(end, step) + margin, step)
 }
 
 proof fn recipe_has_the_notes(recipe: Recipe, sample: Sample, station: Station, journal: Journal) {
@@ -224,14 +199,10 @@ proof fn recipe_is_enough(
     recipe_has_the_copy(recipe, gauge, near, station, journal, files)
   }
 
-  recipe_has_the_copy(recipe, gauge, slot, station, journal, files)
   same_heights(all, own, gauge, slot - margin, slot + margin + 1)
-  slot_in_days(slot, recipe.day, recipe.day + 1, 0, station.step)
   if rules.copy_at(all.sources, gauge, slot * station.step) is some(sample) {
     recipe_has_the_notes(recipe, sample, station, journal)
   }
-
-  prove all.candidate(gauge, slot) == own.candidate(gauge, slot)
 }
 
 proof fn same_heights(a: Evidence, b: Evidence, gauge: Gauge, from: Int, until: Int) {
@@ -242,10 +213,6 @@ proof fn same_heights(a: Evidence, b: Evidence, gauge: Gauge, from: Int, until: 
   }
 
   claim a.heights(gauge, from, until) == b.heights(gauge, from, until)
-
-  prove every at in 0..until - from {
-    a.heights(gauge, from, until)[at] == b.heights(gauge, from, until)[at]
-  }
 }
 
 proof fn same_series(a: Evidence, b: Evidence, start: Selector, from: Int, until: Int) {
@@ -308,7 +275,6 @@ proof fn silent_days(
   claim not everything(station, journal, files).is_usable(gauge, slot)
 
   time = slot * station.step
-  slot_in_days(slot, first, end, 0, station.step)
   day: Day = first_day + (time - times.earliest) / times.day_seconds
   lists_are_complete(journal)
   prove every number in all_deliveries(journal) {
@@ -318,16 +284,6 @@ proof fn silent_days(
   }
 
   same_copy(all_deliveries(journal), [], gauge, time, station, journal, files)
-  prove everything(station, journal, files).candidate(gauge, slot) is none
-}
-
-proof fn slots_are_in_order(earlier: Int, later: Int, step: Step) {
-  require earlier <= later
-
-  claim rules.first_slot(earlier, step) <= rules.first_slot(later, step)
-  claim if earlier < later {
-    rules.first_slot(earlier, step) < rules.first_slot(later, step)
-  }
 }
 
 // The first `count` blocks are those before `day`, and they hold the series until then.
@@ -358,10 +314,6 @@ proof fn hold_until(
   step = station.step
   quiet_day = if count == 0 { first_day } else { index[count - 1].recipe.day + 1 }
   quiet = rules.first_slot(quiet_day, step)
-  slots_are_in_order(first_day, quiet_day, step)
-  slots_are_in_order(quiet_day, day, step)
-  prove every at, built in index { recipes[at] == built.recipe }
-  prove every recipe in recipes { recipe.day < quiet_day or recipe.day >= day }
   prove every slot in quiet..until {
     every gauge: Gauge { not all.is_usable(gauge, slot) }
   } by {
@@ -379,10 +331,7 @@ proof fn hold_until(
   hold_until(index, count - 1, last.recipe.day, station, journal, files)
   prove last.start == all.selector(Selector {}, from, morning)
   block_is_right(last, station, journal, files)
-  slots_are_in_order(first_day, last.recipe.day, step)
-  slots_are_in_order(last.recipe.day, quiet_day, step)
   series_joins(all, Selector {}, from, morning, quiet)
-  prove index[..count] == index[..count - 1] + [last]
 }
 
 proof fn block_is_right(built: Built, station: Station, journal: Journal, files: Files) {
