@@ -10,7 +10,7 @@ import ./selection { Selector }
 import ./station { Station }
 import ./times { Day, Period }
 
-part proofs/rebuild
+part faithful, proofs/rebuild
 
 // What the catalog knows of a block: what it was built from, and what came of that.
 pub data Built { recipe: Recipe, start: Selector, end: Selector, digest: Digest }
@@ -21,89 +21,8 @@ pub fn start_after(earlier: [Built], day: Int) -> Selector {
   if last.recipe.day + 1 == day { last.end } else { last.end.after_gap() }
 }
 
-// What each delivery's sealed file holds, by the delivery's number. Only claims have this.
-pub type Files = Map<Int, List<u8>>
-
 // Every file is read through here, so that claims can speak of what was read.
 fn read_file<E>(number: Int, load: fn(Int) -> List<u8> fails E) -> List<u8> { load(number) }
-
-pub spec fn were_read(files: Files) -> Bool {
-  every read_file(number, _) returned file { files.get(number) == file }
-}
-
-pub spec fn source_of(
-  number: Int,
-  station: Station,
-  journal: Journal,
-  files: Files,
-) -> Frozen<Source> {
-  gauge = if journal.entries.get(number - 1) is some(:delivery(it)) { it.gauge } else { 0 }
-  found = readings.known(files.get(number) else [], station.step) else []
-  Frozen.of(Source { delivery: number, gauge, readings: found })
-}
-
-pub spec fn note_of(number: Int, journal: Journal) -> Note {
-  some(:note(note)) = journal.entries.get(number - 1)
-    else return Note { gauge: 0, period: Period { from: 0, until: 0 }, reason: "" }
-  note
-}
-
-pub spec fn evidence_of(
-  deliveries: [Int],
-  notes: [Int],
-  station: Station,
-  journal: Journal,
-  files: Files,
-) -> Evidence {
-  Evidence {
-    station,
-    sources: deliveries.map(number => source_of(number, station, journal, files)),
-    notes: notes.map(number => note_of(number, journal)),
-  }
-}
-
-// This is for claims. To a proof it's none if encoding doesn't return.
-pub fn digest_of(samples: [Sample]) -> Digest? { sha256.sha256(block_file.encode(samples)) }
-
-spec fn is_recorded(recipe: Recipe, journal: Journal) -> Bool {
-  (every number in recipe.deliveries { 1 <= number <= journal.entries.size })
-    and every number in recipe.notes { 1 <= number <= journal.entries.size }
-}
-
-// Returns what the rules give for a block's own recipe and start.
-pub spec fn contents(
-  built: Built,
-  station: Station,
-  journal: Journal,
-  files: Files,
-) -> List<Sample> {
-  evidence = evidence_of(built.recipe.deliveries, built.recipe.notes, station, journal, files)
-  from = rules.first_slot(built.recipe.day, station.step)
-  evidence.series(built.start, from, rules.first_slot(built.recipe.day + 1, station.step))
-}
-
-// The block's contents and its end are what the rules give for its own recipe and start. That stays
-// true as the journal grows, even if the block goes out of date.
-pub spec fn is_faithful(built: Built, station: Station, journal: Journal, files: Files) -> Bool {
-  opaque
-
-  evidence = evidence_of(built.recipe.deliveries, built.recipe.notes, station, journal, files)
-  from = rules.first_slot(built.recipe.day, station.step)
-  until = rules.first_slot(built.recipe.day + 1, station.step)
-  series = contents(built, station, journal, files)
-  is_recorded(built.recipe, journal)
-    and built.end == evidence.selector(built.start, from, until)
-    and series.size <= times.day_seconds
-    and digest_of(series) == built.digest
-}
-
-pub spec fn are_faithful(index: [Built], station: Station, journal: Journal, files: Files) -> Bool {
-  every built in index { is_faithful(built, station, journal, files) }
-}
-
-pub spec fn are_chained(index: [Built]) -> Bool {
-  every at, built in index { built.start == start_after(index[..at], built.recipe.day) }
-}
 
 // Returns an index of the journal's blocks. `load` reads a delivery's file, given its number, and
 // `keep` stores a block that had to be built. To rebuild everything, pass no `old_index`.
@@ -125,6 +44,7 @@ pub fn refresh<E>(
 
   claim if succeeds { are_chained(result) }
 
+  // Nor with other contents, or another end, than the rules give for those.
   claim every files: Files {
     if succeeds and were_read(files) and are_faithful(old_index, station, journal, files) {
       are_faithful(result, station, journal, files)
@@ -167,49 +87,6 @@ pub fn refresh<E>(
   }
 
   index
-}
-
-// Recording more leaves the old blocks fit to be passed to `refresh`.
-pub proof fn stay_faithful(
-  index: [Built],
-  station: Station,
-  earlier: Journal,
-  later: Journal,
-  files: Files,
-) {
-  require are_faithful(index, station, earlier, files), later.entries.starts_with(earlier.entries)
-
-  claim are_faithful(index, station, later, files)
-
-  prove every built in index { is_faithful(built, station, later, files) } by {
-    stays_faithful(built, station, earlier, later, files)
-  }
-}
-
-// What `refresh` claims leaves it only one possible answer, whatever it reused.
-pub proof fn partial_equals_full(
-  partial: [Built],
-  full: [Built],
-  station: Station,
-  journal: Journal,
-  files: Files,
-) {
-  require partial.map(built => built.recipe) == full.map(built => built.recipe)
-  require are_chained(partial), are_faithful(partial, station, journal, files)
-  require are_chained(full), are_faithful(full, station, journal, files)
-
-  claim partial == full
-
-  agree_so_far(partial, full, partial.size, station, journal, files)
-}
-
-spec fn are_sources(
-  loaded: Map<Int, Frozen<Source>>,
-  station: Station,
-  journal: Journal,
-  files: Files,
-) -> Bool {
-  every number, source in loaded { source == source_of(number, station, journal, files) }
 }
 
 // Returns a recipe's deliveries. A card can cover years, so it's read once, and held in `loaded`
