@@ -37,6 +37,8 @@ SPEC.md is a brief, so these were decided here. The owner may want them otherwis
 - Of two offsets that begin at the same time, the one recorded later applies. Before a gauge's first
   offset, nothing is added.
 - Stuck values and spikes are found in the heights as they were sent, whatever the notes and offsets.
+- A leap second, 23:59:60 at the end of June or December, is read as the midnight after it. Any part
+  of a time that's finer than a microsecond is ignored.
 - A reading with fewer than two neighbors is never a spike. Later readings can change the verdict on
   earlier ones, as when a run grows long enough to be stuck.
 - A gap doesn't change the gauge in use, but every gauge has to become steady again after it.
@@ -46,4 +48,6 @@ SPEC.md is a brief, so these were decided here. The owner may want them otherwis
   there's none, withdraw its entry, and `verify` goes on reporting the loss.
 - Nothing in sealed/ is ever removed, so a delivery that failed partway may leave a file that no
   entry names.
+- A command that fails after saving its catalog, as when it can't clear out blocks/, exits with 1
+  though it has happened. Repeating it is safe.
 - A change waits for running queries to finish, and a query for a running change.

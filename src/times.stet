@@ -25,7 +25,7 @@ pub fn whole_day(day: Day) -> Period {
   Period { from: day * day_seconds, until: (day + 1) * day_seconds }
 }
 
-// Reads an RFC 3339 time with any offset from UTC. A fraction of a second has to be zero.
+// Reads an RFC 3339 time with any offset from UTC. A fraction has to be under a microsecond.
 pub fn parse(text: [u8]) -> Second? {
   micros = (try time.parse(text)).micros()
   if micros % 1_000_000 != 0 { return none }
@@ -39,6 +39,10 @@ pub fn format_day(day: Day) -> Text { "{time.Date.from_day_number(day)}" }
 expect parse("1970-01-01T01:01:00+01:00") == 60
 expect parse("1970-01-01T00:00:00.000Z") == 0
 expect parse("1970-01-01T00:00:00.5Z") is none
+expect parse("1970-01-01T00:00:00.000001Z") is none
+expect parse("1970-01-01T00:00:00.0000009Z") == 0
+expect parse("1972-06-30T23:59:60Z") == parse("1972-07-01T00:00:00Z")
+expect parse("1972-06-30T06:29:60Z") is none
 expect parse("1970-01-01T00:00:00") is none
 expect format(latest) == "9999-12-31T23:59:59Z"
 expect format_day(day_of(-1)) == "1969-12-31"
