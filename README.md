@@ -80,27 +80,49 @@ With ten years of three gauges at one reading a minute, a full rebuild took 2.5 
 
 ## What's proved, and what's tested
 
-Proved, for every input:
+src/rules.stet says what the series has to be, a step at a time, as "How a height is chosen" does.
 
-- Each reading in a newly built block is in one of the deliveries that it was built from, with that
-  gauge and line, and none of the notes that it was built with marks it bad.
-- A height is its reading plus the offset that's shown with it, which is the gauge's latest to have
-  begun by then.
-- The deliveries, offsets and notes that count are exactly those recorded and not withdrawn.
-  Recording an entry leaves the earlier ones as they were.
-- Given which gauges are usable at a step, there's a gap only if none is. A working gauge is left
-  only for a better, steady one, and a steady one is never passed over for a worse.
-- After a change, each block is listed with the entries and the start that its day now calls for.
-- A change saves the catalog only after its syncs have succeeded, and removes old blocks only after
-  that. That those syncs cover every new block is only tested.
+Proved, for every input on which the code finishes:
+
+- **Files.** A file's readings are exactly those that its lines give on the station's steps, each
+  with its line number.
+- **The journal.** What counts is exactly what was recorded and not withdrawn. An entry is taken for
+  a repeat only if the same thing already counts. No change loses an entry or alters the settings,
+  and one that succeeds has saved a catalog in which its entry counts.
+- **Blocks.** A day is built from every delivery and note in force that can affect it. Its heights,
+  and the state that it hands to the next day, are exactly what the rules give.
+- **Rebuilding.** A partial rebuild gives the same blocks as a full one. End to end, the blocks that a
+  change lists are the series that the rules give for all the deliveries and notes in force, as if
+  there were no blocks.
+- **That series** has at most one height for a time, in order. Each is a delivered reading, and none
+  is superseded, marked bad, stuck or a spike. A time is a gap only if no gauge is usable. A working
+  gauge is left only for a better one that's steady, and a steady one is never passed over for a
+  worse.
+- **Offsets.** A height is its reading plus the offset that's shown with it, which is the gauge's
+  latest to have begun by then.
+- **Writes.** A delivery is recorded only after the bytes that were read have been sealed unchanged.
+  Commands write nothing but sealed files, blocks and the catalog, and remove nothing but blocks. A
+  change saves the catalog only after its syncs have succeeded, and then removes only blocks that
+  the new catalog doesn't name.
+
+Where those proofs stop:
+
+- "Rebuilding" is proved for one change at a time. It supposes that the blocks were right before,
+  which the last change's proof gives, and that the journal says truly which periods each file
+  covers, which is proved as it's delivered. Joining these up supposes that the catalog and the
+  sealed files read back as they were saved. On a real store, `verify` compares the series with a
+  full rebuild.
+- The proofs end at the catalog and each block's SHA-256. They don't cover what the disk does, or
+  say that no command panics.
 
 Only tested:
 
-- That a partial rebuild equals a full one, which includes finding the deliveries and notes that
-  reach a day. The whole program is compared with a plain model that has no blocks, after each step
-  of random histories.
-- Reading files, merging their overlaps, finding stuck values and spikes and leaving them out, and
-  what the commands print.
+- Reading a time from its text, reporting damaged lines, and turning a command line into an entry.
+- The files' names, and that every new block is written and synced.
+- Reading the blocks back for a range, handing them the journal's offsets, and what the commands
+  print. After each step of random histories, `query`, `sources` and `explain` are compared with a
+  plain model that has no blocks. The histories vary the step, the file names and the ranges.
+- That a change leaves alone the blocks that it can't affect.
 - That a command is all or nothing under kills, power cuts and a failing disk, and beside another.
 
 Checked at run time: the catalog, a sealed file or a block is compared with its SHA-256 whenever it's
