@@ -231,6 +231,15 @@ test "a damaged block is noticed, and rebuild mends it" with scenarios {
   })
 }
 
+test "a change leaves other people's things in blocks/, and isn't stopped by them" with scenarios {
+  path = each("s/blocks/notes.txt", "s/blocks/.snapshots/monday")
+  with_store(() => {
+    write_file(path, "mine")
+    _ = output("deliver radar radio in/radar.csv")
+    expect read_file(path) == "mine"
+  })
+}
+
 test "verify notices blocks that are behind the journal" with scenarios {
   with_store(() => {
     _ = output("deliver radar radio in/radar.csv")
