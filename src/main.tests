@@ -439,6 +439,36 @@ fn with_one_delivery(scene: fn()) {
   })
 }
 
+fn files_below(folder: Str) -> List<Text> {
+  scenarios.main_host().edit_disk(disk => disk.files.keys().filter(it => it.starts_with(folder)))
+}
+
+// Returns paths that could be mistaken for this one.
+fn lookalikes(path: Str) -> List<Text> {
+  (folder, some(name)) = path.cut_last('/') else panic("it's in the store's folder")
+  [
+    "{path}.bak",
+    "{path}00",
+    path[..path.size - 2],
+    "{path[..path.size - 1]}z",
+    "{path}.d/{name}",
+    "{folder}/._{name}",
+    "{folder}/x{name[1..]}",
+    "{folder}/{name.upper_ascii()}",
+  ]
+}
+
+test "a command removes its old blocks, and nothing that it didn't write" with scenarios {
+  action = each(Action.all)
+  with_one_delivery(() => {
+    foreign = files_below("s/").flat_map(path => lookalikes(path))
+    for path in foreign { write_file(path, "mine") }
+    expect run_command(action.arguments).exit_code == 0
+    for path in foreign { expect read_file(path) == "mine" }
+    expect files_below("s/blocks/").count(it => not foreign.has(it)) == saved_catalog().index.size
+  })
+}
+
 test "whatever fails, a command happens completely or not at all" with scenarios {
   set_time_limit(120s)
   action = each(Action.all.filter(it => it is not :query))
