@@ -48,6 +48,7 @@ SPEC.md is a brief, so these were decided here. The owner may want them otherwis
   there's none, withdraw its entry, and `verify` goes on reporting the loss.
 - Nothing in sealed/ is ever removed, so a delivery that failed partway may leave a file that no
   entry names.
-- A command that fails after saving its catalog, as when it can't clear out blocks/, exits with 1
-  though it has happened. Repeating it is safe.
+- A change removes old and unfinished blocks from blocks/, and leaves anything with another name.
+- A command that fails after saving its catalog, as when the disk won't remove an old block, exits
+  with 1 though it has happened. Repeating it is safe.
 - A change waits for running queries to finish, and a query for a running change.

@@ -469,6 +469,16 @@ test "a command removes its old blocks, and nothing that it didn't write" with s
   })
 }
 
+test "a change clears away the blocks that an interrupted one left" with scenarios {
+  with_one_delivery(() => {
+    name = "2027-06-30.{"b6".repeat(32)}"
+    write_file("s/blocks/{name}", "never in a catalog")
+    write_file("s/blocks/.{name}.abfa3c477665bb45.saving~", "half saved")
+    _ = output("offset radar 5 --from 2027-01-01")
+    expect files_below("s/blocks/").size == saved_catalog().index.size
+  })
+}
+
 test "whatever fails, a command happens completely or not at all" with scenarios {
   set_time_limit(120s)
   action = each(Action.all.filter(it => it is not :query))

@@ -7,8 +7,10 @@
 // A change writes its new files first, and then replaces the catalog, so a crash leaves the old
 // state or the new.
 import codec
+import file_trees
 import io
 import sha256
+import time
 import ./block_file
 import ./blocks { Sample, Source }
 import ./catalog { Catalog }
@@ -141,6 +143,13 @@ fn read_intact(path: Path, digest: Digest) -> List<u8>? {
 
 // A new version of a block has a new name, so the old one is there until the catalog is replaced.
 fn block_name(day: Day, digest: Digest) -> Text { "{times.format_day(day)}.{codec.hex(digest)}" }
+
+fn is_block_name(name: Str) -> Bool {
+  (date, some(hash)) = name.cut('.') else return false
+  time.Date.parse(date) is not none
+    and hash.size == 64
+    and hash.bytes.all(digit => digit is '0'..='9' | 'a'..='f')
+}
 
 fn Store.block_path(self, day: Day, digest: Digest) -> Path {
   "{@folder}/blocks/{block_name(day, digest)}"
@@ -306,13 +315,15 @@ fn block_names(index: [Built]) -> Set<Text> {
   Set.of(index.map(built => block_name(built.recipe.day, built.digest)))
 }
 
-// This also clears away whatever an interrupted change left among the blocks.
+// This also clears away what an interrupted change left. Anything else there is someone else's.
 fn Store.remove_blocks_except(self, index: [Built]) {
   claim before Store.remove_block(_, name) { not block_names(index).has(name) }
+  claim before Store.remove_block(_, name) { is_block_name(name) or file_trees.is_unfinished(name) }
 
   in_use = block_names(index)
   for name in io.list_names("{@folder}/blocks") {
-    if not in_use.has(name) { @remove_block(name) }
+    is_ours = is_block_name(name) or file_trees.is_unfinished(name)
+    if is_ours and not in_use.has(name) { @remove_block(name) }
   }
 }
 
