@@ -240,14 +240,50 @@ test "a change leaves other people's things in blocks/, and isn't stopped by the
   })
 }
 
+// Marks all of the radar bad, and rebuilds nothing.
+fn leave_blocks_behind() {
+  var tampered = saved_catalog()
+  note = Note { gauge: 0, period: Period { from: 0, until: times.latest }, reason: "" }
+  _ = tampered.journal.record(:note(note))
+  write_file("s/catalog", tampered.encode())
+}
+
+const stale = "the series isn't what a full rebuild gives. Run rebuild"
+
 test "verify notices blocks that are behind the journal" with scenarios {
   with_store(() => {
     _ = output("deliver radar radio in/radar.csv")
-    var tampered = saved_catalog()
-    note = Note { gauge: 0, period: Period { from: 0, until: times.latest }, reason: "" }
-    _ = tampered.journal.record(:note(note))
-    write_file("s/catalog", tampered.encode())
-    expect refusal("verify").starts_with("the series isn't what a full rebuild gives")
+    leave_blocks_behind()
+    expect refusal("verify").starts_with(stale)
+  })
+}
+
+const mistake = "2027-01-01T23:00:00Z,222\n"
+
+// Entry 1 is in force, and entry 2 is withdrawn.
+fn with_withdrawn_mistake(scene: fn()) {
+  with_store(() => {
+    _ = output("deliver radar radio in/radar.csv")
+    write_file("mistake.csv", mistake)
+    _ = output("deliver radar card mistake.csv")
+    _ = output("withdraw 2")
+    scene()
+  })
+}
+
+test "a lost file that's withdrawn doesn't stop verify from checking the series" with scenarios {
+  with_withdrawn_mistake(() => {
+    scenarios.remove_file("s/{sealed(mistake)}")
+    leave_blocks_behind()
+    expect refusal("verify").contains(stale)
+  })
+}
+
+// Delivering it again would put the mistake back in the series.
+test "verify doesn't ask for a withdrawn file to be delivered again" with scenarios {
+  with_withdrawn_mistake(() => {
+    scenarios.remove_file("s/{sealed(mistake)}")
+    expect not refusal("verify").contains("Deliver")
   })
 }
 
