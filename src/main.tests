@@ -287,6 +287,43 @@ test "verify doesn't ask for a withdrawn file to be delivered again" with scenar
   })
 }
 
+test "verify reports each thing that's wrong, whatever else is" with scenarios {
+  (lost_in_force, lost_withdrawn) = (each(false, true), each(false, true))
+  (lost_block, is_behind) = (each(false, true), each(false, true))
+  with_withdrawn_mistake(() => {
+    var expected = List<Text>()
+    if lost_in_force {
+      write_file("s/{sealed(radar)}", "")
+      expected.push(
+        "the sealed file of entry 1 is damaged or missing. "
+          + "Deliver a good copy again, or withdraw it"
+      )
+    }
+
+    if lost_withdrawn {
+      write_file("s/{sealed(mistake)}", "")
+      expected.push(
+        "the sealed file of entry 2, which is withdrawn, is damaged or missing. "
+          + "Put a good copy at {sealed(mistake)}"
+      )
+    }
+
+    if lost_block {
+      write_file("s/blocks/2027-01-02.{codec.hex(saved_catalog().index[1].digest)}", "")
+      expected.push("the block for 2027-01-02 is damaged or missing. Run rebuild")
+    }
+
+    if is_behind {
+      leave_blocks_behind()
+      if not lost_in_force { expected.push(stale) }  // A full rebuild needs every file in force.
+    }
+
+    result = run_command("s verify")
+    expect result.stderr.cut_text("tide: found").0.trim() == expected.join("\n")
+    expect result.exit_code == if expected.is_empty() { 0 } else { 1 }
+  })
+}
+
 // Delivers hourly heights from the start of 2027, with _ for an hour that has none.
 fn deliver_hours(gauge_and_medium: Str, levels: Str) {
   var file = ""
