@@ -45,7 +45,8 @@ SPEC.md is a brief, so these were decided here. The owner may want them otherwis
 - A height or an offset is within 1,000,000,000 mm of zero, a step divides a day evenly, and
   `--stuck` is 2 to 100,000.
 - A change that needs a damaged sealed file is refused. Delivering a good copy mends the file. If
-  there's none, withdraw its entry, and `verify` goes on reporting the loss.
+  there's none, withdraw its entry. `verify` goes on reporting the loss, and can check the series
+  again. A withdrawn file is mended by copying it into sealed/, since a delivery would count anew.
 - Nothing in sealed/ is ever removed, so a delivery that failed partway may leave a file that no
   entry names.
 - A change removes old and unfinished blocks from blocks/, and leaves anything with another name.

@@ -27,6 +27,7 @@ pub type Problem =
   | lost_catalog
   | damaged_catalog
   | damaged_delivery(Int)
+  | damaged_withdrawn(Int, Digest)
   | damaged_block(Day)
   | stale_index
 
@@ -39,6 +40,10 @@ pub Problem is Shown {
       :damaged_catalog => "the catalog is damaged, or is from a newer version"
       :damaged_delivery(number) => "the sealed file of entry {number} is damaged or missing. "
         + "Deliver a good copy again, or withdraw it"
+      // Delivering this one again would put it back in the series.
+      :damaged_withdrawn(number, digest) =>
+        "the sealed file of entry {number}, which is withdrawn, is damaged or missing. "
+          + "Put a good copy at sealed/{sealed_name(digest)}"
       :damaged_block(day) =>
         "the block for {times.format_day(day)} is damaged or missing. Run rebuild"
       :stale_index => "the series isn't what a full rebuild gives. Run rebuild"
@@ -212,10 +217,16 @@ pub fn Store.rebuild(take self) -> Int { @commit(@catalog.journal, []) }
 // Returns all that's wrong with the store, and changes nothing.
 pub fn Store.verify(self) -> List<Problem> {
   journal = @catalog.journal
+  withdrawn = journal.withdrawn()
   var problems = List<Problem>()
   for index, entry in journal.entries {
-    if entry is :delivery(delivery) and @read_sealed(delivery.digest) is none {
-      problems.push(:damaged_delivery(index + 1))
+    :delivery(delivery) = entry else continue
+    if @read_sealed(delivery.digest) is not none { continue }
+    number = index + 1
+    if withdrawn.has(number) {
+      problems.push(:damaged_withdrawn(number, delivery.digest))
+    } else {
+      problems.push(:damaged_delivery(number))
     }
   }
 
@@ -226,7 +237,8 @@ pub fn Store.verify(self) -> List<Problem> {
     }
   }
 
-  if not problems.is_empty() { return problems }
+  // A full rebuild needs every file that's in force, and nothing else.
+  if problems.any(it => it is :damaged_delivery(_)) { return problems }
   from_scratch = rebuild.refresh(
     @catalog.station,
     journal,
@@ -235,7 +247,8 @@ pub fn Store.verify(self) -> List<Problem> {
     (_, _, _) => {},
   )
 
-  if from_scratch == @catalog.index { [] } else { [:stale_index] }
+  if from_scratch != @catalog.index { problems.push(:stale_index) }
+  problems
 }
 
 // Saves a journal with its blocks, and returns how many of them had to be built.
