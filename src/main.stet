@@ -61,7 +61,7 @@ fn run(folder: Path, command: Command) {
     :explain(time) => explain(store.open(folder, :reading), time.second)
     :log => io.write_stdout(reports.log(store.open(folder, :reading).catalog))
     :verify => verify(store.open(folder, :reading))
-    :rebuild => Console.print(rebuilt(store.open(folder, :writing).rebuild()))
+    :rebuild => io.write_stdout(rebuilt(store.open(folder, :writing).rebuild()))
   }
 }
 
@@ -123,10 +123,10 @@ fn record(take opened: Store, entries: [Entry]) {
     }
   })
 
-  Console.print("{lines.join(", ")}; {rebuilt(outcome.rebuilt)}")
+  io.write_stdout("{lines.join(", ")}; {rebuilt(outcome.rebuilt)}")
 }
 
-fn rebuilt(count: Int) -> Text { "rebuilt {count.with_noun("block", "blocks")}" }
+fn rebuilt(count: Int) -> Text { "rebuilt {count.with_noun("block", "blocks")}\n" }
 
 fn explain(opened: Store, time: Second) {
   if time % opened.catalog.station.step != 0 {
@@ -143,7 +143,7 @@ fn verify(opened: Store) {
     fail Refusal { message: "found {problems.size.with_noun("problem", "problems")}" }
   }
 
-  Console.print("every sealed file is intact, and the series is what a full rebuild gives")
+  io.write_stdout("every sealed file is intact, and the series is what a full rebuild gives\n")
 }
 
 fn find_gauge(opened: Store, name: Str) -> Gauge {
