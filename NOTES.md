@@ -50,6 +50,7 @@ SPEC.md is a brief, so these were decided here. The owner may want them otherwis
 - Nothing in sealed/ is ever removed, so a delivery that failed partway may leave a file that no
   entry names.
 - A change removes old and unfinished blocks from blocks/, and leaves anything with another name.
-- A command that fails after saving its catalog, as when the disk won't remove an old block, exits
+- A command that fails after saving its catalog, as when its output can't be written, exits
   with 1 though it has happened. Repeating it is safe.
-- A change waits for running queries to finish, and a query for a running change.
+- A change waits while other commands read the store, and they wait for a running change. Nothing
+  waits for a command that's only printing. A query that needs a damaged block prints no rows.

@@ -10,7 +10,7 @@ import ./options { Command, Mark, Options, Settings }
 import ./readings
 import ./reports
 import ./station { Gauge, Millimeters, Station }
-import ./store { Store }
+import ./store { Excerpt, Store }
 import ./times { Period, Second }
 
 // These are the only ways to change a store, and each has claims of its own.
@@ -32,37 +32,60 @@ claim before Store.record(opened, entries) {
 
 data Refusal { message: Text }
 
+type Reply = text(Text) | heights(Excerpt) | failure(Text)
+
 fn main() -> u8 {
   given = cli.read<Options>("tide") catch e { return cli.report(e) }
-  run(given.store.path(), given.command) catch e {
-    message = match e {
+  var complaints = List<Text>()
+  reply = run(given.store.path(), given.command, edit complaints) catch e {
+    :failure(match e {
       Refusal(refusal) => refusal.message
       journal.CannotWithdraw(it) => "there's no delivery, offset or note numbered {it.number}"
       store.Problem(problem) => "{problem}"
       io.Error(failure) => "{failure}"
-    }
+    })
+  }
 
-    return io.report(1, "tide: {system.unquoted_line(message)}")
+  for complaint in complaints { io.print_error(complaint) }
+  print_reply(reply) catch e { report_failure("{e}") }
+}
+
+// Returns the exit code.
+fn print_reply(reply: Reply) -> u8 {
+  match reply {
+    :text(text) => io.write_stdout(text)
+    :heights(excerpt) => reports.query(excerpt)
+    :failure(message) => return report_failure(message)
   }
 
   0
 }
 
-fn run(folder: Path, command: Command) {
-  match command {
-    :init(best, second, third, settings) => init(folder, [best, second, third], settings)
-    :deliver(gauge, medium, file, how) => deliver(folder, gauge, medium, file, how.skip_damaged)
+fn report_failure(message: Str) -> u8 { io.report(1, "tide: {system.unquoted_line(message)}") }
+
+// The store is locked only in here. Printing waits for a reader, who would keep everyone else out.
+fn run(folder: Path, command: Command, edit complaints: List<Text>) -> Reply {
+  claim never uses Console
+  claim never uses Stdout
+  claim never uses Stderr
+
+  :text(match command {
+    :init(best, second, third, settings) => {
+      init(folder, [best, second, third], settings)
+      ""
+    }
+    :deliver(gauge, medium, file, how) =>
+      deliver(folder, gauge, medium, file, how.skip_damaged, edit complaints)
     :offset(gauge, mm, start) => offset(folder, gauge, mm, start.from.second)
     :mark(gauge, bad) => mark(folder, gauge, bad)
     :withdraw(numbers) => withdraw(folder, numbers)
-    :query(range) => reports.query(store.open(folder, :reading), range.period())
-    :sources(range) =>
-      io.write_stdout(reports.sources(store.open(folder, :reading), range.period()))
+    :query(range) => return :heights(store.open(folder, :reading).excerpt(range.period()))
+    :sources(range) => reports.sources(store.open(folder, :reading).excerpt(range.period()))
     :explain(time) => explain(store.open(folder, :reading), time.second)
-    :log => io.write_stdout(reports.log(store.open(folder, :reading).catalog))
-    :verify => verify(store.open(folder, :reading))
-    :rebuild => io.write_stdout(rebuilt(store.open(folder, :writing).rebuild()))
-  }
+    :log => reports.log(store.open(folder, :reading).catalog)
+    :verify => verify(store.open(folder, :reading), edit complaints)
+    :rebuild => rebuilt(store.open(folder, :writing).rebuild())
+  })
 }
 
 fn init(folder: Path, names: [Text; 3], settings: Settings) {
@@ -76,13 +99,20 @@ fn init(folder: Path, names: [Text; 3], settings: Settings) {
   })
 }
 
-fn deliver(folder: Path, gauge_name: Str, medium: Medium, file: cli.File, skip_damaged: Bool) {
+fn deliver(
+  folder: Path,
+  gauge_name: Str,
+  medium: Medium,
+  file: cli.File,
+  skip_damaged: Bool,
+  edit complaints: List<Text>,
+) -> Text {
   contents = io.read(file.path())
   opened = store.open(folder, :writing)
   gauge = find_gauge(opened, gauge_name)
   parsed = readings.parse(contents, opened.catalog.station.step)
   for damaged in parsed.damaged {
-    io.print_error("{file.text()}:{damaged.line}: {damaged.flaw.message}")
+    complaints.push("{file.text()}:{damaged.line}: {damaged.flaw.message}")
   }
 
   if not parsed.damaged.is_empty() and not skip_damaged {
@@ -95,13 +125,13 @@ fn deliver(folder: Path, gauge_name: Str, medium: Medium, file: cli.File, skip_d
   record(opened, [:delivery(Delivery { gauge, medium, name, digest, spans })])
 }
 
-fn offset(folder: Path, gauge_name: Str, mm: Millimeters, from: Second) {
+fn offset(folder: Path, gauge_name: Str, mm: Millimeters, from: Second) -> Text {
   opened = store.open(folder, :writing)
   gauge = find_gauge(opened, gauge_name)
   record(opened, [:offset(Offset { gauge, from, mm })])
 }
 
-fn mark(folder: Path, gauge_name: Str, bad: Mark) {
+fn mark(folder: Path, gauge_name: Str, bad: Mark) -> Text {
   opened = store.open(folder, :writing)
   gauge = find_gauge(opened, gauge_name)
   period = Period { from: bad.from.second, until: bad.until.second }
@@ -109,11 +139,11 @@ fn mark(folder: Path, gauge_name: Str, bad: Mark) {
 }
 
 // Several can go at once, since withdrawing one lost file may rebuild a block that needs another.
-fn withdraw(folder: Path, numbers: [Int]) {
+fn withdraw(folder: Path, numbers: [Int]) -> Text {
   record(store.open(folder, :writing), numbers.map(number => Entry.withdrawal(number)))
 }
 
-fn record(take opened: Store, entries: [Entry]) {
+fn record(take opened: Store, entries: [Entry]) -> Text {
   outcome = opened.record(entries)
   lines = outcome.recorded.map(it => {
     if it.is_new {
@@ -123,27 +153,27 @@ fn record(take opened: Store, entries: [Entry]) {
     }
   })
 
-  io.write_stdout("{lines.join(", ")}; {rebuilt(outcome.rebuilt)}")
+  "{lines.join(", ")}; {rebuilt(outcome.rebuilt)}"
 }
 
 fn rebuilt(count: Int) -> Text { "rebuilt {count.with_noun("block", "blocks")}\n" }
 
-fn explain(opened: Store, time: Second) {
+fn explain(opened: Store, time: Second) -> Text {
   if time % opened.catalog.station.step != 0 {
     fail Refusal { message: readings.Flaw.off_step.message }
   }
 
-  io.write_stdout(reports.explain(opened, time))
+  reports.explain(opened, time)
 }
 
-fn verify(opened: Store) {
+fn verify(opened: Store, edit complaints: List<Text>) -> Text {
   problems = opened.verify()
-  for problem in problems { io.print_error("{problem}") }
+  for problem in problems { complaints.push("{problem}") }
   if not problems.is_empty() {
     fail Refusal { message: "found {problems.size.with_noun("problem", "problems")}" }
   }
 
-  io.write_stdout("every sealed file is intact, and the series is what a full rebuild gives\n")
+  "every sealed file is intact, and the series is what a full rebuild gives\n"
 }
 
 fn find_gauge(opened: Store, name: Str) -> Gauge {

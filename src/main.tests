@@ -223,8 +223,7 @@ test "a damaged block is noticed, and rebuild mends it" with scenarios {
     write_file("s/blocks/2027-01-02.{codec.hex(saved_catalog().index[1].digest)}", "")
     complaint = "the block for 2027-01-02 is damaged or missing. Run rebuild\n"
     expect refusal("verify") == complaint + "tide: found 1 problem\n"
-    result = run_command("s query")
-    expect (result.exit_code, result.stderr) == (1, "tide: {complaint}")
+    expect refusal("query") == "tide: {complaint}"
     expect heights("--until 2027-01-02") == "100 110"
     expect output("rebuild") == "rebuilt 2 blocks\n"
     expect heights() == "100 110 120"

@@ -7,16 +7,16 @@ import ./catalog { Catalog }
 import ./journal { Entry }
 import ./series { Point, Stretch }
 import ./station { Station, ranks }
-import ./store { Store }
+import ./store { Excerpt, Store }
 import ./times { Period, Second }
 
 // Prints a row for each preferred height. A gap has no rows.
-pub fn query(opened: Store, period: Period) {
-  catalog = opened.catalog
+pub fn query(excerpt: Excerpt) {
+  catalog = excerpt.catalog
   offsets = catalog.journal.offsets()
   io.with_stdout(print => {
     print("time,height_mm,gauge,file,delivery,line,reading_mm,offset_mm,offset_entry\n")
-    opened.each_sample(period, sample => print(point_row(Point(sample, offsets), catalog)))
+    excerpt.each_sample(sample => print(point_row(Point(sample, offsets), catalog)))
   })
 }
 
@@ -36,13 +36,10 @@ fn point_row(point: Point, catalog: Catalog) -> Text {
 }
 
 // Covers the period from its first height to its last. A gap is a row with no gauge.
-pub fn sources(opened: Store, period: Period) -> Text {
-  station = opened.catalog.station
+pub fn sources(excerpt: Excerpt) -> Text {
+  station = excerpt.catalog.station
   var stretches = List<Stretch>()
-  opened.each_sample(
-    period,
-    sample => series.extend_stretches(edit stretches, sample, station.step),
-  )
+  excerpt.each_sample(sample => series.extend_stretches(edit stretches, sample, station.step))
   var text = "first,last,steps,gauge\n"
   for stretch in stretches {
     text.add(csv_row([
@@ -63,7 +60,7 @@ pub fn explain(opened: Store, time: Second) -> Text {
   Catalog { station, journal, .. } = opened.catalog
   period = Period { from: time, until: time + station.step }
   var chosen: Sample? = none
-  opened.each_sample(period, sample => chosen = sample)
+  opened.excerpt(period).each_sample(sample => chosen = sample)
   delivered = opened.sources_for(times.day_of(time))
   notes = journal.notes()
   var text = "gauge,file,delivery,line,reading_mm,status\n"

@@ -164,19 +164,29 @@ fn Store.save_block(self, day: Day, digest: Digest, file: [u8], durable: Bool) {
   io.save(@block_path(day, digest), file, durable)
 }
 
-fn Store.load_block(self, built: Built) -> List<Sample> {
-  day = built.recipe.day
-  file =
-    read_intact(@block_path(day, built.digest), built.digest) else fail Problem.damaged_block(day)
-  block_file.decode(file) else fail Problem.damaged_block(day)
+// A period of the series, which can be read after the store is closed. Its blocks are still
+// encoded, to save memory.
+pub type Excerpt { pub readonly catalog: Catalog, period: Period, files: List<(Day, List<u8>)> }
+
+pub fn Store.excerpt(self, period: Period) -> Excerpt {
+  var files = List<(Day, List<u8>)>()
+  for built in @catalog.index {
+    day = built.recipe.day
+    if not times.whole_day(day).overlaps(period) { continue }
+    file =
+      read_intact(@block_path(day, built.digest), built.digest) else fail Problem.damaged_block(day)
+    files.push((day, file))
+  }
+
+  Excerpt { catalog: @catalog, period, files }
 }
 
-// Passes on the preferred samples in a period, in order.
-pub fn Store.each_sample<E>(self, period: Period, visit: fn(Sample) fails E) {
-  for built in @catalog.index {
-    if not times.whole_day(built.recipe.day).overlaps(period) { continue }
-    for sample in @load_block(built) {
-      if period.has(sample.reading.time) { visit(sample) }
+// Passes on the preferred samples, in order.
+pub fn Excerpt.each_sample<E>(self, visit: fn(Sample) fails E) {
+  for (day, file) in @files {
+    samples = block_file.decode(file) else fail Problem.damaged_block(day)
+    for sample in samples {
+      if @period.has(sample.reading.time) { visit(sample) }
     }
   }
 }
