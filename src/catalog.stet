@@ -37,6 +37,8 @@ const digest_size = 32
 
 // The file begins with the SHA-256 of the rest, so that damage can't pass for another offset.
 pub fn Catalog.encode(self) -> List<u8> {
+  claim decode(result) == self
+
   body = bytes.encode(self)
   concat([sha256.sha256(body), body])
 }

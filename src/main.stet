@@ -16,6 +16,10 @@ import ./times { Period, Second }
 // These are the only ways to change a store, and each has claims of its own.
 claim never uses files except [files.read, io.lock, store.create, Store.seal, Store.commit]
 
+// Nothing is written under a reader's lock, which another command could share.
+claim before Store.seal(_, _) { last store.open(access: :writing) returned _ }
+claim before Store.commit(_, _, _) { last store.open(access: :writing) returned _ }
+
 // A delivery is recorded only once the file that was read has been sealed, and with true spans.
 claim before Store.record(opened, entries) {
   every entry in entries {

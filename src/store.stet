@@ -91,12 +91,30 @@ fn read_if_there(path: Path) -> List<u8>? {
   io.read(path) catch io.Error { reason: :missing, .. } { none }
 }
 
+fn catalog_path(folder: Path) -> Path { "{folder}/catalog" }
+
 fn load_catalog(folder: Path) -> Catalog? {
-  file = try read_if_there("{folder}/catalog")
+  claim before io.read(path, _) { path == catalog_path(folder) }
+  claim if succeeds {
+    every io.read(_, _) returned file { result is some(found) and catalog.decode(file) == found }
+  }
+
+  claim if succeeds and result is not none { io.read returned _ }
+
+  file = try read_if_there(catalog_path(folder))
   catalog.decode(file) else fail Problem.damaged_catalog
 }
 
-fn save_catalog(folder: Path, saved: Catalog) { io.save("{folder}/catalog", saved.encode()) }
+fn save_catalog(folder: Path, saved: Catalog) {
+  claim never uses files except [io.save]
+  claim before io.save(path, file, durable) {
+    path == catalog_path(folder) and catalog.decode(file) == saved and durable
+  }
+
+  claim if succeeds { io.save returned _ }
+
+  io.save(catalog_path(folder), saved.encode())
+}
 
 pub fn sealed_name(digest: Digest) -> Text { "{codec.hex(digest)}.csv" }
 
@@ -120,6 +138,8 @@ pub fn Store.seal(self, contents: [u8]) -> Digest {
 
 // Reads a delivery's sealed file, after checking that it hasn't changed.
 fn Store.load_delivery(self, journal: Journal, number: Int) -> List<u8> {
+  claim if succeeds { sha256.sha256(result) == journal.delivery(number).digest }
+
   @read_sealed(journal.delivery(number).digest) else fail Problem.damaged_delivery(number)
 }
 
@@ -156,11 +176,18 @@ fn is_block_name(name: Str) -> Bool {
     and hash.bytes.all(digit => digit is '0'..='9' | 'a'..='f')
 }
 
-fn Store.block_path(self, day: Day, digest: Digest) -> Path {
-  "{@folder}/blocks/{block_name(day, digest)}"
-}
+fn Store.in_blocks(self, name: Str) -> Path { "{@folder}/blocks/{name}" }
+
+fn Store.block_path(self, day: Day, digest: Digest) -> Path { @in_blocks(block_name(day, digest)) }
 
 fn Store.save_block(self, day: Day, digest: Digest, file: [u8], durable: Bool) {
+  claim never uses files except [io.save]
+  claim before io.save(path, saved, is_durable) {
+    path == @block_path(day, digest) and saved == file and is_durable == durable
+  }
+
+  claim if succeeds { io.save returned _ }
+
   io.save(@block_path(day, digest), file, durable)
 }
 
@@ -350,4 +377,9 @@ fn Store.remove_blocks_except(self, index: [Built]) {
   }
 }
 
-fn Store.remove_block(self, name: Str) { io.remove("{@folder}/blocks/{name}", durable: false) }
+fn Store.remove_block(self, name: Str) {
+  claim never uses files except [io.remove]
+  claim before io.remove(path, _) { path == @in_blocks(name) }
+
+  io.remove(@in_blocks(name), durable: false)
+}
