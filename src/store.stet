@@ -309,6 +309,16 @@ fn Store.commit(self, journal: Journal, reusable: [Built]) -> Int {
 
   // The new blocks are on disk before the catalog names them, and the old ones stay until it does.
   claim before save_catalog(_, _) { io.sync_all returned _ and io.sync returned _ }
+  claim before Store.save_block(_, day, digest, _, durable) {
+    durable or not (@is_in_use(day, digest) or io.sync_all called)
+  }
+
+  claim before save_catalog(_, saved) {
+    last io.sync_all(synced) returned _ and every built in saved.index {
+      @is_in_use(built.recipe.day, built.digest)
+        or synced.has(@block_path(built.recipe.day, built.digest))
+    }
+  }
 
   claim before io.remove(_, _) { save_catalog returned _ }
   claim before Store.remove_blocks_except(_, index) {
@@ -325,7 +335,7 @@ fn Store.commit(self, journal: Journal, reusable: [Built]) -> Int {
 
   io.make_folders("{@folder}/blocks")
   committed = block_names(@catalog.index)
-  var built_count = 0, unsynced = List<Path>()
+  var built_count = 0
   index = rebuild.refresh(
     @catalog.station,
     journal,
@@ -333,15 +343,7 @@ fn Store.commit(self, journal: Journal, reusable: [Built]) -> Int {
     number => @load_delivery(journal, number),
     (day, digest, file) => {
       built_count += 1
-      path = @block_path(day, digest)
-      if committed.has(block_name(day, digest)) {
-        // The block came out the same, and is in use, so a power cut mustn't tear it.
-        if read_intact(path, digest) is none { @save_block(day, digest, file, durable: true) }
-      } else {
-        // Write it even if it's there. If its sync once failed, it reads well but isn't on disk.
-        @save_block(day, digest, file, durable: false)
-        unsynced.push(path)
-      }
+      @keep_block(day, digest, file, is_in_use: committed.has(block_name(day, digest)))
     },
   )
 
@@ -354,11 +356,25 @@ fn Store.commit(self, journal: Journal, reusable: [Built]) -> Int {
     whole.blocks_hold_the_series(index, @catalog.station, journal, files)
   }
 
-  io.sync_all(unsynced)
+  added = index.filter(built => not committed.has(block_name(built.recipe.day, built.digest)))
+  io.sync_all(added.map(built => @block_path(built.recipe.day, built.digest)))
   io.sync("{@folder}/blocks")
   save_catalog(@folder, Catalog { station: @catalog.station, journal, index })
   @remove_blocks_except(index)
   built_count
+}
+
+// A block that's in use is only written to mend it, and then a power cut mustn't tear it. Any other
+// is written even if it's there: if its sync once failed, it reads well but isn't on disk.
+fn Store.keep_block(self, day: Day, digest: Digest, file: [u8], is_in_use: Bool) {
+  claim if succeeds and not is_in_use { Store.save_block(_, day, digest, file) returned _ }
+
+  if is_in_use and read_intact(@block_path(day, digest), digest) is not none { return }
+  @save_block(day, digest, file, durable: is_in_use)
+}
+
+spec fn Store.is_in_use(self, day: Day, digest: Digest) -> Bool {
+  block_names(@catalog.index).has(block_name(day, digest))
 }
 
 fn block_names(index: [Built]) -> Set<Text> {
