@@ -111,6 +111,12 @@ fn deliver(
   skip_damaged: Bool,
   edit complaints: List<Text>,
 ) -> Text {
+  claim before Store.seal(_, sealed) {
+    skip_damaged or any readings.parse(text, _) returned parsed {
+      text == sealed and parsed.damaged.is_empty()
+    }
+  }
+
   contents = io.read(file.path())
   opened = store.open(folder, :writing)
   gauge = find_gauge(opened, gauge_name)

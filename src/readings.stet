@@ -53,12 +53,33 @@ pub spec fn is_in_file(reading: Reading, file: [u8]) -> Bool {
   says(text, reading) and not text.starts_with("#") and text != header.bytes
 }
 
+// The line is blank, a comment or the header, or has nothing after its comma.
+spec fn has_no_height(untrimmed: [u8]) -> Bool {
+  text = untrimmed.trim()
+  text.is_empty()
+    or text.starts_with("#")
+    or text == header.bytes
+    or (text.cut(',').1 is some(rest) and rest.is_empty())
+}
+
+// No height on these first lines was dropped without a word.
+spec fn accounts_for(file: [u8], lines: Int, readings: [Reading], damaged: [DamagedLine]) -> Bool {
+  every at, text in lines_of(file) {
+    at >= lines
+      or has_no_height(text)
+      or (any reading in readings { reading.line == at + 1 })
+      or any it in damaged { it.line == at + 1 }
+  }
+}
+
 // A sealed file is parsed again at each rebuild, so a change here changes what old files say.
 pub fn parse(file: [u8], step: Step) -> Parsed {
   claim are_in_order(result.readings, step)
   claim every reading: Reading {
     result.readings.has(reading) == (is_in_file(reading, file) and reading.time % step == 0)
   }
+
+  claim accounts_for(file, lines_of(file).size, result.readings, result.damaged)
 
   var readings = List<Reading>(), damaged = List<DamagedLine>(), line = 0
   for untrimmed in (file.strip_prefix(byte_order_mark) else file).split('\n') {
@@ -71,6 +92,8 @@ pub fn parse(file: [u8], step: Step) -> Parsed {
     invariant every i in 0..readings.size {
       every j in i + 1..readings.size { readings[i].line < readings[j].line }
     }
+
+    invariant accounts_for(file, line, readings, damaged)
 
     line += 1
     text = untrimmed.trim()
