@@ -3,6 +3,23 @@
 ## Open questions
 SPEC.md is a brief, so these were decided here. The owner may want them otherwise.
 
+- **Should a last line with no line end be trusted?** It is, since some loggers write none. So a file
+  that's cut off in the middle of `253` gives a height of 25, with no warning unless it's a spike,
+  and from a card that beats the radio's good copy. If these loggers always end their lines, such a
+  line should count as damaged.
+- **Should a stuck run outlast a glitch?** It doesn't. One different reading, even a spike, or three
+  lost ones, start the count again, so a frozen gauge that glitches every 30 readings is never found
+  stuck. Carrying the run on would catch it, but might condemn good readings at slack water.
+- **Should the series look ahead before it returns to a better gauge?** It doesn't. A best gauge that
+  fails after each 30 good readings is used for one step in 31, which could be called flicker.
+  Looking ahead would stop that, but later deliveries would then change more of the recent heights.
+- **Is a vote among neighbors enough to find spikes?** Taken as yes. Beside lost readings, part of a
+  spike that's two or three wide can pass, and a good reading can be rejected. Readings that are
+  marked bad vote too. The alternative is to compare the gauges, or to leave marked readings out.
+- **Should a file with no readings be refused?** It's sealed and recorded, and rebuilds no blocks.
+  That includes one that begins with a `#` comment and ends its lines with CR alone.
+- **Should a leap second be refused?** 23:59:60 at the end of June or December is read as the midnight
+  after it, and competes with midnight's own reading. Refusing it would change what sealed files say.
 - **Do the gauges read on a shared clock?** Taken as yes. A station has a step, such as a minute,
   and a reading between steps counts as a damaged line. It isn't moved to the nearest step.
 - **Which copy counts when files overlap?** A card beats the radio. Between two of a kind the later
@@ -33,12 +50,11 @@ SPEC.md is a brief, so these were decided here. The owner may want them otherwis
 
 ## Other rules that a user would notice
 - Repeating a command records nothing new. The same bytes from the same gauge and medium are one
-  delivery, whatever the file is called.
+  delivery, whatever the file is called, so sending a file again doesn't make it beat a later one.
 - Of two offsets that begin at the same time, the one recorded later applies. Before a gauge's first
   offset, nothing is added.
 - Stuck values and spikes are found in the heights as they were sent, whatever the notes and offsets.
-- A leap second, 23:59:60 at the end of June or December, is read as the midnight after it. Any part
-  of a time that's finer than a microsecond is ignored.
+- Any part of a time that's finer than a microsecond is ignored.
 - A reading with fewer than two neighbors is never a spike. Later readings can change the verdict on
   earlier ones, as when a run grows long enough to be stuck.
 - A gap doesn't change the gauge in use, but every gauge has to become steady again after it.
@@ -47,6 +63,7 @@ SPEC.md is a brief, so these were decided here. The owner may want them otherwis
 - A change that needs a damaged sealed file is refused. Delivering a good copy mends the file. If
   there's none, withdraw its entry. `verify` goes on reporting the loss, and can check the series
   again. A withdrawn file is mended by copying it into sealed/, since a delivery would count anew.
+- A file that the disk won't read stops the command, even `verify` or `rebuild`, which names it.
 - Nothing in sealed/ is ever removed, so a delivery that failed partway may leave a file that no
   entry names.
 - A change removes old and unfinished blocks from blocks/, and leaves anything with another name.

@@ -61,7 +61,8 @@ read is reported, and the file is refused unless you add `--skip-damaged`.
 1. For each gauge and step, a card's copy beats the radio's, and then a later delivery an earlier.
 2. A reading is **stuck** if it's among `--stuck` or more equal ones in a row (30). It's a **spike**
    if it's more than `--spike` mm (300) above most of its neighbors, or below most of them. Neighbors
-   are within three steps, so two lost readings hide neither. The rest are usable, unless marked bad.
+   are within three steps, so two lost readings don't end a run. The rest are usable, unless marked
+   bad.
 3. A gauge is **steady** after `--settle` usable readings in a row (30). The series stays with its
    gauge until that has no usable reading, or a better one is steady. When it has to move, it takes
    the best steady gauge, or else the one that has been usable for longest.

@@ -110,6 +110,34 @@ test "a card beats the radio even if it comes first, and each height is traced" 
   })
 }
 
+const samples = embed "../examples/"
+
+test "the sample files give the series that README.md shows" with scenarios {
+  scenarios.run(main, autostart: false, () => {
+    for (name, contents) in samples { write_file(name, contents) }
+    _ = output("init radar pressure float --step 600 --stuck 4 --settle 3")
+    for gauge in ["radar", "pressure", "float"] {
+      _ = output("deliver {gauge} radio {gauge}-radio.csv")
+    }
+
+    _ = output("offset pressure -42 --from 2027-01-01")
+    _ = output("mark radar --from 2027-01-08T07:30:00Z --until 2027-01-09 --why 'boat under it'")
+    _ = output("deliver radar card radar-card.csv")
+    expect output("query") == columns + """
+      2027-01-08T06:00:00Z,1510,radar,radar-card.csv,6,2,1510,0,
+      2027-01-08T06:10:00Z,1562,radar,radar-card.csv,6,3,1562,0,
+      2027-01-08T06:20:00Z,1611,pressure,pressure-radio.csv,2,4,1653,-42,4
+      2027-01-08T06:30:00Z,1657,pressure,pressure-radio.csv,2,5,1699,-42,4
+      2027-01-08T06:40:00Z,1700,pressure,pressure-radio.csv,2,6,1742,-42,4
+      2027-01-08T06:50:00Z,1739,radar,radar-card.csv,6,7,1739,0,
+      2027-01-08T07:00:00Z,1774,radar,radar-card.csv,6,8,1774,0,
+      2027-01-08T07:10:00Z,1805,radar,radar-card.csv,6,9,1805,0,
+      2027-01-08T07:20:00Z,1831,radar,radar-card.csv,6,10,1831,0,
+
+      """
+  })
+}
+
 // Returns the second column of a query.
 fn heights(range: Str = "") -> Text {
   output("query {range}").lines()[1..].map(row => "{row.split(',').get(1) else "?"}").join(" ")

@@ -7,7 +7,7 @@ import ./station { Millimeters, SpikeHeight, Station, StuckReadings }
 part proofs/quality
 
 // Readings are neighbors if they're at most this many steps apart, so that a radio that drops one
-// or two hides nothing.
+// or two doesn't end a run.
 const reach = 3
 
 pub type Quality = good | stuck | spike
@@ -143,8 +143,8 @@ fn find_stuck(heights: [Millimeters?], stuck_readings: StuckReadings) -> List<Bo
 }
 
 // A spike is far above most of its neighbors, or far below most of them. A rising tide and a
-// lasting jump leave half on each side, so neither is one. With one neighbor there's no telling
-// which of the two is wrong.
+// lasting jump leave half on each side, so neither is one unless readings are missing. With one
+// neighbor there's no telling which of the two is wrong.
 fn is_spike(heights: [Millimeters?], at: Size, spike_mm: SpikeHeight) -> Bool {
   claim result == stands_out(heights, at, spike_mm)
 

@@ -51,6 +51,15 @@ test "a steep tide and a lasting jump aren't spikes" {
   expect picture("1 2 3 4 901 902 903 904") == "........"
 }
 
+// NOTES.md asks the owner about the next two.
+
+test "one spike ends a stuck run" { expect picture("5 5 5 900 5 5 5") == "...^..." }
+
+test "a lost reading can tip the vote on a wide spike or a jump" {
+  expect picture("1 2 3 _ _ 900 901 902 4 5 6") == ".......^^.."
+  expect picture("1 2 3 4 901 _ 903 904 905") == "....^...."
+}
+
 type Level = Int where 0 <= it <= 2
 
 test "only what's within the margin decides a reading's quality" (levels: List<Level?>) {

@@ -17,6 +17,11 @@ test "a best gauge that comes and goes is left alone" {
   expect choices("x.x.xx.xx.", "xxxxxxxxxx", "..........") == "abbbbbbbbb"
 }
 
+// NOTES.md asks the owner about this.
+test "a best gauge that fails just after it's steady is used for a single step" {
+  expect choices(".xxx.xxx.", "xxxxxxxxx", ".........") == "bbbabbbab"
+}
+
 test "when the gauge in use fails, the steadiest takes over" {
   expect choices("xxxx..", "..x.xx", "xxxxxx") == "aaaacc"
 }
