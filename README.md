@@ -50,7 +50,8 @@ Each is `tide STORE COMMAND`, where STORE is a folder. `--help` after one lists 
 | `rebuild` | Builds every block again from the sealed files |
 
 A TIME is RFC 3339, or a date for its midnight in UTC. `--from` is included, and `--until` isn't. The
-exit code is 1 if a command is refused or fails, and 2 for a wrong command line.
+exit code is 1 if a command is refused or fails, 2 for a wrong command line, and 141 for a query
+whose reader stops early.
 
 A delivered file has a line of `time,height_mm` for each of one gauge's readings, in any order. That
 header, blank lines, `#` comments and blank heights are passed over. Any other line that can't be
@@ -77,7 +78,8 @@ has a file for each day. Back up the first two. A block is rebuilt when the deli
 reach it change, or when the day before ends differently. Offsets are added as blocks are read.
 
 With ten years of three gauges at one reading a minute, a full rebuild took 2.5 s and 125 MB, a note
-0.1 s, and a query of everything 1.5 s.
+0.1 s, and a query of everything 1.5 s and 110 MB. Every change reads and rewrites the whole journal,
+so batch the radio's readings: after 8,640 deliveries, another took 0.03 s.
 
 ## What's proved, and what's tested
 
@@ -86,7 +88,8 @@ src/rules.stet says what the series has to be, a step at a time, as "How a heigh
 Proved, for every input on which the code finishes:
 
 - **Files.** A file's readings are exactly those that its lines give on the station's steps, each
-  with its line number.
+  with its line number. Any other line with a height counts as damaged, and then the file is sealed
+  only with `--skip-damaged`.
 - **The journal.** What counts is exactly what was recorded and not withdrawn. An entry is taken for
   a repeat only if the same thing already counts. No change loses an entry or alters the settings,
   and one that succeeds has saved a catalog in which its entry counts.
@@ -102,9 +105,10 @@ Proved, for every input on which the code finishes:
 - **Offsets.** A height is its reading plus the offset that's shown with it, which is the gauge's
   latest to have begun by then.
 - **Writes.** A delivery is recorded only after the bytes that were read have been sealed unchanged.
-  Commands write nothing but sealed files, blocks and the catalog, and remove nothing but blocks. A
-  change saves the catalog only after its syncs have succeeded, and then removes only blocks that
-  the new catalog doesn't name.
+  Commands write nothing but sealed files, blocks and the catalog, and a change first takes the
+  writer's lock. It saves the catalog only after syncing each new block that it names, and as bytes
+  that decode to the same catalog. Then it removes only what's in blocks/, is named like a block or
+  an unfinished save, and isn't in the new catalog.
 
 Where those proofs stop:
 
@@ -113,18 +117,24 @@ Where those proofs stop:
   covers, which is proved as it's delivered. Joining these up supposes that the catalog and the
   sealed files read back as they were saved. On a real store, `verify` compares the series with a
   full rebuild.
+- "Stuck", "spike" and "steady" mean just what "How a height is chosen" says. NOTES.md has faults
+  that those rules let through.
 - The proofs end at the catalog and each block's SHA-256. They don't cover what the disk does, or
   say that no command panics.
 
 Only tested:
 
-- Reading a time from its text, reporting damaged lines, and turning a command line into an entry.
-- The files' names, and that every new block is written and synced.
+- Reading a time from its text, that good lines aren't called damaged, and turning a command line
+  into an entry.
+- The files' names, that a rebuild asks for the right sealed files, and that every new block is
+  written.
+- What `verify` reports.
 - Reading the blocks back for a range, handing them the journal's offsets, and what the commands
   print. After each step of random histories, `query`, `sources` and `explain` are compared with a
   plain model that has no blocks. The histories vary the step, the file names and the ranges.
 - That a change leaves alone the blocks that it can't affect.
 - That a command is all or nothing under kills, power cuts and a failing disk, and beside another.
+- That a command whose output isn't being read keeps no other waiting.
 
 Checked at run time: the catalog, a sealed file or a block is compared with its SHA-256 whenever it's
 read.
