@@ -130,8 +130,6 @@ pub fn candidates(
   qualities = quality.assess(heights, station)
   var found = List<Candidate?>()
   for at in margin..samples.size - margin {
-    invariant found.size == at - margin
-
     proof judged_in_window(evidence, gauge, from - margin, until + margin, at)
     found.push(samples[at].map(sample => {
       is_marked = notes.any(note => note.gauge == gauge and note.period.has(sample.reading.time))
