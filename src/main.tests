@@ -405,6 +405,58 @@ test "explain accounts for every copy of a reading" with scenarios {
   })
 }
 
+const whole_radio = "time,height_mm\n2027-01-08T06:00:00Z,262\n2027-01-08T06:01:00Z,259\n"
+  + "2027-01-08T06:02:00Z,256\n2027-01-08T06:03:00Z,253\n"
+
+const cut_card = whole_radio.trim_suffix("3\n")
+
+// This was written by a build that trusted a last line with no end, so don't make it again. Its
+// entries are whole_radio, cut_card, a file whose lines end with CR, and one unended reading.
+const old_store = embed "../test/old_store/"
+
+const old_series = columns + """
+  2027-01-08T06:00:00Z,262,radar,card.csv,2,2,262,0,
+  2027-01-08T06:01:00Z,259,radar,card.csv,2,3,259,0,
+  2027-01-08T06:02:00Z,256,radar,card.csv,2,4,256,0,
+  2027-01-08T06:03:00Z,25,radar,card.csv,2,5,25,0,
+  2027-01-09T12:00:00Z,700,pressure,noon.csv,4,1,700,0,
+
+  """
+
+fn with_old_store(scene: fn()) {
+  scenarios.run(main, autostart: false, () => {
+    for (name, contents) in old_store { write_file("s/{name}", contents) }
+    write_file("card.csv", cut_card)
+    scene()
+  })
+}
+
+// Returns what explain says of the time at which the card was cut off.
+fn copies_at_cut() -> Text {
+  output("explain 2027-01-08T06:03:00Z").lines()[1..].join(" ")
+}
+
+test "an old store's deliveries keep their unended lines, whatever is rebuilt" with scenarios {
+  change = each("log", "rebuild", "mark float --from 2027-01-08 --until 2027-01-10 --why weed")
+  with_old_store(() => {
+    _ = output(change)
+    expect output("query") == old_series
+    expect copies_at_cut() == "radar,radio.csv,1,5,253,superseded radar,card.csv,2,5,25,chosen"
+    expect output("verify") == all_is_well
+  })
+}
+
+test "an old delivery that's sent again is a repeat, which mends its file" with scenarios {
+  with_old_store(() => {
+    scenarios.remove_file("s/{sealed(cut_card)}")
+    result = run_command("s deliver radar card card.csv --skip-damaged")
+    expect (result.exit_code, result.stdout)
+      == (0, "already recorded as entry 2; rebuilt 0 blocks\n")
+    _ = output("rebuild")
+    expect output("query") == old_series
+  })
+}
+
 // Returns the time of a slot, or a second before or after it.
 fn random_time(edit rng: random.Rng, slot: Int, step: Int) -> Int {
   slot * step + [-1, 0, 0, 1][rng.below(4)]

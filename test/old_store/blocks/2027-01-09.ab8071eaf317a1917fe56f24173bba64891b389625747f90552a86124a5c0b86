@@ -1,0 +1,1 @@
+š¯¡Åy©¡ÃƒüÿnØÆ¼@!Bk

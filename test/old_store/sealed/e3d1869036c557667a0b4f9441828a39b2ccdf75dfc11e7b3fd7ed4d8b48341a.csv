@@ -1,0 +1,1 @@
+2027-01-09T12:00:00Z,700
