@@ -410,6 +410,50 @@ const whole_radio = "time,height_mm\n2027-01-08T06:00:00Z,262\n2027-01-08T06:01:
 
 const cut_card = whole_radio.trim_suffix("3\n")
 
+const no_end = "the line has no end, so the file may be cut off\n"
+const has_damage = "tide: the file has damaged lines. To use the rest, add --skip-damaged\n"
+
+// Returns what explain says of the time at which the card was cut off.
+fn copies_at_cut() -> Text {
+  output("explain 2027-01-08T06:03:00Z").lines()[1..].join(" ")
+}
+
+test "a card that's cut off is refused, and its last line never beats the radio" with scenarios {
+  scenarios.run(main, autostart: false, () => {
+    write_file("radio.csv", whole_radio)
+    write_file("card.csv", cut_card)
+    _ = output("init radar pressure float")
+    _ = output("deliver radar radio radio.csv")
+    expect refusal("deliver radar card card.csv") == "card.csv:5: {no_end}{has_damage}"
+    expect read_file("s/{sealed(cut_card)}") is none
+
+    expect run_command("s deliver radar card card.csv --skip-damaged") == CommandResult {
+      exit_code: 0,
+      stdout: "recorded as entry 2; rebuilt 1 block\n",
+      stderr: "card.csv:5: {no_end}",
+    }
+
+    expect read_file("s/{sealed(cut_card)}") == cut_card
+
+    // White space after the last line end isn't a sign of a cut.
+    write_file(
+      "crlf.csv",
+      "time,height_mm\r\n2027-01-08T06:03:00Z,251\r\n2027-01-08T06:04:00Z,248\r\n  ",
+    )
+    expect output("deliver pressure card crlf.csv") == "recorded as entry 3; rebuilt 1 block\n"
+    expect output("query") == columns + """
+      2027-01-08T06:00:00Z,262,radar,card.csv,2,2,262,0,
+      2027-01-08T06:01:00Z,259,radar,card.csv,2,3,259,0,
+      2027-01-08T06:02:00Z,256,radar,card.csv,2,4,256,0,
+      2027-01-08T06:03:00Z,253,radar,radio.csv,1,5,253,0,
+      2027-01-08T06:04:00Z,248,pressure,crlf.csv,3,3,248,0,
+
+      """
+    expect copies_at_cut() == "radar,radio.csv,1,5,253,chosen pressure,crlf.csv,3,2,251,usable"
+    expect output("verify") == all_is_well
+  })
+}
+
 // This was written by a build that trusted a last line with no end, so don't make it again. Its
 // entries are whole_radio, cut_card, a file whose lines end with CR, and one unended reading.
 const old_store = embed "../test/old_store/"
@@ -429,11 +473,6 @@ fn with_old_store(scene: fn()) {
     write_file("card.csv", cut_card)
     scene()
   })
-}
-
-// Returns what explain says of the time at which the card was cut off.
-fn copies_at_cut() -> Text {
-  output("explain 2027-01-08T06:03:00Z").lines()[1..].join(" ")
 }
 
 test "an old store's deliveries keep their unended lines, whatever is rebuilt" with scenarios {
