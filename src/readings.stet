@@ -110,6 +110,15 @@ pub fn parse(file: [u8], step: Step) -> Parsed {
   Parsed { readings, damaged }
 }
 
+// Wherever a file is cut off, what's left gives no reading that the whole file doesn't have.
+pub proof fn cutting_adds_no_reading(file: [u8], size: Size, step: Step) {
+  require size <= file.size
+
+  claim every reading in parse(file[..size], step).readings {
+    parse(file, step).readings.has(reading)
+  }
+}
+
 // This is for claims. To a proof it's none if `parse` doesn't return, as when memory runs out.
 pub fn known(file: [u8], step: Step) -> List<Reading>? {
   claim if result is some(found) { are_in_order(found, step) }

@@ -33,6 +33,33 @@ test "what's written reads back, in order of time and then of line" (
   expect parse(file, 60) == Parsed { readings: expected, damaged: [] }
 }
 
+test "a file that's cut anywhere keeps its whole lines, and reports the broken one" (
+  heights: [Millimeters?; 3],
+) {
+  ending = each("\n", "\r\n")
+  var lines: List<Text> = [header, "# card 7"]
+  for minute, height in heights {
+    lines.push("{times.format(minute * 60)},{height.map(it => "{it}") else ""}")
+  }
+
+  var before: Text = each("", byte_order_mark), readings = List<Reading>()
+  for at, text in lines {
+    whole = text + ending
+    for size in 1..whole.size {
+      parsed = parse(before + whole[..size], 60)
+      expect parsed.readings == readings
+      expect parsed.damaged.map(it => it.line) == [at + 1]
+    }
+
+    before += whole
+    if at >= 2 and heights[at - 2] is some(height) {
+      readings.push(Reading { time: (at - 2) * 60, height, line: at + 1 })
+    }
+
+    expect parse(before, 60) == Parsed { readings, damaged: [] }
+  }
+}
+
 test "a damaged byte spoils only its own line" (position: u8, new_byte: u8) {
   line = "1970-01-01T00:01:00Z,1234"
   var file = copy "{line}\n1970-01-01T00:02:00Z,77\n".bytes
