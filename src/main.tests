@@ -454,6 +454,15 @@ test "a card that's cut off is refused, and its last line never beats the radio"
   })
 }
 
+test "a card whose lines end with CR alone isn't taken for one comment" with scenarios {
+  with_store(() => {
+    log = output("log")
+    write_file("cr.csv", "# logger\r2027-01-08T06:00:00Z,263\r2027-01-08T06:01:00Z,260\r")
+    expect refusal("deliver float card cr.csv") == "cr.csv:1: {no_end}{has_damage}"
+    expect output("log") == log
+  })
+}
+
 // This was written by a build that trusted a last line with no end, so don't make it again. Its
 // entries are whole_radio, cut_card, a file whose lines end with CR, and one unended reading.
 const old_store = embed "../test/old_store/"
