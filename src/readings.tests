@@ -60,6 +60,20 @@ test "a file that's cut anywhere keeps its whole lines, and reports the broken o
   }
 }
 
+test "however a logger ends its lines, its readings all count or the file is reported" (
+  heights: List<Millimeters>,
+) {
+  ending = each("\n", "\r\n", "\r", "\u{c}", "\u{0}", "\u{85}", "\u{2028}", ";", "")
+  var file = each("# logger", "\u{feff}#", "\n #", header) + ending
+  for minute, height in heights { file.add("{times.format(minute * 60)},{height}{ending}") }
+  parsed = parse(file, 60)
+  if ending.ends_with("\n") {
+    expect parsed.readings.map(it => it.height) == heights and parsed.damaged == []
+  } else {
+    expect parsed.readings == [] and parsed.damaged.size == 1
+  }
+}
+
 test "a damaged byte spoils only its own line" (position: u8, new_byte: u8) {
   line = "1970-01-01T00:01:00Z,1234"
   var file = copy "{line}\n1970-01-01T00:02:00Z,77\n".bytes
