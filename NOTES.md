@@ -3,10 +3,6 @@
 ## Open questions
 SPEC.md is a brief, so these were decided here. The owner may want them otherwise.
 
-- **Should a last line with no line end be trusted?** It is, since some loggers write none. So a file
-  that's cut off in the middle of `253` gives a height of 25, with no warning unless it's a spike,
-  and from a card that beats the radio's good copy. If these loggers always end their lines, such a
-  line should count as damaged.
 - **Should a stuck run outlast a glitch?** It doesn't. One different reading, even a spike, or three
   lost ones, start the count again, so a frozen gauge that glitches every 30 readings is never found
   stuck. Carrying the run on would catch it, but might condemn good readings at slack water.
@@ -17,7 +13,6 @@ SPEC.md is a brief, so these were decided here. The owner may want them otherwis
   spike that's two or three wide can pass, and a good reading can be rejected. Readings that are
   marked bad vote too. The alternative is to compare the gauges, or to leave marked readings out.
 - **Should a file with no readings be refused?** It's sealed and recorded, and rebuilds no blocks.
-  That includes one that begins with a `#` comment and ends its lines with CR alone.
 - **Should a leap second be refused?** 23:59:60 at the end of June or December is read as the midnight
   after it, and competes with midnight's own reading. Refusing it would change what sealed files say.
 - **Do the gauges read on a shared clock?** Taken as yes. A station has a step, such as a minute,
@@ -47,6 +42,10 @@ SPEC.md is a brief, so these were decided here. The owner may want them otherwis
    gauge only for a better one that has been steady.
 6. Rebuilding only the affected blocks gives the same series as rebuilding everything.
 7. A command happens completely or not at all, even if the power fails or another is running.
+8. Wherever a good file is cut off, delivering it never gives a reading that the whole file doesn't
+   have.
+9. A delivery that's already recorded goes on giving the same readings, whatever is rebuilt later.
+   That includes an unended last line that an older version trusted, since it may be published.
 
 ## Other rules that a user would notice
 - Repeating a command records nothing new. The same bytes from the same gauge and medium are one

@@ -57,6 +57,19 @@ A delivered file has a line of `time,height_mm` for each of one gauge's readings
 header, blank lines, `#` comments and blank heights are passed over. Any other line that can't be
 read is reported, and the file is refused unless you add `--skip-damaged`.
 
+A line ends with LF or CR LF. A last line with no end is damaged, since the file may be cut off,
+unless it's only white space. With `--skip-damaged` the file is sealed whole, and that line gives no
+reading. This has limits:
+
+- A file that's cut exactly at a line end isn't noticed.
+- A logger that never ends its last line needs `--skip-damaged`, and loses that reading.
+- A file whose lines end with CR alone is all one line, and is refused. Change each CR to LF. Don't
+  just add an LF at the end, since a file that begins with `#` would then pass as one long comment.
+
+Deliveries that were recorded before this rule keep every reading that they gave, even from a line
+that was cut off. Sending one again, with `--skip-damaged`, is a repeat. To have it follow the rule,
+withdraw it first.
+
 ## How a height is chosen
 
 1. For each gauge and step, a card's copy beats the radio's, and then a later delivery an earlier.

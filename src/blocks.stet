@@ -2,7 +2,7 @@
 //
 // A block holds heights as they were sent. Offsets are added as it's read, so a new offset, which
 // may reach years ahead, rebuilds nothing.
-import ./journal { Note }
+import ./journal { Delivery, Note }
 import ./quality { Quality }
 import ./readings { Reading }
 import ./rules { Evidence }
@@ -22,12 +22,13 @@ pub data Candidate { sample: Sample, quality: Quality, is_marked: Bool }
 
 pub data Block { samples: List<Sample>, end: Selector }
 
-pub fn read_source(delivery: Int, gauge: Gauge, file: [u8], step: Step) -> Frozen<Source> {
+pub fn read_source(number: Int, delivery: Delivery, file: [u8], step: Step) -> Frozen<Source> {
   claim readings.are_in_order(result.readings, step)
-  claim result.delivery == delivery and result.gauge == gauge
-  claim readings.known(file, step) == result.readings
+  claim result.delivery == number and result.gauge == delivery.gauge
+  claim readings.known(file, step, delivery.last_line) == result.readings
 
-  Frozen.of(Source { delivery, gauge, readings: readings.parse(file, step).readings })
+  parsed = readings.parse(file, step, delivery.last_line)
+  Frozen.of(Source { delivery: number, gauge: delivery.gauge, readings: parsed.readings })
 }
 
 pub spec fn was_delivered(sample: Sample, sources: [Frozen<Source>]) -> Bool {

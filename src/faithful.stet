@@ -16,9 +16,10 @@ pub spec fn source_of(
   journal: Journal,
   files: Files,
 ) -> Frozen<Source> {
-  gauge = if journal.entries.get(number - 1) is some(:delivery(it)) { it.gauge } else { 0 }
-  found = readings.known(files.get(number) else [], station.step) else []
-  Frozen.of(Source { delivery: number, gauge, readings: found })
+  some(:delivery(delivery)) = journal.entries.get(number - 1)
+    else return Frozen.of(Source { delivery: number, gauge: 0, readings: [] })
+  found = readings.known(files.get(number) else [], station.step, delivery.last_line) else []
+  Frozen.of(Source { delivery: number, gauge: delivery.gauge, readings: found })
 }
 
 pub spec fn note_of(number: Int, journal: Journal) -> Note {

@@ -1,6 +1,7 @@
 // All that the keepers have recorded, in order. Entries are numbered from 1, and only ever added.
 import bytes { Bytes }
 import ./offsets { Correction, Offset, Offsets }
+import ./readings { LastLine }
 import ./station { Gauge }
 import ./times { Period }
 
@@ -16,6 +17,7 @@ pub data Delivery {
   name: Text,  // The file's name when it was delivered.
   digest: Digest,
   spans: List<Period>,  // Where it has readings, so that it's only opened when it's needed.
+  last_line: LastLine = :trusted,  // The default is for entries that were saved without this field.
 }
 
 // Marks a gauge's readings in a period as bad, including those that are delivered later.

@@ -27,10 +27,18 @@ claim before Store.record(opened, entries) {
       any Store.seal(_, contents) returned digest {
         digest == delivery.digest
           and io.read returned contents
-          and readings.known(contents, opened.catalog.station.step) is some(found)
+          and readings.known(contents, opened.catalog.station.step, delivery.last_line)
+            is some(found)
           and readings.are_within(found, delivery.spans)
       }
     }
+  }
+}
+
+// No new delivery trusts a last line that has no end.
+claim before Store.record(_, entries) {
+  every entry in entries {
+    if entry is :delivery(delivery) { delivery.last_line is :needs_end }
   }
 }
 
@@ -112,15 +120,16 @@ fn deliver(
   edit complaints: List<Text>,
 ) -> Text {
   claim before Store.seal(_, sealed) {
-    skip_damaged or any readings.parse(text, _) returned parsed {
-      text == sealed and parsed.damaged.is_empty()
+    skip_damaged or any readings.parse(text, _, last_line) returned parsed {
+      text == sealed and last_line is :needs_end and parsed.damaged.is_empty()
     }
   }
 
   contents = io.read(file.path())
   opened = store.open(folder, :writing)
   gauge = find_gauge(opened, gauge_name)
-  parsed = readings.parse(contents, opened.catalog.station.step)
+  last_line = readings.LastLine.needs_end
+  parsed = readings.parse(contents, opened.catalog.station.step, last_line)
   for damaged in parsed.damaged {
     complaints.push("{file.text()}:{damaged.line}: {damaged.flaw.message}")
   }
@@ -132,7 +141,7 @@ fn deliver(
   digest = opened.seal(contents)
   name = file.text().split('/').last() else panic("a split has at least one part")
   spans = readings.spans(parsed.readings)
-  record(opened, [:delivery(Delivery { gauge, medium, name, digest, spans })])
+  record(opened, [:delivery(Delivery { gauge, medium, name, digest, spans, last_line })])
 }
 
 fn offset(folder: Path, gauge_name: Str, mm: Millimeters, from: Second) -> Text {

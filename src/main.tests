@@ -48,14 +48,15 @@ test "a delivery is sealed unchanged, and logged once" with scenarios {
   })
 }
 
+const has_damage = "tide: the file has damaged lines. To use the rest, add --skip-damaged\n"
+
 test "a file with damaged lines is only sealed on request, and then with its damage"
     with scenarios {
   with_store(() => {
     noisy = radar + "2027-01-02T01:00:00Z,1#0\r\n"
     write_file("noisy.csv", noisy)
     complaint = "noisy.csv:5: expected a height in whole millimeters\n"
-    expect refusal("deliver radar radio noisy.csv")
-      == complaint + "tide: the file has damaged lines. To use the rest, add --skip-damaged\n"
+    expect refusal("deliver radar radio noisy.csv") == complaint + has_damage
     expect read_file("s/{sealed(noisy)}") is none
     result = run_command("s deliver radar radio noisy.csv --skip-damaged")
     expect (result.exit_code, result.stderr) == (0, complaint)
@@ -411,7 +412,6 @@ const whole_radio = "time,height_mm\n2027-01-08T06:00:00Z,262\n2027-01-08T06:01:
 const cut_card = whole_radio.trim_suffix("3\n")
 
 const no_end = "the line has no end, so the file may be cut off\n"
-const has_damage = "tide: the file has damaged lines. To use the rest, add --skip-damaged\n"
 
 // Returns what explain says of the time at which the card was cut off.
 fn copies_at_cut() -> Text {
@@ -502,6 +502,27 @@ test "an old delivery that's sent again is a repeat, which mends its file" with 
       == (0, "already recorded as entry 2; rebuilt 0 blocks\n")
     _ = output("rebuild")
     expect output("query") == old_series
+  })
+}
+
+test "an old delivery's bytes follow the new rule once it's withdrawn" with scenarios {
+  with_old_store(() => {
+    expect refusal("deliver radar card card.csv") == "card.csv:5: {no_end}{has_damage}"
+    _ = output("withdraw 2")
+    expect refusal("deliver radar card card.csv") == "card.csv:5: {no_end}{has_damage}"
+    expect run_command("s deliver radar card card.csv --skip-damaged").exit_code == 0
+    expect heights() == "262 259 256 253 700"
+    expect copies_at_cut() == "radar,radio.csv,1,5,253,chosen"
+    expect output("verify") == all_is_well
+  })
+}
+
+test "an old and a new delivery that share a sealed file each keep their rule" with scenarios {
+  with_old_store(() => {
+    expect run_command("s deliver float card card.csv --skip-damaged").exit_code == 0
+    expect copies_at_cut() == "radar,radio.csv,1,5,253,superseded radar,card.csv,2,5,25,chosen"
+    expect output("query") == old_series
+    expect output("verify") == all_is_well
   })
 }
 

@@ -2,6 +2,8 @@
 import ./station { Millimeters, Step }
 import ./times { Period, Second }
 
+part proofs/readings
+
 pub data Reading { time: Second, height: Millimeters, line: Int }
 
 pub table Flaw | message: Str {
@@ -9,7 +11,12 @@ pub table Flaw | message: Str {
   bad_time     | "expected a time such as 2027-01-08T06:30:00Z"
   off_step     | "the time falls between the station's steps"
   bad_height   | "expected a height in whole millimeters"
+  no_end       | "the line has no end, so the file may be cut off"
 }
+
+// How to read a last line that has no end. A file can't show whether its last number is whole, so
+// only old deliveries trust it.
+pub type LastLine = trusted | needs_end
 
 pub data DamagedLine { line: Int, flaw: Flaw }
 
@@ -37,9 +44,9 @@ pub spec fn are_within(readings: [Reading], spans: [Period]) -> Bool {
   }
 }
 
-pub spec fn lines_of(file: [u8]) -> List<[u8]> {
-  (file.strip_prefix(byte_order_mark) else file).parts('\n')
-}
+spec fn body_of(file: [u8]) -> [u8] { file.strip_prefix(byte_order_mark) else file }
+
+pub spec fn lines_of(file: [u8]) -> List<[u8]> { body_of(file).parts('\n') }
 
 pub spec fn says(text: [u8], reading: Reading) -> Bool {
   (time_text, some(height_text)) = text.cut(',') else return false
@@ -51,6 +58,15 @@ pub spec fn is_in_file(reading: Reading, file: [u8]) -> Bool {
   untrimmed = lines_of(file).get(reading.line - 1) else return false
   text = untrimmed.trim()
   says(text, reading) and not text.starts_with("#") and text != header.bytes
+}
+
+// Each line but the last is followed by LF.
+spec fn has_end(line: Int, file: [u8]) -> Bool { line < lines_of(file).size }
+
+spec fn counts(reading: Reading, file: [u8], step: Step, last_line: LastLine) -> Bool {
+  is_in_file(reading, file)
+    and reading.time % step == 0
+    and (has_end(reading.line, file) or last_line is :trusted)
 }
 
 // The line is blank, a comment or the header, or has nothing after its comma.
@@ -72,21 +88,23 @@ spec fn accounts_for(file: [u8], lines: Int, readings: [Reading], damaged: [Dama
   }
 }
 
-// A sealed file is parsed again at each rebuild, so a change here changes what old files say.
-pub fn parse(file: [u8], step: Step) -> Parsed {
+// A sealed file is parsed again at each rebuild, so a change here changes what old files say. A new
+// rule has to be recorded with each delivery that follows it, as `last_line` is.
+pub fn parse(file: [u8], step: Step, last_line: LastLine) -> Parsed {
   claim are_in_order(result.readings, step)
   claim every reading: Reading {
-    result.readings.has(reading) == (is_in_file(reading, file) and reading.time % step == 0)
+    result.readings.has(reading) == counts(reading, file, step, last_line)
   }
 
   claim accounts_for(file, lines_of(file).size, result.readings, result.damaged)
 
+  body = file.strip_prefix(byte_order_mark) else file
+  line_count = body.split('\n').count()
   var readings = List<Reading>(), damaged = List<DamagedLine>(), line = 0
-  for untrimmed in (file.strip_prefix(byte_order_mark) else file).split('\n') {
+  for untrimmed in body.split('\n') {
     invariant 0 <= line <= lines_of(file).size and _rest.remaining() == lines_of(file)[line..]
     invariant every reading: Reading {
-      readings.has(reading)
-        == (reading.line <= line and is_in_file(reading, file) and reading.time % step == 0)
+      readings.has(reading) == (reading.line <= line and counts(reading, file, step, last_line))
     }
 
     invariant every i in 0..readings.size {
@@ -97,7 +115,13 @@ pub fn parse(file: [u8], step: Step) -> Parsed {
 
     line += 1
     text = untrimmed.trim()
-    if text.is_empty() or text.starts_with("#") or text == header.bytes { continue }
+    if text.is_empty() { continue }
+    if line == line_count and last_line is :needs_end {
+      damaged.push(DamagedLine { line, flaw: :no_end })
+      continue
+    }
+
+    if text.starts_with("#") or text == header.bytes { continue }
     reading = parse_line(text, line, step) catch flaw {
       damaged.push(DamagedLine { line, flaw })
       continue
@@ -114,16 +138,18 @@ pub fn parse(file: [u8], step: Step) -> Parsed {
 pub proof fn cutting_adds_no_reading(file: [u8], size: Size, step: Step) {
   require size <= file.size
 
-  claim every reading in parse(file[..size], step).readings {
-    parse(file, step).readings.has(reading)
+  claim every reading in parse(file[..size], step, :needs_end).readings {
+    parse(file, step, :needs_end).readings.has(reading)
   }
+
+  ended_lines_stay(body_of(file[..size]), body_of(file))
 }
 
 // This is for claims. To a proof it's none if `parse` doesn't return, as when memory runs out.
-pub fn known(file: [u8], step: Step) -> List<Reading>? {
+pub fn known(file: [u8], step: Step, last_line: LastLine) -> List<Reading>? {
   claim if result is some(found) { are_in_order(found, step) }
 
-  parse(file, step).readings
+  parse(file, step, last_line).readings
 }
 
 // Returns none if the height is blank, which is how a logger says that it took no reading.

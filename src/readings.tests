@@ -1,4 +1,4 @@
-fn flaw_of(line: Str) -> Flaw? { parse(line, 60).damaged.first()?.flaw }
+fn flaw_of(line: Str) -> Flaw? { parse("{line}\n", 60, :needs_end).damaged.first()?.flaw }
 
 expect flaw_of("1970-01-01T00:01:00Z") == :no_comma
 expect flaw_of("1970-02-30T00:01:00Z,5") == :bad_time
@@ -10,7 +10,8 @@ expect flaw_of("1970-01-01T00:01:00Z,1000000001") == :bad_height
 test "headers, comments and blanks are passed over, and lines keep their numbers" {
   file = "\u{feff}time,height_mm\r\n# card 7\r\n\r\n1970-01-01T00:02:00Z , -12\r\n"
     + "1970-01-01T00:03:00Z, \r\nnoise\r\n1969-12-31T23:59:00Z,+7"
-  expect parse(file, 60) == Parsed {
+  (ending, last_line) = each(("\n", LastLine.needs_end), ("\n", :trusted), ("", :trusted))
+  expect parse(file + ending, 60, last_line) == Parsed {
     readings: [
       Reading { time: -60, height: 7, line: 7 },
       Reading { time: 120, height: -12, line: 4 },
@@ -30,7 +31,29 @@ test "what's written reads back, in order of time and then of line" (
   }
 
   expected.sort_by(reading => (reading.time, reading.line))
-  expect parse(file, 60) == Parsed { readings: expected, damaged: [] }
+  expect parse(file, 60, :needs_end) == Parsed { readings: expected, damaged: [] }
+}
+
+test "a last line with no end gets that one complaint, whatever it holds" {
+  last = each(
+    "1970-01-01T00:01:00Z,5",
+    "1970-01-01T00:01:00Z,5 \r",
+    "1970-01-01T00:01:00Z,",
+    "# end",
+    header,
+    "noise",
+    "noon,5",
+    "1970-01-01T00:01:01Z,5",
+    "1970-01-01T00:01:00Z,-",
+    "\u{0}\u{0}",
+  )
+  expect parse("\n{last}", 60, :needs_end)
+    == Parsed { readings: [], damaged: [DamagedLine { line: 2, flaw: :no_end }] }
+}
+
+test "a last line of white space is passed over" {
+  file = each("", byte_order_mark, "# outage\n") + each("", "  ", "\r", " \t\r")
+  expect parse(file, 60, :needs_end) == Parsed { readings: [], damaged: [] }
 }
 
 test "a file that's cut anywhere keeps its whole lines, and reports the broken one" (
@@ -46,9 +69,9 @@ test "a file that's cut anywhere keeps its whole lines, and reports the broken o
   for at, text in lines {
     whole = text + ending
     for size in 1..whole.size {
-      parsed = parse(before + whole[..size], 60)
+      parsed = parse(before + whole[..size], 60, :needs_end)
       expect parsed.readings == readings
-      expect parsed.damaged.map(it => it.line) == [at + 1]
+      expect parsed.damaged == [DamagedLine { line: at + 1, flaw: :no_end }]
     }
 
     before += whole
@@ -56,7 +79,7 @@ test "a file that's cut anywhere keeps its whole lines, and reports the broken o
       readings.push(Reading { time: (at - 2) * 60, height, line: at + 1 })
     }
 
-    expect parse(before, 60) == Parsed { readings, damaged: [] }
+    expect parse(before, 60, :needs_end) == Parsed { readings, damaged: [] }
   }
 }
 
@@ -66,7 +89,7 @@ test "however a logger ends its lines, its readings all count or the file is rep
   ending = each("\n", "\r\n", "\r", "\u{c}", "\u{0}", "\u{85}", "\u{2028}", ";", "")
   var file = each("# logger", "\u{feff}#", "\n #", header) + ending
   for minute, height in heights { file.add("{times.format(minute * 60)},{height}{ending}") }
-  parsed = parse(file, 60)
+  parsed = parse(file, 60, :needs_end)
   if ending.ends_with("\n") {
     expect parsed.readings.map(it => it.height) == heights and parsed.damaged == []
   } else {
@@ -78,7 +101,8 @@ test "a damaged byte spoils only its own line" (position: u8, new_byte: u8) {
   line = "1970-01-01T00:01:00Z,1234"
   var file = copy "{line}\n1970-01-01T00:02:00Z,77\n".bytes
   file[Int(position) % line.size] = new_byte
-  expect parse(file, 60).readings.any(reading => reading.time == 120 and reading.height == 77)
+  expect parse(file, 60, :needs_end).readings
+    .any(reading => reading.time == 120 and reading.height == 77)
 }
 
 test "spans hold every reading, and touch no day without one" (hours: List<i8>) {

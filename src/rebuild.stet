@@ -114,8 +114,8 @@ fn gather<E>(
     invariant every _, source in loaded { readings.are_in_order(source.readings, station.step) }
 
     if loaded.has(number) { continue }
-    gauge = journal.delivery(number).gauge
-    loaded[number] = blocks.read_source(number, gauge, read_file(number, load), station.step)
+    delivery = journal.delivery(number)
+    loaded[number] = blocks.read_source(number, delivery, read_file(number, load), station.step)
   }
 
   recipe.deliveries.map(number => loaded[number])

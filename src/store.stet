@@ -151,7 +151,7 @@ pub fn Store.sources_for(self, day: Day) -> List<Frozen<Source>> {
   Catalog { station, journal, .. } = @catalog
   built.recipe.deliveries.map(number => {
     file = @load_delivery(journal, number)
-    blocks.read_source(number, journal.delivery(number).gauge, file, station.step)
+    blocks.read_source(number, journal.delivery(number), file, station.step)
   })
 }
 

@@ -7,7 +7,7 @@ set -eu
 # Twenty deliveries at once are all kept, byte for byte.
 running=""
 for minute in $(seq 10 29); do
-  printf 'time,height_mm\r\n2027-01-01T00:%s:00Z,%s' "$minute" "$minute" > "$minute.csv"
+  printf 'time,height_mm\r\n2027-01-01T00:%s:00Z,%s\r\n' "$minute" "$minute" > "$minute.csv"
   "$PROGRAM" store deliver radar radio "$minute.csv" &
   running="$running $!"
 done
