@@ -63,6 +63,11 @@ pub spec fn is_in_file(reading: Reading, file: [u8]) -> Bool {
 // Each line but the last is followed by LF.
 spec fn has_end(line: Int, file: [u8]) -> Bool { line < lines_of(file).size }
 
+spec fn is_unfinished(line: Int, file: [u8]) -> Bool {
+  text = lines_of(file).get(line - 1) else return false
+  not has_end(line, file) and not text.trim().is_empty()
+}
+
 spec fn counts(reading: Reading, file: [u8], step: Step, last_line: LastLine) -> Bool {
   is_in_file(reading, file)
     and reading.time % step == 0
@@ -88,6 +93,12 @@ spec fn accounts_for(file: [u8], lines: Int, readings: [Reading], damaged: [Dama
   }
 }
 
+spec fn are_reported_once(damaged: [DamagedLine]) -> Bool {
+  every i in 0..damaged.size {
+    every j in i + 1..damaged.size { damaged[i].line < damaged[j].line }
+  }
+}
+
 // A sealed file is parsed again at each rebuild, so a change here changes what old files say. A new
 // rule has to be recorded with each delivery that follows it, as `last_line` is.
 pub fn parse(file: [u8], step: Step, last_line: LastLine) -> Parsed {
@@ -97,6 +108,14 @@ pub fn parse(file: [u8], step: Step, last_line: LastLine) -> Parsed {
   }
 
   claim accounts_for(file, lines_of(file).size, result.readings, result.damaged)
+
+  // An unfinished line is reported as that, and no line gets two complaints.
+  claim every line: Int {
+    result.damaged.has(DamagedLine { line, flaw: :no_end })
+      == (last_line is :needs_end and is_unfinished(line, file))
+  }
+
+  claim are_reported_once(result.damaged)
 
   body = file.strip_prefix(byte_order_mark) else file
   line_count = body.split('\n').count()
@@ -112,6 +131,11 @@ pub fn parse(file: [u8], step: Step, last_line: LastLine) -> Parsed {
     }
 
     invariant accounts_for(file, line, readings, damaged)
+    invariant are_reported_once(damaged) and every it in damaged { it.line <= line }
+    invariant every it: Int {
+      damaged.has(DamagedLine { line: it, flaw: :no_end })
+        == (it <= line and last_line is :needs_end and is_unfinished(it, file))
+    }
 
     line += 1
     text = untrimmed.trim()
