@@ -544,15 +544,20 @@ fn random_file(edit rng: random.Rng, gauge: model.Rank, from: Int) -> File {
   }
 
   if rng.below(4) == 0 { rng.shuffle(edit rows) }
-  File { gauge, is_card: rng.below(2) == 0, name: file_names[rng.below(3)], rows }
+  is_unended = not rows.is_empty() and rng.below(3) == 0
+  File { gauge, is_card: rng.below(2) == 0, name: file_names[rng.below(3)], rows, is_unended }
 }
 
 // Returns the same event again, or one that could be mistaken for it.
 fn random_echo(edit rng: random.Rng, event: Event) -> Event {
   change = rng.below(2)
   match event {
-    :delivered(file) =>
-      :delivered(File { ..file, is_card: rng.below(2) == 0, name: file_names[rng.below(3)] })
+    :delivered(file) => :delivered(File {
+      ..file,
+      is_card: rng.below(2) == 0,
+      name: file_names[rng.below(3)],
+      is_old: false,
+    })
     :corrected(gauge, from, mm) => :corrected(gauge, from, mm + change)
     :marked(gauge, from, until) => :marked(gauge, from, until + change)
     :withdrew(_) => event
@@ -579,16 +584,44 @@ fn random_event(edit rng: random.Rng, events: [Event], step: Int) -> Event {
 }
 
 fn contents_of(file: File, expected: Model) -> Text {
-  file.rows.map(((slot, height)) => "{expected.slot_text(slot)},{height}\n").join("")
+  text = file.rows.map(((slot, height)) => "{expected.slot_text(slot)},{height}\n").join("")
+  if file.is_unended { text.trim_suffix("\n") } else { text }
+}
+
+fn medium_of(file: File) -> Medium {
+  if file.is_card { :card } else { :radio }
+}
+
+fn deliver_file(file: File, expected: Model) -> Text {
+  path = "in/{file.name}"
+  write_file(path, contents_of(file, expected))
+  command = "deliver {model.names[file.gauge]} {medium_of(file).name} '{path}'"
+  if not file.is_unended { return output(command) }
+  result = run_command("s {command} --skip-damaged")
+  expect (result.exit_code, result.stderr) == (0, "{path}:{file.rows.size}: {no_end}")
+  result.stdout
+}
+
+// Puts a delivery in the store as an older version would have.
+fn plant_old_file(file: File, expected: Model) {
+  contents = contents_of(file, expected)
+  var planted = saved_catalog()
+  _ = planted.journal.record(:delivery(Delivery {
+    gauge: file.gauge,
+    medium: medium_of(file),
+    name: file.name,
+    digest: sha256.sha256(contents),
+    spans: readings.spans(readings.parse(contents, planted.station.step, :trusted).readings),
+  }))
+
+  write_file("s/{sealed(contents)}", contents)
+  write_file("s/catalog", planted.encode())
+  _ = output("rebuild")
 }
 
 fn perform(event: Event, expected: Model) -> Text {
   output(match event {
-    :delivered(file) => {
-      write_file("in/{file.name}", contents_of(file, expected))
-      medium = if file.is_card { "card" } else { "radio" }
-      "deliver {model.names[file.gauge]} {medium} 'in/{file.name}'"
-    }
+    :delivered(file) => return deliver_file(file, expected)
     :corrected(gauge, from, mm) => "offset {model.names[gauge]} {mm} --from {time_text(from)}"
     :marked(gauge, from, until) =>
       "mark {model.names[gauge]} --from {time_text(from)} --until {time_text(until)} --why x"
@@ -623,6 +656,13 @@ test "after each change, every report is the model's, and the series a full rebu
       "init a b c --step {step} --stuck {rules.stuck} "
         + "--spike {rules.spike} --settle {rules.settle}"
     )
+    for _ in 0..rng.below(4) {
+      (gauge, slot) = (rng.below(3), rng.below(25) - 12)
+      file = File { ..random_file(edit rng, gauge, slot), is_old: true }
+      plant_old_file(file, expected)
+      _ = expected.record(:delivered(file))
+    }
+
     for _ in 0..18 {
       event = random_event(edit rng, expected.events, step)
       expect perform(event, expected).cut(';').0 == expected.record(event)

@@ -11,8 +11,14 @@ pub type Rank = Int where 0 <= it <= 2
 
 pub data Rules { step: Int, stuck: Int, spike: Int, settle: Int }
 
-// Each row is a slot and a height.
-pub data File { gauge: Rank, is_card: Bool, name: Text, rows: List<(Int, Int)> }
+pub data File {
+  gauge: Rank,
+  is_card: Bool,
+  name: Text,
+  rows: List<(Int, Int)>,  // Each is a slot and a height.
+  is_unended: Bool,        // The last row has no line end.
+  is_old: Bool = false,    // It was recorded by a version that trusted such a row.
+}
 
 // These times are in seconds, and needn't fall on a step.
 pub type Event =
@@ -49,7 +55,7 @@ fn Model.find_repeat(self, event: Event) -> Int? {
     if had == event { return number }
     if event is :delivered(new)
         and had is :delivered(file)
-        and File { ..file, name: new.name } == new {
+        and File { ..file, name: new.name, is_old: new.is_old } == new {
       return number
     }
 
@@ -69,6 +75,7 @@ fn Model.copies(self, gauge: Int, slot: Int) -> List<Found> {
     for (number, event) in live {
       if event is :delivered(file) and file.gauge == gauge and file.is_card == wants_card {
         for at, (row_slot, height) in file.rows {
+          if at == file.rows.size - 1 and file.is_unended and not file.is_old { continue }
           if row_slot == slot {
             found.push(Found { name: file.name, number, line: at + 1, height })
           }
