@@ -1,35 +1,8 @@
 # Notes
 
 ## Open questions
-SPEC.md is a brief, so these were decided here. The owner may want them otherwise.
-
-- **Should a stuck run outlast a glitch?** It doesn't. One different reading, even a spike, or three
-  lost ones, start the count again, so a frozen gauge that glitches every 30 readings is never found
-  stuck. Carrying the run on would catch it, but might condemn good readings at slack water.
-- **Should the series look ahead before it returns to a better gauge?** It doesn't. A best gauge that
-  fails after each 30 good readings is used for one step in 31, which could be called flicker.
-  Looking ahead would stop that, but later deliveries would then change more of the recent heights.
-- **Is a vote among neighbors enough to find spikes?** Taken as yes. Beside lost readings, part of a
-  spike that's two or three wide can pass, and a good reading can be rejected. Readings that are
-  marked bad vote too. The alternative is to compare the gauges, or to leave marked readings out.
-- **Should a file with no readings be refused?** It's sealed and recorded, and rebuilds no blocks.
-- **Should a leap second be refused?** 23:59:60 at the end of June or December is read as the midnight
-  after it, and competes with midnight's own reading. Refusing it would change what sealed files say.
-- **Do the gauges read on a shared clock?** Taken as yes. A station has a step, such as a minute,
-  and a reading between steps counts as a damaged line. It isn't moved to the nearest step.
-- **Which copy counts when files overlap?** A card beats the radio. Between two of a kind the later
-  delivery wins, and within a file the later line. Only that copy is judged: if it's a spike, the
-  series turns to another gauge, and not to the gauge's other copy.
-- **Which gauge is the best?** The keepers rank the three when they make the store. The ranking and
-  the thresholds can't be changed afterward.
-- **Is a flicker better than a gap?** Taken as yes. If the gauge in use fails, any usable gauge
-  takes over at once, even one that has only just recovered.
 - **Should the gauges be compared with each other?** They aren't. Wrong readings that last longer
   than a spike's three steps, and aren't stuck, are used until a keeper marks them.
-- **Do offsets add up?** No. An offset is a gauge's whole correction, from its time until that
-  gauge's next offset.
-- **How is a mistake mended, if keepers only append?** By appending a withdrawal. A withdrawn note
-  no longer marks anything bad.
 
 ## Rules that must always hold
 1. A file that was delivered is kept byte for byte, and nothing that a keeper recorded is lost or
@@ -48,6 +21,24 @@ SPEC.md is a brief, so these were decided here. The owner may want them otherwis
    That includes an unended last line that an older version trusted, since it may be published.
 
 ## Other rules that a user would notice
+- The gauges read on a shared clock. A reading between the station's steps is a damaged line, and
+  isn't moved to the nearest step.
+- A leap second, 23:59:60 at the end of June or December, is the next midnight, and competes with
+  midnight's own reading.
+- A file with no readings and no damaged line is sealed and recorded, since a radio outage makes them.
+- Within a file, the later of two lines for one time wins. Only the copy that wins is judged: if it's
+  a spike, the series turns to another gauge, and not to the gauge's other copy.
+- The ranking and the thresholds can't be changed once the store is made.
+- One different reading, even a spike, or three lost ones, end a stuck run. So a frozen gauge that
+  glitches every 30 readings is never found stuck.
+- Neighbors vote on spikes, even those that are marked bad. Beside lost readings, part of a spike
+  that's two or three wide can pass, and a good reading can be rejected.
+- The series doesn't look ahead. A best gauge that fails after each 30 good readings is used for one
+  step in 31.
+- A switch is better than a gap. If the gauge in use fails, any usable gauge takes over at once, even
+  one that has only just recovered.
+- Offsets don't add up. Each is a gauge's whole correction, until that gauge's next offset.
+- A mistake is mended by appending a withdrawal. A withdrawn note no longer marks anything bad.
 - Repeating a command records nothing new. The same bytes from the same gauge and medium are one
   delivery, whatever the file is called, so sending a file again doesn't make it beat a later one.
 - Of two offsets that begin at the same time, the one recorded later applies. Before a gauge's first
