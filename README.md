@@ -68,7 +68,7 @@ reading. This has limits:
 
 Deliveries that were recorded before this rule keep every reading that they gave, even from a line
 that was cut off. Sending one again, with `--skip-damaged`, is a repeat. To have it follow the rule,
-withdraw it first.
+withdraw it first. Once this version has changed a store, an earlier one can't open it.
 
 ## How a height is chosen
 
@@ -101,11 +101,15 @@ src/rules.stet says what the series has to be, a step at a time, as "How a heigh
 Proved, for every input on which the code finishes:
 
 - **Files.** A file's readings are exactly those that its lines give on the station's steps, each
-  with its line number. Any other line with a height counts as damaged, and then the file is sealed
-  only with `--skip-damaged`.
+  with its line number, apart from a new delivery's last line if that has no end. Any other line with
+  a height counts as damaged, and then the file is sealed only with `--skip-damaged`.
+- **Cut files.** Wherever a file is cut off, a new delivery of it has no reading that the whole file
+  doesn't. A last line with no end is found damaged, once and for that reason, unless it's white
+  space.
 - **The journal.** What counts is exactly what was recorded and not withdrawn. An entry is taken for
   a repeat only if the same thing already counts. No change loses an entry or alters the settings,
-  and one that succeeds has saved a catalog in which its entry counts.
+  and one that succeeds has saved a catalog in which its entry counts. A rebuild reads each file's
+  last line by the rule that's in its entry.
 - **Blocks.** A day is built from every delivery and note in force that can affect it. Its heights,
   and the state that it hands to the next day, are exactly what the rules give.
 - **Rebuilding.** A partial rebuild gives the same blocks as a full one. End to end, the blocks that a
@@ -144,7 +148,10 @@ Only tested:
 - What `verify` reports.
 - Reading the blocks back for a range, handing them the journal's offsets, and what the commands
   print. After each step of random histories, `query`, `sources` and `explain` are compared with a
-  plain model that has no blocks. The histories vary the step, the file names and the ranges.
+  plain model that has no blocks. The histories vary the step, the file names and the ranges, and mix
+  old deliveries with new.
+- That a store from before the rule on last lines opens, and keeps its readings. test/old_store/ is
+  one.
 - That a change leaves alone the blocks that it can't affect.
 - That a command is all or nothing under kills, power cuts and a failing disk, and beside another.
 - That a command whose output isn't being read keeps no other waiting.
