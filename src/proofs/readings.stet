@@ -14,6 +14,4 @@ proof fn ended_lines_stay(cut: [u8], whole: [u8]) {
 
   prove cut == cut[..end] + ['\n'] + cut[end + 1..]
   prove whole == cut[..end] + ['\n'] + whole[end + 1..]
-  parts_join(cut[..end], '\n', cut[end + 1..])
-  parts_join(cut[..end], '\n', whole[end + 1..])
 }
