@@ -1,19 +1,21 @@
 # Notes
 
 ## Open questions
-- **Should the gauges be compared with each other?** They aren't. Wrong readings that last longer
-  than a spike's three steps, and aren't stuck, are used until a keeper marks them.
+None.
 
 ## Rules that must always hold
 1. A file that was delivered is kept byte for byte, and nothing that a keeper recorded is lost or
    rewritten.
 2. Every height is a reading that a gauge really sent for that time, plus its recorded offset, in
    whole millimeters, and it names its gauge, file and correction.
-3. A reading that is marked bad, stuck or a spike is never chosen.
-4. A time with no usable reading is a gap, and a time with one isn't.
+3. A reading that is marked bad, stuck, a spike or outvoted is never chosen. One that's superseded,
+   marked bad, stuck or a spike never helps to outvote another.
+4. A time with no usable reading is a gap, and a time with one isn't. Comparing the gauges never
+   makes or fills a gap: the times that have a height are the same with any tolerances as with none.
 5. The series uses the best gauge that has been steady, and doesn't flicker: it leaves a working
    gauge only for a better one that has been steady.
-6. Rebuilding only the affected blocks gives the same series as rebuilding everything.
+6. After any change, offsets and tolerances included, rebuilding only the affected blocks gives the
+   same series and the same disputes as rebuilding everything.
 7. A command happens completely or not at all, even if the power fails or another is running.
 8. Wherever a good file is cut off, delivering it never gives a reading that the whole file doesn't
    have.
@@ -43,6 +45,12 @@
   delivery, whatever the file is called, so sending a file again doesn't make it beat a later one.
 - Of two offsets that begin at the same time, the one recorded later applies. Before a gauge's first
   offset, nothing is added.
+- Tolerances tie and repeat as one gauge's offsets do. Comparing can't be switched off from a later
+  time: give a large tolerance instead.
+- An offset or a tolerance rebuilds the days on which it applies, and later ones for as long as the
+  day before ends differently. An offset rebuilds no day that ends before the first tolerance begins.
+- If one reading agrees with both of the others, there's no dispute, even if those two disagree.
+- `disputes` reads the blocks, as `sources` does, so it prints no rows if it needs a damaged one.
 - Stuck values and spikes are found in the heights as they were sent, whatever the notes and offsets.
 - Any part of a time that's finer than a microsecond is ignored.
 - A reading with fewer than two neighbors is never a spike. Later readings can change the verdict on
