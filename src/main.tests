@@ -526,6 +526,29 @@ test "an old and a new delivery that share a sealed file each keep their rule" w
   })
 }
 
+// This was written by a build that had no tolerances, so don't make it again. It has a card from
+// each gauge, which often disagree, and an offset for the pressure gauge.
+const uncompared_store = embed "../test/uncompared_store/"
+
+const uncompared_heights = "1000 1110 1020 1071 1040 1050 1165 1170 1080"
+
+fn with_uncompared_store(scene: fn()) {
+  scenarios.run(main, autostart: false, () => {
+    for (name, contents) in uncompared_store { write_file("s/{name}", contents) }
+    scene()
+  })
+}
+
+test "a store from before tolerances passes verify, and keeps its series" with scenarios {
+  with_uncompared_store(() => {
+    expect output("verify") == all_is_well
+    expect heights() == uncompared_heights
+    expect output("offset float 3 --from 2027-01-01") == "recorded as entry 5; rebuilt 0 blocks\n"
+    _ = output("rebuild")
+    expect heights() == uncompared_heights
+  })
+}
+
 // Returns the time of a slot, or a second before or after it.
 fn random_time(edit rng: random.Rng, slot: Int, step: Int) -> Int {
   slot * step + [-1, 0, 0, 1][rng.below(4)]
