@@ -1,9 +1,9 @@
 // All that the keepers have recorded, in order. Entries are numbered from 1, and only ever added.
 import bytes { Bytes }
-import ./offsets { Correction, Offset, Offsets }
 import ./readings { LastLine }
-import ./station { Gauge }
-import ./times { Period }
+import ./schedule { Parameter, Revision, Schedule }
+import ./station { Gauge, Millimeters, ToleranceHeight }
+import ./times { Period, Second }
 
 // Where files overlap, a later case here beats an earlier one.
 pub type Medium = radio | card
@@ -20,10 +20,35 @@ pub data Delivery {
   last_line: LastLine = :trusted,  // The default is for entries that were saved without this field.
 }
 
+// The gauge's whole correction, from this time until its next offset.
+pub data Offset { gauge: Gauge, from: Second, mm: Millimeters }
+
+// Two gauges agree if they differ by this much or less, from this time until the next tolerance.
+pub data Tolerance { from: Second, mm: ToleranceHeight }
+
 // Marks a gauge's readings in a period as bad, including those that are delivered later.
 pub data Note { gauge: Gauge, period: Period, reason: Text }
 
-pub type Entry = delivery(Delivery) | offset(Offset) | note(Note) | withdrawal(Int)
+pub type Entry =
+  | delivery(Delivery)
+  | offset(Offset)
+  | tolerance(Tolerance)
+  | note(Note)
+  | withdrawal(Int)
+
+// Returns what an offset or a tolerance puts in the schedule, if it's recorded under this number.
+pub fn Entry.revision(self, number: Int) -> Revision? {
+  match self {
+    :offset(it) => Revision {
+      entry: number,
+      parameter: :offset(it.gauge),
+      from: it.from,
+      mm: it.mm,
+    }
+    :tolerance(it) => Revision { entry: number, parameter: :tolerance, from: it.from, mm: it.mm }
+    :delivery(_) | :note(_) | :withdrawal(_) => none
+  }
+}
 
 pub data CannotWithdraw { number: Int }
 
@@ -41,16 +66,22 @@ pub fn Journal.new() -> Journal { Journal {} }
 
 pub data Recorded { number: Int, is_new: Bool }
 
-// The entry with this number counts, and does all that `entry` asks for. An offset that a later one
-// replaced doesn't.
+// The entry with this number counts, and does all that `entry` asks for. An offset or a tolerance
+// that a later one replaced doesn't.
 pub spec fn Journal.stands_for(self, number: Int, entry: Entry) -> Bool {
   match entry {
     :delivery(new) => @entries.get(number - 1) is some(:delivery(had))
       and @is_in_force(number, :delivery(had))
       and (had.gauge, had.medium, had.digest) == (new.gauge, new.medium, new.digest)
-    :offset(new) => @is_in_force(number, entry) and every other: Correction {
-      if @is_in_force(other.entry, :offset(other.offset)) and other.entry > number {
-        other.offset.gauge != new.gauge or other.offset.from != new.from
+    :offset(new) => @is_in_force(number, entry) and every later in number + 1..=@entries.size {
+      if @entries.get(later - 1) is some(:offset(other)) and @is_in_force(later, :offset(other)) {
+        other.gauge != new.gauge or other.from != new.from
+      }
+    }
+    :tolerance(new) => @is_in_force(number, entry) and every later in number + 1..=@entries.size {
+      if @entries.get(later - 1) is some(:tolerance(other))
+          and @is_in_force(later, :tolerance(other)) {
+        other.from != new.from
       }
     }
     :note(_) => @is_in_force(number, entry)
@@ -72,7 +103,8 @@ pub fn Journal.record(edit self, entry: Entry) -> Recorded {
     every number in 1..@entries.size { not (old self).stands_for(number, entry) }
   }
 
-  // All that's refused is withdrawing something other than a delivery, an offset or a note.
+  // All that's refused is withdrawing something other than a delivery, an offset, a tolerance or a
+  // note.
   claim fails
     == (entry is :withdrawal(number)
       and (old @entries).get(number - 1) is none | some(:withdrawal(_)))
@@ -99,14 +131,8 @@ fn Journal.find_repeat(self, entry: Entry) -> Int? {
         return number
       }
     }
-    :offset(new) => {
-      recorded = @offsets()
-      prove every number in 1..=@entries.size {
-        @is_in_force(number, entry) == recorded.all.has(Correction { entry: number, offset: new })
-      }
-
-      if recorded.at(new.gauge, new.from) is some(had) and had.offset == new { return had.entry }
-    }
+    :offset(new) => return @find_applying(entry, :offset(new.gauge), new.from)
+    :tolerance(new) => return @find_applying(entry, :tolerance, new.from)
     :note(new) => for number, had in @notes() {
       if had == new { return number }
     }
@@ -114,6 +140,12 @@ fn Journal.find_repeat(self, entry: Entry) -> Int? {
   }
 
   none
+}
+
+// Returns the entry's number, if it's what sets the parameter at this time.
+fn Journal.find_applying(self, entry: Entry, parameter: Parameter, time: Second) -> Int? {
+  had = try @schedule().at(parameter, time)
+  if @entries[had.entry - 1] == entry { had.entry } else { none }
 }
 
 // Returns the delivery that a block names by its number.
@@ -145,6 +177,29 @@ pub spec fn Journal.delivery_in_force(self, number: Int) -> Delivery? {
 pub spec fn Journal.note_in_force(self, number: Int) -> Note? {
   some(:note(found)) = @entries.get(number - 1) else return none
   if @entries.has(:withdrawal(number)) { none } else { found }
+}
+
+pub spec fn Journal.revision_numbered(self, number: Int) -> Revision? {
+  if not (1 <= number <= Size.largest()) { return none }
+  match @entries.get(number - 1) {
+    some(:offset(Offset { gauge, from, mm })) => Revision {
+      entry: number,
+      parameter: :offset(gauge),
+      from,
+      mm,
+    }
+    some(:tolerance(Tolerance { from, mm })) => Revision {
+      entry: number,
+      parameter: :tolerance,
+      from,
+      mm,
+    }
+    else => none
+  }
+}
+
+pub spec fn Journal.revision_in_force(self, number: Int) -> Revision? {
+  if @entries.has(:withdrawal(number)) { none } else { @revision_numbered(number) }
 }
 
 // The entries that haven't been withdrawn, by their numbers.
@@ -181,24 +236,23 @@ pub fn Journal.notes(self) -> Map<Int, Note> {
   found
 }
 
-pub fn Journal.offsets(self) -> Offsets {
-  claim every correction: Correction {
-    result.all.has(correction) == @is_in_force(correction.entry, :offset(correction.offset))
+pub fn Journal.schedule(self) -> Schedule {
+  claim every revision: Revision {
+    result.all.has(revision) == (@revision_in_force(revision.entry) == revision)
   }
 
   withdrawn = @withdrawn()
-  var found = List<Correction>()
+  var found = List<Revision>()
   for index, entry in @entries {
-    invariant every correction: Correction {
-      found.has(correction)
-        == (correction.entry <= index
-          and @is_in_force(correction.entry, :offset(correction.offset)))
+    invariant every revision: Revision {
+      found.has(revision)
+        == (revision.entry <= index and @revision_in_force(revision.entry) == revision)
     }
 
-    if entry is :offset(offset) and not withdrawn.has(index + 1) {
-      found.push(Correction { entry: index + 1, offset })
+    if entry.revision(index + 1) is some(revision) and not withdrawn.has(index + 1) {
+      found.push(revision)
     }
   }
 
-  Offsets(found)
+  Schedule(found)
 }

@@ -2,6 +2,10 @@ const weed = Note { gauge: 0, period: Period { from: 0, until: 60 }, reason: "we
 
 fn offset_of(mm: station.Millimeters) -> Entry { :offset(Offset { gauge: 0, from: 0, mm }) }
 
+fn tolerance_of(mm: ToleranceHeight, from: Second = 0) -> Entry {
+  :tolerance(Tolerance { from, mm })
+}
+
 fn delivery_of(gauge: Gauge, medium: Medium, name: Str) -> Entry {
   :delivery(Delivery { gauge, medium, name, digest: [7; 32], spans: [] })
 }
@@ -20,17 +24,29 @@ test "an offset that was replaced can be recorded again" {
   expect not journal.record(offset_of(10)).is_new
   expect journal.record(offset_of(20)).is_new
   expect journal.record(offset_of(10)).is_new
-  expect journal.offsets().at(0, 0)?.entry == 3
+  expect journal.schedule().at(:offset(0), 0)?.entry == 3
+}
+
+test "a tolerance is a repeat until another that begins with it replaces it" {
+  var journal = Journal()
+  expect journal.record(tolerance_of(10)).is_new
+  expect journal.record(offset_of(10)).is_new
+  expect journal.record(tolerance_of(10, from: 60)).is_new
+  expect journal.record(tolerance_of(10)) == Recorded { number: 1, is_new: false }
+  expect journal.record(tolerance_of(20)).is_new
+  expect journal.record(tolerance_of(10)).is_new
+  expect [-1, 0, 59, 60].map(time => journal.schedule().at(:tolerance, time)?.entry)
+    == [none, 5, 5, 3]
 }
 
 test "a withdrawn entry stays in the journal, counts no more, and can be recorded again" {
-  entry = each(Entry.note(weed), offset_of(10), delivery_of(0, :card, "a"))
+  entry = each(Entry.note(weed), offset_of(10), tolerance_of(10), delivery_of(0, :card, "a"))
   var journal = Journal()
   _ = journal.record(entry)
   expect journal.record(:withdrawal(1)) == Recorded { number: 2, is_new: true }
   expect journal.record(:withdrawal(1)) == Recorded { number: 2, is_new: false }
   expect journal.entries == [entry, :withdrawal(1)]
-  expect journal.notes().size + journal.deliveries().size + journal.offsets().all.size == 0
+  expect journal.notes().size + journal.deliveries().size + journal.schedule().all.size == 0
   expect journal.record(entry) == Recorded { number: 3, is_new: true }
   expect journal.record(entry) == Recorded { number: 3, is_new: false }
 }

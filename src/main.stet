@@ -4,12 +4,11 @@
 import cli
 import io
 import system
-import ./journal { Delivery, Entry, Medium, Note }
-import ./offsets { Offset }
+import ./journal { Delivery, Entry, Medium, Note, Offset, Tolerance }
 import ./options { Command, Mark, Options, Settings }
 import ./readings
 import ./reports
-import ./station { Gauge, Millimeters, Station }
+import ./station { Gauge, Millimeters, Station, ToleranceHeight }
 import ./store { Excerpt, Store }
 import ./times { Period, Second }
 
@@ -89,6 +88,7 @@ fn run(folder: Path, command: Command, edit complaints: List<Text>) -> Reply {
     :deliver(gauge, medium, file, how) =>
       deliver(folder, gauge, medium, file, how.skip_damaged, edit complaints)
     :offset(gauge, mm, start) => offset(folder, gauge, mm, start.from.second)
+    :tolerance(mm, start) => tolerance(folder, mm, start.from.second)
     :mark(gauge, bad) => mark(folder, gauge, bad)
     :withdraw(numbers) => withdraw(folder, numbers)
     :query(range) => return :heights(store.open(folder, :reading).excerpt(range.period()))
@@ -148,6 +148,10 @@ fn offset(folder: Path, gauge_name: Str, mm: Millimeters, from: Second) -> Text 
   opened = store.open(folder, :writing)
   gauge = find_gauge(opened, gauge_name)
   record(opened, [:offset(Offset { gauge, from, mm })])
+}
+
+fn tolerance(folder: Path, mm: ToleranceHeight, from: Second) -> Text {
+  record(store.open(folder, :writing), [:tolerance(Tolerance { from, mm })])
 }
 
 fn mark(folder: Path, gauge_name: Str, bad: Mark) -> Text {

@@ -178,6 +178,28 @@ test "an offset corrects heights from its time on, and rebuilds nothing" with sc
   })
 }
 
+test "a tolerance is recorded once, logged and withdrawn" with scenarios {
+  with_store(() => {
+    expect output("tolerance 30 --from 2027-01-01") == "recorded as entry 1; rebuilt 0 blocks\n"
+    expect output("tolerance 30 --from 2027-01-01")
+      == "already recorded as entry 1; rebuilt 0 blocks\n"
+    _ = output("tolerance 0 --from 2027-01-02")
+    _ = output("tolerance 1000000000 --from 2027-01-02T06:00:01Z")
+    _ = output("withdraw 2")
+    expect output("log").lines()[1..] == [
+      "1: tolerance 30 mm from 2027-01-01T00:00:00Z",
+      "2: (withdrawn) tolerance 0 mm from 2027-01-02T00:00:00Z",
+      "3: tolerance 1000000000 mm from 2027-01-02T06:00:01Z",
+      "4: withdraws 2",
+    ]
+
+    expect run_command("s tolerance 30").exit_code == 2
+    for wrong in ["-1", "1000000001", "2.5", "radar"] {
+      expect run_command("s tolerance {wrong} --from 2027-01-01").exit_code == 2
+    }
+  })
+}
+
 const mark_eleven = "mark radar --from 2027-01-01T23:00:00Z --until 2027-01-02 --why weed"
 
 test "a note holds for files that arrive after it" with scenarios {

@@ -2,7 +2,7 @@
 import cli
 import time
 import ./journal { Medium }
-import ./station { Millimeters, SettleReadings, SpikeHeight, Step, StuckReadings }
+import ./station { Millimeters, SettleReadings, SpikeHeight, Step, StuckReadings, ToleranceHeight }
 import ./times { Period, Second }
 
 // Keeps three tide gauges' files intact in the folder STORE, and derives one series from them.
@@ -12,8 +12,9 @@ pub type Command =
   | init(best: Name, second: Name, third: Name, Settings)  // make a store for three gauges
   | deliver(gauge: Text, medium: Medium, file: cli.File, Deliver)  // seal a radio or card file
   | offset(gauge: Text, mm: Millimeters, Start)  // correct a gauge's heights, until its next offset
+  | tolerance(mm: ToleranceHeight, Start)  // set how far two gauges may differ and still agree
   | mark(gauge: Text, Mark)  // mark a period of a gauge's readings as bad
-  | withdraw(entries: Numbers)  // stop using deliveries, offsets or notes that were mistakes
+  | withdraw(entries: Numbers)  // stop using mistaken deliveries, offsets, tolerances or notes
   | query(Range)  // print each preferred height as CSV, with its gauge, file and correction
   | sources(Range)  // print the stretches that each gauge supplied, and the gaps between them
   | explain(time: When)  // print every reading for one time, and why it was or wasn't chosen
@@ -36,7 +37,7 @@ pub data Deliver {
 }
 
 pub data Start {
-  from: When,  // the first time to correct
+  from: When,  // the first time that it applies to
 }
 
 pub data Mark {

@@ -13,10 +13,10 @@ import ./times { Period, Second }
 // Prints a row for each preferred height. A gap has no rows.
 pub fn query(excerpt: Excerpt) {
   catalog = excerpt.catalog
-  offsets = catalog.journal.offsets()
+  schedule = catalog.journal.schedule()
   io.with_stdout(print => {
     print("time,height_mm,gauge,file,delivery,line,reading_mm,offset_mm,offset_entry\n")
-    excerpt.each_sample(sample => print(point_row(Point(sample, offsets), catalog)))
+    excerpt.each_sample(sample => print(point_row(Point(sample, schedule), catalog)))
   })
 }
 
@@ -30,7 +30,7 @@ fn point_row(point: Point, catalog: Catalog) -> Text {
     "{sample.delivery}",
     "{sample.reading.line}",
     "{sample.reading.height}",
-    "{point.correction?.offset.mm else 0}",
+    "{point.correction?.mm else 0}",
     if point.correction is some(it) { "{it.entry}" } else { "" },
   ])
 }
@@ -121,6 +121,7 @@ fn describe(entry: Entry, station: Station) -> Text {
     :delivery(it) => "{station.names[it.gauge]} by {it.medium.name}, {it.name}, "
       + "kept as sealed/{store.sealed_name(it.digest)}"
     :offset(it) => "{station.names[it.gauge]} offset {it.mm} mm from {times.format(it.from)}"
+    :tolerance(it) => "tolerance {it.mm} mm from {times.format(it.from)}"
     :note(it) => "{station.names[it.gauge]} bad {describe_period(it.period)}: {it.reason}"
     :withdrawal(number) => "withdraws {number}"
   })

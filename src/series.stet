@@ -1,27 +1,27 @@
 // Turns a block's samples into the heights that a query returns, and sums them up by gauge.
 import ./blocks { Sample }
-import ./offsets { Correction, Offsets }
+import ./schedule { Revision, Schedule }
 import ./station { Gauge, Step }
 import ./times { Second }
 
 pub type Point {
   pub readonly height: Int,
   pub readonly sample: Sample,
-  pub readonly correction: Correction?,
+  pub readonly correction: Revision?,
 }
   // A height is a reading plus the offset that's shown with it, or the reading alone.
-  claim @height == @sample.reading.height + (@correction?.offset.mm else 0)
+  claim @height == @sample.reading.height + (@correction?.mm else 0)
 
-pub fn Point.new(sample: Sample, recorded: Offsets) -> Point {
+pub fn Point.new(sample: Sample, recorded: Schedule) -> Point {
   spec time = sample.reading.time
   claim result.sample == sample
   claim match result.correction {
-    some(it) => offsets.applies(it, recorded.all, sample.gauge, time)
-    none => every it in recorded.all { not offsets.has_begun(it, sample.gauge, time) }
+    some(it) => schedule.applies(it, recorded.all, :offset(sample.gauge), time)
+    none => every it in recorded.all { not schedule.has_begun(it, :offset(sample.gauge), time) }
   }
 
-  correction = recorded.at(sample.gauge, sample.reading.time)
-  Point { height: sample.reading.height + (correction?.offset.mm else 0), sample, correction }
+  correction = recorded.at(:offset(sample.gauge), sample.reading.time)
+  Point { height: sample.reading.height + (correction?.mm else 0), sample, correction }
 }
 
 // Steps in a row that one gauge supplied, or that are a gap.

@@ -8,6 +8,7 @@ pub type Gauge = Int where 0 <= it < gauge_count
 pub const ranks: [Gauge; gauge_count] = [0, 1, 2]
 
 pub type Millimeters = Int where -1_000_000_000 <= it <= 1_000_000_000
+pub type ToleranceHeight = Int where 0 <= it <= 1_000_000_000
 
 // The seconds between readings. Every day begins on a step.
 pub type Step = Int
