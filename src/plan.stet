@@ -5,7 +5,8 @@
 import ./blocks
 import ./journal { Delivery, Journal }
 import ./quality
-import ./station { Station }
+import ./schedule { Schedule }
+import ./station { Station, ranks }
 import ./times { Day, Period }
 
 // The numbers of the journal entries that can affect a day.
@@ -13,6 +14,7 @@ pub data Recipe {
   day: Day,
   deliveries: List<Int> = [],  // Where they overlap, the later in this list wins.
   notes: List<Int> = [],
+  revisions: List<Int> = [],  // The tolerances and offsets that the gauges are compared by.
 }
 
 pub spec fn touches(from: Int, until: Int, day: Int) -> Bool {
@@ -79,7 +81,9 @@ pub fn recipes(station: Station, journal: Journal) -> List<Recipe> {
   claim is_plan(result, station, journal)
 
   deliveries = journal.deliveries()
-  var found = days_touched(deliveries).map(day => Recipe { day })
+  recorded = journal.schedule()
+  var found =
+    days_touched(deliveries).map(day => Recipe { day, revisions: revisions_on(day, recorded) })
   spec days = found.map(it => it.day)
   spec margin = quality.margin(station) * station.step
   ranked = deliveries.keys().sorted_by(number => (Int(deliveries[number].medium), number))
@@ -120,6 +124,15 @@ pub fn recipes(station: Station, journal: Journal) -> List<Recipe> {
   }
 
   found
+}
+
+// Until there's a tolerance, offsets can't change which gauge is chosen, so they're left out.
+fn revisions_on(day: Day, recorded: Schedule) -> List<Int> {
+  period = times.whole_day(day)
+  var found = recorded.during(:tolerance, period)
+  if found.is_empty() { return [] }
+  for gauge in ranks { found.append(recorded.during(:offset(gauge), period)) }
+  found.map(revision => revision.entry)
 }
 
 fn days_touched(deliveries: Map<Int, Delivery>) -> List<Day> {

@@ -1,4 +1,4 @@
-import ./journal { Delivery, Entry, Medium, Note }
+import ./journal { Delivery, Entry, Medium, Note, Offset, Tolerance }
 
 const hour = 3600
 
@@ -52,4 +52,26 @@ test "a note reaches just the days that it covers" {
 
 test "a withdrawn delivery has no blocks" {
   expect recipes_of([delivery(:card, 0, 71), :withdrawal(1)]) == []
+}
+
+fn offset(from: Int, mm: Int = 5) -> Entry { :offset(Offset { gauge: 1, from, mm }) }
+
+fn tolerance(from: Int, mm: Int = 5) -> Entry { :tolerance(Tolerance { from, mm }) }
+
+// Returns the revisions of days 0 to 2.
+fn revisions_of(entries: [Entry]) -> List<List<Int>> {
+  recipes_of(entries + [delivery(:card, 0, 71)]).map(it => it.revisions.sorted())
+}
+
+test "a tolerance reaches just the days on which it applies" {
+  expect revisions_of([tolerance(24 * hour), tolerance(48 * hour)]) == [[], [1], [2]]
+  expect revisions_of([tolerance(24 * hour - 1), tolerance(48 * hour + 1)]) == [[1], [1], [1, 2]]
+  expect revisions_of([tolerance(0), tolerance(0, mm: 6)]) == [[2], [2], [2]]
+  expect revisions_of([tolerance(0), tolerance(0, mm: 6), :withdrawal(2)]) == [[1], [1], [1]]
+}
+
+test "an offset reaches only days that have a tolerance" {
+  offsets = [offset(-hour), offset(30 * hour)]
+  expect revisions_of(offsets) == [[], [], []]
+  expect revisions_of(offsets + [tolerance(24 * hour)]) == [[], [1, 2, 3], [2, 3]]
 }

@@ -1,6 +1,6 @@
 // Finds the offset or the tolerance that applies at a time.
 import ./station { Gauge, Millimeters, gauge_count }
-import ./times { Second }
+import ./times { Period, Second }
 
 pub type Parameter = offset(Gauge) | tolerance
 
@@ -50,6 +50,18 @@ pub fn Schedule.at(self, parameter: Parameter, time: Int) -> Revision? {
   begun = @all.partition_point(it => (it.parameter.position(), Int(it.from)) <= (position, time))
   found = try @all.get(begun - 1)
   if found.parameter == parameter { found } else { none }
+}
+
+// Returns the parameter's revisions that apply at some time in the period, latest first.
+pub fn Schedule.during(self, parameter: Parameter, period: Period) -> List<Revision> {
+  var found = List<Revision>(), until = period.until
+  while until > period.from {
+    revision = @at(parameter, until - 1) else break
+    found.push(revision)
+    until = revision.from
+  }
+
+  found
 }
 
 test "an offset lasts until the gauge's next, in whatever order they were recorded" {
