@@ -1,13 +1,16 @@
 // Builds one day of the preferred series from the readings around it.
 //
-// A block holds heights as they were sent. Offsets are added as it's read, so a new offset, which
-// may reach years ahead, rebuilds nothing.
+// A block holds heights as they were sent, and offsets are added as it's read. So an offset, which
+// may reach years ahead, matters here only where there's a tolerance to compare the gauges by.
+import ./comparison { Dispute, Height }
 import ./journal { Delivery, Note }
 import ./quality { Quality }
 import ./readings { Reading }
 import ./rules { Evidence }
+import ./schedule { Revision, Schedule }
 import ./selection { Selector }
-import ./station { Gauge, Station, Step, ranks }
+import ./series { Point }
+import ./station { Gauge, Station, Step, gauge_count, ranks }
 import ./times { Day, Period }
 
 part proofs/blocks
@@ -20,7 +23,7 @@ pub data Sample { delivery: Int, gauge: Gauge, reading: Reading }
 
 pub data Candidate { sample: Sample, quality: Quality, is_marked: Bool }
 
-pub data Block { samples: List<Sample>, end: Selector }
+pub data Block { samples: List<Sample>, disputes: List<Dispute>, end: Selector }
 
 pub fn read_source(number: Int, delivery: Delivery, file: [u8], step: Step) -> Frozen<Source> {
   claim readings.are_in_order(result.readings, step)
@@ -58,12 +61,14 @@ pub fn build(
   start: Selector,
   sources: [Frozen<Source>],
   notes: [Note],
+  revisions: [Revision],
 ) -> Block {
-  spec evidence = Evidence { station, sources, notes }
+  spec evidence = Evidence { station, sources, notes, revisions }
   spec from = rules.first_slot(day, station.step)
   spec until = rules.first_slot(day + 1, station.step)
   proved require rules.are_on_steps(sources, station.step)
   claim result.samples == evidence.series(start, from, until)
+  claim result.disputes == evidence.disputes(from, until)
   claim result.end == evidence.selector(start, from, until)
   claim every sample in result.samples { was_delivered(sample, sources) }
   claim every sample in result.samples { not is_marked_bad(sample, notes) }
@@ -72,7 +77,8 @@ pub fn build(
   proof whole_steps(from, station.step)
   proof whole_steps(until, station.step)
   tracks = ranks.map(gauge => candidates(station, period, gauge, sources, notes))
-  var selector = copy start, samples = List<Sample>()
+  recorded = Schedule(revisions)
+  var selector = copy start, samples = List<Sample>(), disputes = List<Dispute>()
   prove every track in tracks { track.size == until - from }
   prove every gauge in 0..3 {
     every at, place in tracks[gauge] { place == evidence.candidate(gauge, from + at) }
@@ -81,28 +87,44 @@ pub fn build(
   for at in 0..tracks[0].size {
     invariant selector == evidence.selector(start, from, from + at)
     invariant samples == evidence.series(start, from, from + at)
+    invariant disputes == evidence.disputes(from, from + at)
     invariant every sample in samples {
       was_delivered(sample, sources) and not is_marked_bad(sample, notes)
     }
 
-    usable = [
-      usable_sample(tracks[0][at]),
-      usable_sample(tracks[1][at]),
-      usable_sample(tracks[2][at]),
+    var usable = [
+      eligible_sample(tracks[0][at]),
+      eligible_sample(tracks[1][at]),
+      eligible_sample(tracks[2][at]),
     ]
+    if find_dispute(usable, recorded) is some(dispute) {
+      if dispute.outvoted is some(loser) { usable[loser] = none }
+      disputes.push(dispute)
+    }
+
     prove every gauge in 0..3 { usable[gauge] == evidence.usable(gauge, from + at) }
     is_usable = [usable[0] is not none, usable[1] is not none, usable[2] is not none]
     gauge = selector.choose(is_usable, station.settle_readings) else continue
     samples.push(usable[gauge] else panic("a chosen gauge has a usable reading"))
   }
 
-  Block { samples, end: selector }
+  Block { samples, disputes, end: selector }
 }
 
-fn usable_sample(candidate: Candidate?) -> Sample? {
+fn eligible_sample(candidate: Candidate?) -> Sample? {
   found = try candidate
   if found.quality is :good and not found.is_marked { found.sample } else { none }
 }
+
+fn find_dispute(eligible: [Sample?; gauge_count], recorded: Schedule) -> Dispute? {
+  [a, b, c] = eligible
+  time = (try (a else b else c)).reading.time
+  tolerance = try recorded.at(:tolerance, time)
+  heights = [corrected(a, recorded), corrected(b, recorded), corrected(c, recorded)]
+  comparison.compare(time, heights, tolerance.mm)
+}
+
+fn corrected(sample: Sample?, recorded: Schedule) -> Height? { Point(try sample, recorded).height }
 
 // Returns what the gauge has to offer at each step of the period, which begins and ends on a step.
 pub fn candidates(

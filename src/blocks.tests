@@ -23,7 +23,7 @@ fn source(
 
 // Builds day 0, and returns the hour, delivery and height of each sample.
 fn chosen(sources: [Frozen<Source>], notes: [Note] = []) -> List<(Int, Int, Int)> {
-  build(hourly, 0, Selector {}, sources, notes).samples
+  build(hourly, 0, Selector {}, sources, notes, []).samples
     .map(it => (it.reading.time / hour, it.delivery, Int(it.reading.height)))
 }
 
@@ -56,6 +56,47 @@ test "marking most of a stuck run doesn't free the rest" {
 
 test "a day begins with the gauge that the last one ended with" {
   sources = [source(1, 0, 23, [1, 2, 3, 4]), source(2, 1, 20, [1, 2, 3, 4, 5, 6, 7])]
-  first = build(hourly, 0, Selector {}, sources, [])
-  expect build(hourly, 1, first.end, sources, []).samples.map(it => it.gauge) == [1, 0, 0]
+  first = build(hourly, 0, Selector {}, sources, [], [])
+  expect build(hourly, 1, first.end, sources, [], []).samples.map(it => it.gauge) == [1, 0, 0]
+}
+
+const within_20 = Revision { entry: 4, parameter: :tolerance, from: 0, mm: 20 }
+
+fn gauges(
+  a: [station.Millimeters],
+  b: [station.Millimeters],
+  c: [station.Millimeters],
+) -> List<Frozen<Source>> {
+  [source(1, 0, 0, a), source(2, 1, 0, b), source(3, 2, 0, c)]
+}
+
+// Builds day 0, and returns the name of each sample's gauge.
+fn gauges_used(sources: [Frozen<Source>], revisions: [Revision], notes: [Note] = []) -> Text {
+  build(hourly, 0, Selector {}, sources, notes, revisions).samples
+    .map(it => hourly.names[it.gauge])
+    .join("")
+}
+
+test "an outvoted gauge has to become steady again" {
+  sources = gauges([1, 60, 3, 4, 5], [1, 2, 3, 4, 5], [1, 2, 3, 4, 5])
+  expect gauges_used(sources, []) == "aaaaa"
+  expect gauges_used(sources, [within_20]) == "abbba"
+}
+
+test "gauges are compared from when the tolerance begins, each with its offset then" {
+  sources = gauges([61, 62, 63, 64], [1, 2, 3, 4], [1, 2, 3, 4])
+  expect gauges_used(sources, [Revision { ..within_20, from: hour + 1 }]) == "aabb"
+  offset = Revision { entry: 5, parameter: :offset(0), from: hour, mm: -40 }
+  expect gauges_used(sources, [within_20, offset]) == "bbba"
+}
+
+test "a reading that's superseded, marked bad, stuck or a spike has no vote" {
+  a: List<station.Millimeters> = [61, 62, 63, 64]
+  b: List<station.Millimeters> = [1, 2, 3, 4]
+  note = Note { gauge: 2, period: times.whole_day(0), reason: "" }
+  expect gauges_used(gauges(a, b, b), [within_20]) == "bbbb"
+  expect gauges_used(gauges(a, b, b) + [source(5, 2, 0, [31, 32, 33, 34])], [within_20]) == "aaaa"
+  expect gauges_used(gauges(a, b, b), [within_20], [note]) == "aaaa"
+  expect gauges_used(gauges(a, b, [2, 2, 2, 2]), [within_20]) == "aaaa"
+  expect gauges_used(gauges(a, b, [501, 2, 503, 504]), [within_20]) == "aaaa"
 }

@@ -154,6 +154,11 @@ pub fn Journal.delivery(self, number: Int) -> read Delivery {
   found
 }
 
+// Returns the offset or the tolerance that a recipe names by its number.
+pub fn Journal.revision(self, number: Int) -> Revision {
+  @entries[number - 1].revision(number) else panic("a recipe's revisions are offsets or tolerances")
+}
+
 pub fn Journal.withdrawn(self) -> Set<Int> {
   claim every number: Int { result.has(number) == @entries.has(:withdrawal(number)) }
 

@@ -140,7 +140,8 @@ fn build<E>(
     }
   }
 
-  block = blocks.build(station, recipe.day, start, sources, notes)
+  revisions = recipe.revisions.map(number => journal.revision(number))
+  block = blocks.build(station, recipe.day, start, sources, notes, revisions)
   file = block_file.encode(block.samples)
   digest = sha256.sha256(file)
   prove digest_of(block.samples) == digest

@@ -1,4 +1,4 @@
-import ./journal { Delivery, Note }
+import ./journal { Delivery, Entry, Note, Offset, Tolerance }
 import ./readings { Reading }
 import ./station { Gauge }
 import ./times { Period }
@@ -27,7 +27,11 @@ fn Bench.deliver(edit self, gauge: Gauge, hours: [Int]) -> List<Day> {
 
 fn Bench.mark(edit self, gauge: Gauge, at: Int) -> List<Day> {
   period = Period { from: at * hour, until: (at + 1) * hour }
-  _ = @journal.record(:note(Note { gauge, period, reason: "" }))
+  @record(:note(Note { gauge, period, reason: "" }))
+}
+
+fn Bench.record(edit self, entry: Entry) -> List<Day> {
+  _ = @journal.record(entry)
   @refresh()
 }
 
@@ -67,4 +71,15 @@ test "a change carries on for as long as it decides the gauge in use" {
   _ = bench.deliver(0, never_steady)
   _ = bench.deliver(1, never_steady)
   expect bench.mark(0, 30) == [1, 2, 3, 4]
+}
+
+test "an offset or a tolerance rebuilds no day before it begins, and an offset alone none" {
+  var bench = Bench {}
+  _ = bench.deliver(0, five_days())
+  expect bench.record(:offset(Offset { gauge: 0, from: 0, mm: 5 })) == []
+  expect bench.record(:tolerance(Tolerance { from: 48 * hour, mm: 20 })) == [2, 3, 4]
+  expect bench.record(:offset(Offset { gauge: 0, from: 96 * hour, mm: 6 })) == [4]
+  expect bench.record(:withdrawal(2)) == [2, 3]
+  expect bench.record(:withdrawal(3)) == [2, 3, 4]
+  expect bench.record(:withdrawal(4)) == []
 }

@@ -1,9 +1,11 @@
 // What the preferred series has to be, said a step at a time, with no blocks or recipes. None of
 // this runs: claims compare the code with it. A slot is a number of steps from the start of 1970.
 import ./blocks { Candidate, Sample, Source }
+import ./comparison { Dispute, Height }
 import ./journal { Note }
 import ./quality
 import ./readings
+import ./schedule { Revision }
 import ./selection { Selector }
 import ./station { Gauge, Millimeters, Station, Step }
 import ./times
@@ -11,7 +13,12 @@ import ./times
 part proofs/rules
 
 // Where sources overlap, the later in the list wins.
-pub spec data Evidence { station: Station, sources: List<Frozen<Source>>, notes: List<Note> }
+pub spec data Evidence {
+  station: Station,
+  sources: List<Frozen<Source>>,
+  notes: List<Note>,
+  revisions: List<Revision> = [],
+}
 
 pub spec fn are_on_steps(sources: [Frozen<Source>], step: Step) -> Bool {
   every source in sources { readings.are_in_order(source.readings, step) }
@@ -64,11 +71,46 @@ pub spec fn Evidence.candidate(self, gauge: Gauge, slot: Int) -> Candidate? {
   }
 }
 
-pub spec fn Evidence.usable(self, gauge: Gauge, slot: Int) -> Sample? {
+// Returns the reading that takes part in the comparison.
+pub spec fn Evidence.eligible(self, gauge: Gauge, slot: Int) -> Sample? {
   opaque
 
   found = @candidate(gauge, slot) else return none
   if found.quality is :good and not found.is_marked { found.sample } else { none }
+}
+
+pub spec fn corrected(sample: Sample?, revisions: [Revision]) -> Height? {
+  found = sample else return none
+  offset = schedule.applying(revisions, :offset(found.gauge), found.reading.time)
+  found.reading.height + (offset?.mm else 0)
+}
+
+// Before the first tolerance begins, nothing is compared.
+pub spec fn dispute_among(eligible: [Sample?; 3], revisions: [Revision]) -> Dispute? {
+  [a, b, c] = eligible
+  time = (a else b else c)?.reading.time else return none
+  tolerance = schedule.applying(revisions, :tolerance, time) else return none
+  heights = [corrected(a, revisions), corrected(b, revisions), corrected(c, revisions)]
+  comparison.verdict(time, heights, tolerance.mm)
+}
+
+pub spec fn Evidence.dispute(self, slot: Int) -> Dispute? {
+  dispute_among([@eligible(0, slot), @eligible(1, slot), @eligible(2, slot)], @revisions)
+}
+
+pub spec fn Evidence.disputes(self, from: Int, until: Int) -> List<Dispute> {
+  decreases until - from
+  claim result.size <= max(until - from, 0)
+
+  if until <= from { return [] }
+  earlier = @disputes(from, until - 1)
+  if @dispute(until - 1) is some(dispute) { earlier + [dispute] } else { earlier }
+}
+
+pub spec fn Evidence.usable(self, gauge: Gauge, slot: Int) -> Sample? {
+  opaque
+
+  if @dispute(slot)?.outvoted == gauge { none } else { @eligible(gauge, slot) }
 }
 
 pub spec fn Evidence.is_usable(self, gauge: Gauge, slot: Int) -> Bool {

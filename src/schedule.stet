@@ -29,6 +29,19 @@ pub spec fn applies(revision: Revision, all: [Revision], parameter: Parameter, t
   }
 }
 
+pub spec fn applying(all: [Revision], parameter: Parameter, time: Int) -> Revision? {
+  claim if result is some(found) { applies(found, all, parameter, time) }
+  claim if result is none {
+    every other in all { not has_begun(other, parameter, time) }
+  }
+
+  last = all.last() else return none
+  rest = applying(all[..all.size - 1], parameter, time)
+  is_beaten =
+    rest is some(it) and (last.from < it.from or (last.from == it.from and last.entry < it.entry))
+  if has_begun(last, parameter, time) and not is_beaten { last } else { rest }
+}
+
 pub type Schedule { pub readonly all: List<Revision> }
   claim every i in 0..@all.size {
     every j in i..@all.size { @all[i].key() <= @all[j].key() }
