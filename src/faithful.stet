@@ -43,7 +43,9 @@ pub spec fn evidence_of(
 }
 
 // This is for claims. To a proof it's none if encoding doesn't return.
-pub fn digest_of(samples: [Sample]) -> Digest? { sha256.sha256(block_file.encode(samples)) }
+pub fn digest_of(samples: [Sample], disputes: [Dispute]) -> Digest? {
+  sha256.sha256(block_file.encode(samples, disputes))
+}
 
 spec fn is_recorded(recipe: Recipe, journal: Journal) -> Bool {
   (every number in recipe.deliveries { 1 <= number <= journal.entries.size })
@@ -71,10 +73,12 @@ pub spec fn is_faithful(built: Built, station: Station, journal: Journal, files:
   from = rules.first_slot(built.recipe.day, station.step)
   until = rules.first_slot(built.recipe.day + 1, station.step)
   series = contents(built, station, journal, files)
+  disputes = evidence.disputes(from, until)
   is_recorded(built.recipe, journal)
     and built.end == evidence.selector(built.start, from, until)
     and series.size <= times.day_seconds
-    and digest_of(series) == built.digest
+    and disputes.size <= times.day_seconds
+    and digest_of(series, disputes) == built.digest
 }
 
 pub spec fn are_faithful(index: [Built], station: Station, journal: Journal, files: Files) -> Bool {

@@ -571,6 +571,22 @@ test "a store from before tolerances passes verify, and keeps its series" with s
   })
 }
 
+test "a store from before tolerances can be given one, and have it withdrawn" with scenarios {
+  with_uncompared_store(() => {
+    expect output("tolerance 20 --from 2027-01-01") == "recorded as entry 5; rebuilt 1 block\n"
+    expect heights() == "1000 1010 1020 1030 1040 1050 1060 1070 1080"
+    expect output("explain 2027-01-08T06:01:00Z").lines()[1..] == [
+      "radar,radar.csv,1,3,1110,outvoted",
+      "pressure,pressure.csv,2,3,1050,chosen",
+      "float,float.csv,3,3,1012,usable",
+    ]
+
+    expect output("verify") == all_is_well
+    _ = output("withdraw 5")
+    expect heights() == uncompared_heights
+  })
+}
+
 // Returns the time of a slot, or a second before or after it.
 fn random_time(edit rng: random.Rng, slot: Int, step: Int) -> Int {
   slot * step + [-1, 0, 0, 1][rng.below(4)]

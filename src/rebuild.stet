@@ -2,6 +2,7 @@
 import sha256
 import ./block_file
 import ./blocks { Sample, Source }
+import ./comparison { Dispute }
 import ./journal { Digest, Journal, Note }
 import ./plan { Recipe }
 import ./readings
@@ -142,9 +143,9 @@ fn build<E>(
 
   revisions = recipe.revisions.map(number => journal.revision(number))
   block = blocks.build(station, recipe.day, start, sources, notes, revisions)
-  file = block_file.encode(block.samples)
+  file = block_file.encode(block.samples, block.disputes)
   digest = sha256.sha256(file)
-  prove digest_of(block.samples) == digest
+  prove digest_of(block.samples, block.disputes) == digest
   prove block.samples.size <= times.day_seconds
   keep(recipe.day, digest, file)
   Built { recipe, start, end: block.end, digest }

@@ -6,7 +6,7 @@ import ./blocks { Candidate, Sample }
 import ./catalog { Catalog }
 import ./journal { Entry }
 import ./series { Point, Stretch }
-import ./station { Station, ranks }
+import ./station { Gauge, Station, ranks }
 import ./store { Excerpt, Store }
 import ./times { Period, Second }
 
@@ -59,8 +59,10 @@ pub fn explain(opened: Store, time: Second) -> Text {
 
   Catalog { station, journal, .. } = opened.catalog
   period = Period { from: time, until: time + station.step }
-  var chosen: Sample? = none
-  opened.excerpt(period).each_sample(sample => chosen = sample)
+  excerpt = opened.excerpt(period)
+  var chosen: Sample? = none, outvoted: Gauge? = none
+  excerpt.each_sample(sample => chosen = sample)
+  excerpt.each_dispute(dispute => outvoted = dispute.outvoted)
   delivered = opened.sources_for(times.day_of(time))
   notes = journal.notes()
   var text = "gauge,file,delivery,line,reading_mm,status\n"
@@ -77,7 +79,7 @@ pub fn explain(opened: Store, time: Second) -> Text {
           "{source.delivery}",
           "{reading.line}",
           "{reading.height}",
-          if sample == chosen { "chosen" } else { why_not_chosen(sample, candidate) },
+          if sample == chosen { "chosen" } else { why_not_chosen(sample, candidate, outvoted) },
         ]))
       }
     }
@@ -86,11 +88,11 @@ pub fn explain(opened: Store, time: Second) -> Text {
   text
 }
 
-fn why_not_chosen(sample: Sample, candidate: Candidate) -> Text {
+fn why_not_chosen(sample: Sample, candidate: Candidate, outvoted: Gauge?) -> Text {
   if sample != candidate.sample { return "superseded" }
   if candidate.is_marked { return "marked bad" }
   match candidate.quality {
-    :good => "usable"
+    :good => if outvoted == sample.gauge { "outvoted" } else { "usable" }
     :stuck => "stuck"
     :spike => "spike"
   }

@@ -2,7 +2,7 @@
 //
 //     catalog               the station, the journal and the index of blocks
 //     sealed/SHA256.csv     each delivered file, byte for byte
-//     blocks/DATE.HASH      a day of the preferred series, which can be built again
+//     blocks/DATE.HASH      a day of the series and its disputes, which can be built again
 //
 // A change writes its new files first, and then replaces the catalog, so a crash leaves the old
 // state or the new.
@@ -14,6 +14,7 @@ import time
 import ./block_file
 import ./blocks { Sample, Source }
 import ./catalog { Catalog }
+import ./comparison { Dispute }
 import ./journal { Digest, Entry, Journal, Recorded }
 import ./rebuild { Built }
 import ./rules
@@ -211,9 +212,19 @@ pub fn Store.excerpt(self, period: Period) -> Excerpt {
 // Passes on the preferred samples, in order.
 pub fn Excerpt.each_sample<E>(self, visit: fn(Sample) fails E) {
   for (day, file) in @files {
-    samples = block_file.decode(file) else fail Problem.damaged_block(day)
-    for sample in samples {
+    contents = block_file.decode(file) else fail Problem.damaged_block(day)
+    for sample in contents.samples {
       if @period.has(sample.reading.time) { visit(sample) }
+    }
+  }
+}
+
+// Passes on the disputes, in order.
+pub fn Excerpt.each_dispute(self, visit: fn(Dispute)) {
+  for (day, file) in @files {
+    contents = block_file.decode(file) else fail Problem.damaged_block(day)
+    for dispute in contents.disputes {
+      if @period.has(dispute.time) { visit(dispute) }
     }
   }
 }
