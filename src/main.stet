@@ -93,6 +93,7 @@ fn run(folder: Path, command: Command, edit complaints: List<Text>) -> Reply {
     :withdraw(numbers) => withdraw(folder, numbers)
     :query(range) => return :heights(store.open(folder, :reading).excerpt(range.period()))
     :sources(range) => reports.sources(store.open(folder, :reading).excerpt(range.period()))
+    :disputes(range) => reports.disputes(store.open(folder, :reading).excerpt(range.period()))
     :explain(time) => explain(store.open(folder, :reading), time.second)
     :log => reports.log(store.open(folder, :reading).catalog)
     :verify => verify(store.open(folder, :reading), edit complaints)

@@ -275,6 +275,7 @@ test "a damaged block is noticed, and rebuild mends it" with scenarios {
     complaint = "the block for 2027-01-02 is damaged or missing. Run rebuild\n"
     expect refusal("verify") == complaint + "tide: found 1 problem\n"
     expect refusal("query") == "tide: {complaint}"
+    expect refusal("disputes") == "tide: {complaint}"
     expect heights("--until 2027-01-02") == "100 110"
     expect output("rebuild") == "rebuilt 2 blocks\n"
     expect heights() == "100 110 120"
@@ -428,6 +429,95 @@ test "explain accounts for every copy of a reading" with scenarios {
   })
 }
 
+const dispute_columns = "first,last,times,outvoted,spread_mm\n"
+
+// Delivers a card with a height for each minute from 06:00, or _ for one that has none.
+fn deliver_minutes(gauge: Str, levels: Str) -> Text {
+  var file = "time,height_mm\n"
+  for minute, level in levels.words().list() {
+    file.add("2027-01-08T06:{minute.zero_pad(2)}:00Z,{level.trim_prefix("_")}\n")
+  }
+
+  write_file("{gauge}.csv", file)
+  output("deliver {gauge} card {gauge}.csv")
+}
+
+test "two gauges that agree outvote the third, and disputes says when" with scenarios {
+  scenarios.run(main, autostart: false, () => {
+    expect output("init radar pressure float --settle 2") == ""
+    expect output("tolerance 20 --from 2027-01-01") == "recorded as entry 1; rebuilt 0 blocks\n"
+    expect output("disputes") == dispute_columns
+    expect deliver_minutes("radar", "1000 1110 1020 1071 1040 1050 1165 1170 1080")
+      == "recorded as entry 2; rebuilt 1 block\n"
+    expect deliver_minutes("pressure", "1060 1050 1060 1070 1080 1090 1100 1110 1170")
+      == "recorded as entry 3; rebuilt 1 block\n"
+    expect deliver_minutes("float", "1040 1012 1022 1050 1042 1140 1062 _ 1200")
+      == "recorded as entry 4; rebuilt 1 block\n"
+    expect output("offset pressure -40 --from 2027-01-01")
+      == "recorded as entry 5; rebuilt 1 block\n"
+    expect output("query") == columns + """
+      2027-01-08T06:00:00Z,1000,radar,radar.csv,2,2,1000,0,
+      2027-01-08T06:01:00Z,1010,pressure,pressure.csv,3,3,1050,-40,5
+      2027-01-08T06:02:00Z,1020,pressure,pressure.csv,3,4,1060,-40,5
+      2027-01-08T06:03:00Z,1030,pressure,pressure.csv,3,5,1070,-40,5
+      2027-01-08T06:04:00Z,1040,pressure,pressure.csv,3,6,1080,-40,5
+      2027-01-08T06:05:00Z,1050,radar,radar.csv,2,7,1050,0,
+      2027-01-08T06:06:00Z,1060,pressure,pressure.csv,3,8,1100,-40,5
+      2027-01-08T06:07:00Z,1070,pressure,pressure.csv,3,9,1110,-40,5
+      2027-01-08T06:08:00Z,1080,radar,radar.csv,2,10,1080,0,
+
+      """
+    expect output("disputes") == dispute_columns + """
+      2027-01-08T06:01:00Z,2027-01-08T06:03:00Z,2,radar,100
+      2027-01-08T06:05:00Z,2027-01-08T06:05:00Z,1,float,90
+      2027-01-08T06:06:00Z,2027-01-08T06:06:00Z,1,radar,105
+      2027-01-08T06:07:00Z,2027-01-08T06:08:00Z,2,,120
+
+      """
+  })
+}
+
+test "a row of disputes goes on past other kinds and midnight, but not past the range"
+    with scenarios {
+  with_store(() => {
+    for (gauge, a, b, c) in [
+      ("radar", 190, 110, 170),
+      ("pressure", 100, 111, 120),
+      ("float", 101, 40, 121),
+    ] {
+      write_file(
+        "in.csv",
+        "2027-01-01T22:00:00Z,{a}\n2027-01-01T23:00:00Z,{b}\n2027-01-02T00:00:00Z,{c}\n",
+      )
+      _ = output("deliver {gauge} radio in.csv")
+    }
+
+    _ = output("tolerance 20 --from 2027-01-01")
+    float_row = "2027-01-01T23:00:00Z,2027-01-01T23:00:00Z,1,float,71\n"
+    expect output("disputes")
+      == dispute_columns + "2027-01-01T22:00:00Z,2027-01-02T00:00:00Z,2,radar,90\n" + float_row
+    expect output("disputes --from 2027-01-01T22:00:01Z")
+      == dispute_columns + float_row + "2027-01-02T00:00:00Z,2027-01-02T00:00:00Z,1,radar,50\n"
+    expect output("disputes --until 2027-01-01T22:00:00Z") == dispute_columns
+    expect run_command("s disputes --from 2027-01-02 --until 2027-01-02").exit_code == 2
+  })
+}
+
+test "with the largest --settle, one row of disputes can span the calendar" with scenarios {
+  scenarios.run(main, autostart: false, () => {
+    _ = output("init a b c --settle {Int.max_value()}")
+    _ = output("tolerance 1000000000 --from 0000-01-01")
+    for (gauge, mm) in [("a", 1_000_000_000), ("b", -1_000_000_000)] {
+      write_file("far.csv", "0000-01-01T00:00:00Z,{mm}\n9999-12-31T23:59:00Z,0\n")
+      _ = output("deliver {gauge} card far.csv")
+      _ = output("offset {gauge} {mm} --from 0000-01-01")
+    }
+
+    expect output("disputes")
+      == dispute_columns + "0000-01-01T00:00:00Z,9999-12-31T23:59:00Z,2,,4000000000\n"
+  })
+}
+
 const whole_radio = "time,height_mm\n2027-01-08T06:00:00Z,262\n2027-01-08T06:01:00Z,259\n"
   + "2027-01-08T06:02:00Z,256\n2027-01-08T06:03:00Z,253\n"
 
@@ -565,6 +655,7 @@ test "a store from before tolerances passes verify, and keeps its series" with s
   with_uncompared_store(() => {
     expect output("verify") == all_is_well
     expect heights() == uncompared_heights
+    expect output("disputes") == dispute_columns
     expect output("offset float 3 --from 2027-01-01") == "recorded as entry 5; rebuilt 0 blocks\n"
     _ = output("rebuild")
     expect heights() == uncompared_heights

@@ -17,6 +17,7 @@ pub type Command =
   | withdraw(entries: Numbers)  // stop using mistaken deliveries, offsets, tolerances or notes
   | query(Range)  // print each preferred height as CSV, with its gauge, file and correction
   | sources(Range)  // print the stretches that each gauge supplied, and the gaps between them
+  | disputes(Range)  // print when the gauges disagreed, and which was outvoted
   | explain(time: When)  // print every reading for one time, and why it was or wasn't chosen
   | log  // list all that has been recorded
   | verify  // check the sealed files, and that the series is what a full rebuild would give

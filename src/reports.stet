@@ -4,6 +4,7 @@ import io
 import printf
 import ./blocks { Candidate, Sample }
 import ./catalog { Catalog }
+import ./episodes { Episodes }
 import ./journal { Entry }
 import ./series { Point, Stretch }
 import ./station { Gauge, Station, ranks }
@@ -47,6 +48,25 @@ pub fn sources(excerpt: Excerpt) -> Text {
       times.format(stretch.last),
       "{(stretch.last - stretch.first) / station.step + 1}",
       if stretch.gauge is some(gauge) { station.names[gauge] } else { "" },
+    ]))
+  }
+
+  text
+}
+
+// A row of undecided times has no gauge.
+pub fn disputes(excerpt: Excerpt) -> Text {
+  station = excerpt.catalog.station
+  var episodes = Episodes()
+  excerpt.each_dispute(dispute => episodes.add(dispute, station))
+  var text = "first,last,times,outvoted,spread_mm\n"
+  for episode in episodes.all {
+    text.add(csv_row([
+      times.format(episode.first),
+      times.format(episode.last),
+      "{episode.times}",
+      if episode.outvoted is some(gauge) { station.names[gauge] } else { "" },
+      "{episode.spread}",
     ]))
   }
 
