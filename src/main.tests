@@ -711,6 +711,7 @@ fn random_echo(edit rng: random.Rng, event: Event) -> Event {
       is_old: false,
     })
     :corrected(gauge, from, mm) => :corrected(gauge, from, mm + change)
+    :tolerated(from, mm) => :tolerated(from, mm + change)
     :marked(gauge, from, until) => :marked(gauge, from, until + change)
     :withdrew(_) => event
   }
@@ -720,7 +721,8 @@ fn random_event(edit rng: random.Rng, events: [Event], step: Int) -> Event {
   gauge = rng.below(3)
   slot = rng.below(25) - 12
   from = random_time(edit rng, slot, step)
-  kind = rng.below(11)
+  kind = rng.below(12)
+  if kind == 11 { return :tolerated(from, rng.below(10)) }
   if kind == 0 { return :corrected(gauge, from, rng.below(21) - 10) }
   if kind <= 2 {
     return :marked(gauge, from, random_time(edit rng, slot + [1, 2, 3, 4, 11][rng.below(5)], step))
@@ -775,6 +777,7 @@ fn perform(event: Event, expected: Model) -> Text {
   output(match event {
     :delivered(file) => return deliver_file(file, expected)
     :corrected(gauge, from, mm) => "offset {model.names[gauge]} {mm} --from {time_text(from)}"
+    :tolerated(from, mm) => "tolerance {mm} --from {time_text(from)}"
     :marked(gauge, from, until) =>
       "mark {model.names[gauge]} --from {time_text(from)} --until {time_text(until)} --why x"
     :withdrew(number) => "withdraw {number}"
@@ -789,10 +792,27 @@ fn check_random_reports(edit rng: random.Rng, expected: Model) {
   range = "--from {time_text(from)} --until {time_text(until)}"
   expect output("query {range}") == columns + expected.query(from, until)
   expect output("sources {range}") == "first,last,steps,gauge\n" + expected.sources(from, until)
+  expect output("disputes {range}") == dispute_columns + expected.disputes(from, until)
 
   slot = rng.below(30) - 12
   expect output("explain {expected.slot_text(slot)}")
     == "gauge,file,delivery,line,reading_mm,status\n" + expected.explain(slot)
+}
+
+fn init_at_random(edit rng: random.Rng) -> Model {
+  step = [86_400, 43_200, 28_800, 21_600, 21_600, 9600, 3600, 675][rng.below(8)]
+  rules = Rules { step, stuck: 2 + rng.below(4), spike: 100, settle: 1 + rng.below(6) }
+  _ = output(
+    "init a b c --step {step} --stuck {rules.stuck} --spike {rules.spike} --settle {rules.settle}"
+  )
+  Model { rules }
+}
+
+fn check_event(edit rng: random.Rng, edit expected: Model, event: Event) {
+  expect perform(event, expected).cut(';').0 == expected.record(event)
+  expect output("query") == columns + expected.query()
+  expect output("disputes") == dispute_columns + expected.disputes()
+  check_random_reports(edit rng, expected)
 }
 
 // With a long step, nearly every change is close to a midnight, and a margin covers several days.
@@ -800,14 +820,8 @@ test "after each change, every report is the model's, and the series a full rebu
     with scenarios {
   set_time_limit(120s)
   var rng = random.new(seed)
-  step = [86_400, 43_200, 28_800, 21_600, 21_600, 9600, 3600, 675][rng.below(8)]
-  rules = Rules { step, stuck: 2 + rng.below(4), spike: 100, settle: 1 + rng.below(6) }
-  var expected = Model { rules }
   scenarios.run(main, autostart: false, () => {
-    _ = output(
-      "init a b c --step {step} --stuck {rules.stuck} "
-        + "--spike {rules.spike} --settle {rules.settle}"
-    )
+    var expected = init_at_random(edit rng)
     for _ in 0..rng.below(4) {
       (gauge, slot) = (rng.below(3), rng.below(25) - 12)
       file = File { ..random_file(edit rng, gauge, slot), is_old: true }
@@ -816,10 +830,8 @@ test "after each change, every report is the model's, and the series a full rebu
     }
 
     for _ in 0..18 {
-      event = random_event(edit rng, expected.events, step)
-      expect perform(event, expected).cut(';').0 == expected.record(event)
-      expect output("query") == columns + expected.query()
-      check_random_reports(edit rng, expected)
+      event = random_event(edit rng, expected.events, expected.rules.step)
+      check_event(edit rng, edit expected, event)
     }
 
     expect output("verify") == all_is_well
@@ -832,17 +844,52 @@ test "after each change, every report is the model's, and the series a full rebu
   })
 }
 
+// Its heights are seldom stuck, never spikes, and about a tolerance from another such file's.
+fn calm_file(edit rng: random.Rng, gauge: model.Rank) -> File {
+  rows = List.filled_by(40, at => (at - 12, rng.below(16)))
+  File { gauge, is_card: false, name: "calm.csv", rows, is_unended: false }
+}
+
+// The histories above seldom have three usable readings for one time.
+test "the same holds where the gauges are often outvoted" (seed: u32) with scenarios {
+  set_time_limit(120s)
+  var rng = random.new(seed)
+  scenarios.run(main, autostart: false, () => {
+    var expected = init_at_random(edit rng)
+    step = expected.rules.step
+    var opening = [0, 1, 2].map(gauge => Event.delivered(calm_file(edit rng, gauge)))
+    for slot in [-12, rng.below(25) - 12] {
+      opening.push(:tolerated(random_time(edit rng, slot, step), rng.below(10)))
+      opening.push(
+        :corrected(rng.below(3), random_time(edit rng, slot + 2, step), rng.below(21) - 10)
+      )
+    }
+
+    rng.shuffle(edit opening)
+    for event in opening { check_event(edit rng, edit expected, event) }
+    for _ in 0..8 {
+      event = random_event(edit rng, expected.events, step)
+      check_event(edit rng, edit expected, event)
+    }
+
+    withdrawal = Event.withdrew(1 + rng.below(4))
+    check_event(edit rng, edit expected, withdrawal)
+    expect output("verify") == all_is_well
+  })
+}
+
 table Action | arguments: Str {
   deliver    | "s deliver radar card card.csv"
   redeliver  | "s deliver radar radio in/radar.csv"
   offset     | "s offset radar 5 --from 2027-01-01"
+  tolerance  | "s tolerance 20 --from 2027-01-01"
   mark       | "s {mark_eleven}"
   withdraw   | "s withdraw 1"
   rebuild    | "s rebuild"
   query      | "s query"
 }
 
-const whole_state: List<Text> = ["s log", "s query", "s verify"]
+const whole_state: List<Text> = ["s log", "s query", "s disputes", "s verify"]
 
 fn with_one_delivery(scene: fn()) {
   with_store(() => {
@@ -913,6 +960,11 @@ test "whatever fails, entries are withdrawn together or not at all" with scenari
   })
 }
 
+test "whatever fails, a tolerance brings all of its disputes or none" with scenarios {
+  set_time_limit(120s)
+  with_uncompared_store(() => check_all_or_nothing(Action.tolerance.arguments, reads: whole_state))
+}
+
 test "whatever fails, init can be run again" with scenarios {
   scenarios.run(main, autostart: false, () => check_all_or_nothing("s init a b c", reads: [
     "s log",
@@ -923,6 +975,14 @@ test "two commands at once act as if one ran after the other" (first: Action, se
     with scenarios {
   set_time_limit(120s)
   with_one_delivery(() => check_concurrent(first.arguments, second.arguments, reads: whole_state))
+}
+
+test "a tolerance and another command at once agree on the disputes" with scenarios {
+  set_time_limit(120s)
+  other = each("s disputes", "s withdraw 4", "s tolerance 50 --from 2027-01-01")
+  with_uncompared_store(
+    () => check_concurrent(Action.tolerance.arguments, other, reads: whole_state)
+  )
 }
 
 test "of two inits at once, one wins" with scenarios {

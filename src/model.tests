@@ -24,6 +24,7 @@ pub data File {
 pub type Event =
   | delivered(File)
   | corrected(gauge: Rank, from: Int, mm: Int)
+  | tolerated(from: Int, mm: Int)
   | marked(gauge: Rank, from: Int, until: Int)
   | withdrew(Int)
 
@@ -61,6 +62,10 @@ fn Model.find_repeat(self, event: Event) -> Int? {
 
     if event is :corrected(gauge, from, _) and had is :corrected(which, since, _) {
       if (which, since) == (gauge, from) { return none }
+    }
+
+    if event is :tolerated(from, _) and had is :tolerated(since, _) and since == from {
+      return none
     }
   }
 
@@ -111,7 +116,7 @@ fn run_from(merged: Map<(Int, Int), Found>, gauge: Int, slot: Int, direction: In
   0
 }
 
-fn Model.status(self, merged: Map<(Int, Int), Found>, gauge: Int, slot: Int) -> Text {
+fn Model.own_status(self, merged: Map<(Int, Int), Found>, gauge: Int, slot: Int) -> Text {
   height = merged.get((gauge, slot))?.height else return "missing"
   is_stuck =
     run_from(merged, gauge, slot, -1) + 1 + run_from(merged, gauge, slot, 1) >= @rules.stuck
@@ -146,6 +151,38 @@ fn Model.offset(self, gauge: Int, slot: Int) -> (Int, Text) {
   }
 
   found
+}
+
+fn Model.tolerance(self, slot: Int) -> Int? {
+  var found: Int? = none, since = Int.min_value()
+  for (_, event) in @live() {
+    if event is :tolerated(from, mm) and since <= from <= slot * @rules.step {
+      (found, since) = (mm, from)
+    }
+  }
+
+  found
+}
+
+// Returns the outvoted gauge's name, which is empty if the time is undecided, and the spread.
+fn Model.dispute(self, merged: Map<(Int, Int), Found>, slot: Int) -> (Text, Int)? {
+  tolerance = try @tolerance(slot)
+  heights = [0, 1, 2]
+    .filter(gauge => @own_status(merged, gauge, slot) == "usable")
+    .map(gauge => merged[(gauge, slot)].height + @offset(gauge, slot).0)
+  allies = heights.map(own => heights.count(it => (it - own).abs() <= tolerance) - 1)
+  spread = (try heights.max()) - (try heights.min())
+  if allies.sorted() == [0, 1, 1] { return (names[try allies.find(0)], spread) }
+  if heights.size >= 2 and allies.sum() == 0 { ("", spread) } else { none }
+}
+
+fn Model.status(self, merged: Map<(Int, Int), Found>, gauge: Int, slot: Int) -> Text {
+  own = @own_status(merged, gauge, slot)
+  if own == "usable" and @dispute(merged, slot) is some((name, _)) and name == names[gauge] {
+    return "outvoted"
+  }
+
+  own
 }
 
 // The gauge that's chosen for each slot that isn't a gap, from one time until another.
@@ -200,6 +237,31 @@ pub fn Model.sources(self, from: Int, until: Int) -> Text {
     gauge = if chosen.get(slot) is some(rank) { names[rank] } else { "" }
     rows.add("{@slot_text(first)},{@slot_text(slot)},{slot - first + 1},{gauge}\n")
     first = slot + 1
+  }
+
+  rows
+}
+
+pub fn Model.disputes(self, from: Int = Int.min_value(), until: Int = Int.max_value()) -> Text {
+  merged = @merged()
+  var left = Map<Int, (Text, Int)>()
+  for slot in first_slot..end_slot {
+    if from <= slot * @rules.step < until and @dispute(merged, slot) is some(it) { left[slot] = it }
+  }
+
+  // The earliest time that's left begins a row, and takes all that join it.
+  var rows = ""
+  while left.keys().min() is some(first) {
+    kind = left[first].0
+    var last = first, count = 0, widest = 0
+    for slot in first..end_slot {
+      (name, spread) = left.get(slot) else continue
+      if name != kind or slot - last > @rules.settle { continue }
+      (last, count, widest) = (slot, count + 1, max(widest, spread))
+      _ = left.swap_remove(slot)
+    }
+
+    rows.add("{@slot_text(first)},{@slot_text(last)},{count},{kind},{widest}\n")
   }
 
   rows
