@@ -51,11 +51,12 @@ with subprocess.Popen(TIDE + ["query"], stdout=subprocess.PIPE) as query:
 with open("noisy.csv", "w") as file:
     file.write("noise\n")
 
-for report in ["query", "sources", "explain 2027-01-02", "log", "verify"]:
+for report in ["query", "sources", "disputes", "explain 2027-01-02", "log", "verify"]:
     check_stalled(report)
 check_stalled("deliver float radio noisy.csv", exit_code=1)
 check_stalled("deliver float radio noisy.csv --skip-damaged")
 check_stalled("offset pressure 1 --from 2027-01-01")
+check_stalled("tolerance 30 --from 2027-01-01")
 check_stalled("mark float --from 2027-01-01 --until 2027-01-02 --why weed")
 check_stalled("withdraw 2")
 check_stalled("rebuild")

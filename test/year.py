@@ -1,5 +1,6 @@
 #!/usr/bin/env python3
 """Runs a year of minute readings through the built program, with faults planted in a known tide."""
+import collections
 import csv
 import math
 import os
@@ -28,7 +29,7 @@ def height(gauge, minute):
     return TIDE[minute] + BIAS[gauge]
 
 
-def deliver(gauge, medium, minutes):
+def deliver(gauge, medium, minutes, height=height):
     with open(f"{gauge}-{medium}.csv", "w") as file:
         file.writelines(f"{STAMPS[m]},{height(gauge, m)}\n" for m in minutes if m not in OUTAGE)
     return tide("deliver", gauge, medium, f"{gauge}-{medium}.csv")
@@ -56,3 +57,28 @@ assert gaps == [f"{STAMPS[OUTAGE[0]]},{STAMPS[OUTAGE[-1]]},{len(OUTAGE)},"]
 tide("verify")
 tide("rebuild")
 assert tide("query") == series
+
+# With their offsets the gauges agree, and no fault that was already found gets a vote.
+HEADER = "first,last,times,outvoted,spread_mm\n"
+assert tide("tolerance", "30", "--from", "2027-01-01").endswith("rebuilt 364 blocks\n")
+assert (tide("query"), tide("disputes")) == (series, HEADER)
+
+# A boat lies under the radar overnight, and the float drifts for the last 50 days.
+boat = range(300 * DAY - 180, 300 * DAY + 180)
+drift = range(315 * DAY, MINUTES)
+deliver("radar", "card", boat, lambda _, m: TIDE[m] + 900)
+deliver("float", "card", drift, lambda _, m: TIDE[m] + BIAS["float"] + 31 + (m - drift[0]) // DAY)
+rows = csv.DictReader(tide("query").splitlines())
+assert [(row["time"], int(row["height_mm"])) for row in rows] == expected
+
+# The float is outvoted whenever both of the others work. Otherwise the time is undecided.
+disputes = tide("disputes").splitlines()
+assert disputes[1] == f"{STAMPS[boat[0]]},{STAMPS[boat[-1]]},{len(boat)},radar,900"
+counts = collections.Counter()
+for row in csv.DictReader(disputes):
+    counts[row["outvoted"]] += int(row["times"])
+undecided = sum(m % 10_007 < 90 or m % 1009 in (500, 510) for m in drift)
+# At slack water, the reading just before the radar sticks is part of its run.
+undecided += sum(m % 10_007 == 0 and TIDE[m - 1] == TIDE[m] for m in drift)
+assert counts == {"radar": len(boat), "float": len(drift) - undecided, "": undecided}
+tide("verify")
