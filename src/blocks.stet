@@ -66,7 +66,7 @@ pub fn build(
   spec evidence = Evidence { station, sources, notes, revisions }
   spec from = rules.first_slot(day, station.step)
   spec until = rules.first_slot(day + 1, station.step)
-  proved require rules.are_on_steps(sources, station.step)
+  proved require rules.are_on_steps(sources, station.step), schedule.are_distinct(revisions)
   claim result.samples == evidence.series(start, from, until)
   claim result.disputes == evidence.disputes(from, until)
   claim result.end == evidence.selector(start, from, until)
@@ -97,6 +97,8 @@ pub fn build(
       eligible_sample(tracks[1][at]),
       eligible_sample(tracks[2][at]),
     ]
+    prove every gauge in 0..3 { usable[gauge] == evidence.eligible(gauge, from + at) }
+    prove rules.dispute_among(usable, recorded.all) == evidence.dispute(from + at)
     if find_dispute(usable, recorded) is some(dispute) {
       if dispute.outvoted is some(loser) { usable[loser] = none }
       disputes.push(dispute)
@@ -117,6 +119,8 @@ fn eligible_sample(candidate: Candidate?) -> Sample? {
 }
 
 fn find_dispute(eligible: [Sample?; gauge_count], recorded: Schedule) -> Dispute? {
+  claim result == rules.dispute_among(eligible, recorded.all)
+
   [a, b, c] = eligible
   time = (try (a else b else c)).reading.time
   tolerance = try recorded.at(:tolerance, time)
@@ -124,7 +128,11 @@ fn find_dispute(eligible: [Sample?; gauge_count], recorded: Schedule) -> Dispute
   comparison.compare(time, heights, tolerance.mm)
 }
 
-fn corrected(sample: Sample?, recorded: Schedule) -> Height? { Point(try sample, recorded).height }
+fn corrected(sample: Sample?, recorded: Schedule) -> Height? {
+  claim result == rules.corrected(sample, recorded.all)
+
+  Point(try sample, recorded).height
+}
 
 // Returns what the gauge has to offer at each step of the period, which begins and ends on a step.
 pub fn candidates(

@@ -8,7 +8,7 @@ pub spec fn were_read(files: Files) -> Bool {
   every read_file(number, _) returned file { files.get(number) == file }
 }
 
-// In these two, a number that isn't of the right kind of entry only gets some answer or other.
+// In these three, a number that isn't of the right kind of entry only gets some answer or other.
 
 pub spec fn source_of(
   number: Int,
@@ -28,9 +28,15 @@ pub spec fn note_of(number: Int, journal: Journal) -> Note {
   note
 }
 
+pub spec fn revision_of(number: Int, journal: Journal) -> Revision {
+  journal.revision_numbered(number)
+    else Revision { entry: 0, parameter: :tolerance, from: 0, mm: 0 }
+}
+
 pub spec fn evidence_of(
   deliveries: [Int],
   notes: [Int],
+  revisions: [Revision],
   station: Station,
   journal: Journal,
   files: Files,
@@ -39,7 +45,18 @@ pub spec fn evidence_of(
     station,
     sources: deliveries.map(number => source_of(number, station, journal, files)),
     notes: notes.map(number => note_of(number, journal)),
+    revisions,
   }
+}
+
+pub spec fn own_evidence(
+  recipe: Recipe,
+  station: Station,
+  journal: Journal,
+  files: Files,
+) -> Evidence {
+  revisions = recipe.revisions.map(number => revision_of(number, journal))
+  evidence_of(recipe.deliveries, recipe.notes, revisions, station, journal, files)
 }
 
 // This is for claims. To a proof it's none if encoding doesn't return.
@@ -49,6 +66,7 @@ pub fn digest_of(samples: [Sample], disputes: [Dispute]) -> Digest? {
 
 spec fn is_recorded(recipe: Recipe, journal: Journal) -> Bool {
   (every number in recipe.deliveries { 1 <= number <= journal.entries.size })
+    and (every number in recipe.revisions { 1 <= number <= journal.entries.size })
     and every number in recipe.notes { 1 <= number <= journal.entries.size }
 }
 
@@ -59,21 +77,32 @@ pub spec fn contents(
   journal: Journal,
   files: Files,
 ) -> List<Sample> {
-  evidence = evidence_of(built.recipe.deliveries, built.recipe.notes, station, journal, files)
+  evidence = own_evidence(built.recipe, station, journal, files)
   from = rules.first_slot(built.recipe.day, station.step)
   evidence.series(built.start, from, rules.first_slot(built.recipe.day + 1, station.step))
 }
 
-// The block's contents and its end are what the rules give for its own recipe and start. That stays
-// true as the journal grows, even if the block goes out of date.
+pub spec fn disputes_in(
+  built: Built,
+  station: Station,
+  journal: Journal,
+  files: Files,
+) -> List<Dispute> {
+  evidence = own_evidence(built.recipe, station, journal, files)
+  from = rules.first_slot(built.recipe.day, station.step)
+  evidence.disputes(from, rules.first_slot(built.recipe.day + 1, station.step))
+}
+
+// The block's contents, disputes and end are what the rules give for its own recipe and start. That
+// stays true as the journal grows, even if the block goes out of date.
 pub spec fn is_faithful(built: Built, station: Station, journal: Journal, files: Files) -> Bool {
   opaque
 
-  evidence = evidence_of(built.recipe.deliveries, built.recipe.notes, station, journal, files)
+  evidence = own_evidence(built.recipe, station, journal, files)
   from = rules.first_slot(built.recipe.day, station.step)
   until = rules.first_slot(built.recipe.day + 1, station.step)
   series = contents(built, station, journal, files)
-  disputes = evidence.disputes(from, until)
+  disputes = disputes_in(built, station, journal, files)
   is_recorded(built.recipe, journal)
     and built.end == evidence.selector(built.start, from, until)
     and series.size <= times.day_seconds

@@ -144,7 +144,18 @@ fn Journal.find_repeat(self, entry: Entry) -> Int? {
 
 // Returns the entry's number, if it's what sets the parameter at this time.
 fn Journal.find_applying(self, entry: Entry, parameter: Parameter, time: Second) -> Int? {
-  had = try @schedule().at(parameter, time)
+  proved require entry.revision(0) is some(new) and new.parameter == parameter and new.from == time
+  claim if result is some(number) { @stands_for(number, entry) }
+  claim if result is none {
+    every number in 1..=@entries.size { not @stands_for(number, entry) }
+  }
+
+  recorded = @schedule()
+  prove every number in 1..=@entries.size {
+    if @revision_in_force(number) is some(it) { recorded.all.has(it) }
+  }
+
+  had = try recorded.at(parameter, time)
   if @entries[had.entry - 1] == entry { had.entry } else { none }
 }
 
@@ -156,6 +167,8 @@ pub fn Journal.delivery(self, number: Int) -> read Delivery {
 
 // Returns the offset or the tolerance that a recipe names by its number.
 pub fn Journal.revision(self, number: Int) -> Revision {
+  claim result == @revision_numbered(number)
+
   @entries[number - 1].revision(number) else panic("a recipe's revisions are offsets or tolerances")
 }
 
@@ -205,6 +218,26 @@ pub spec fn Journal.revision_numbered(self, number: Int) -> Revision? {
 
 pub spec fn Journal.revision_in_force(self, number: Int) -> Revision? {
   if @entries.has(:withdrawal(number)) { none } else { @revision_numbered(number) }
+}
+
+pub spec fn Journal.revisions_in_force(self) -> List<Revision> {
+  opaque
+
+  claim every it: Revision { result.has(it) == (@revision_in_force(it.entry) == it) }
+  claim schedule.are_distinct(result)
+
+  @revisions_through(@entries.size)
+}
+
+spec fn Journal.revisions_through(self, last: Int) -> List<Revision> {
+  decreases last
+  claim every it: Revision {
+    result.has(it) == (it.entry <= last and @revision_in_force(it.entry) == it)
+  }
+
+  if last <= 0 { return [] }
+  earlier = @revisions_through(last - 1)
+  if @revision_in_force(last) is some(it) { earlier + [it] } else { earlier }
 }
 
 // The entries that haven't been withdrawn, by their numbers.

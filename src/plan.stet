@@ -5,7 +5,7 @@
 import ./blocks
 import ./journal { Delivery, Journal }
 import ./quality
-import ./schedule { Schedule }
+import ./schedule { Parameter, Revision, Schedule }
 import ./station { Station, ranks }
 import ./times { Day, Period }
 
@@ -56,13 +56,48 @@ spec fn are_by_day(in_order: [Recipe]) -> Bool {
   }
 }
 
-// The recipe lists every delivery and note in force that reaches its day, and nothing else.
+// The numbers are of revisions that have begun by the day's end. They have each one that applies at
+// a time of the day that has a tolerance, and there are none unless a tolerance has begun.
+pub spec fn lists_revisions(numbers: [Int], day: Int, all: [Revision]) -> Bool {
+  opaque
+
+  last = (day + 1) * times.day_seconds - 1
+  (every number in numbers {
+    any it in all { it.entry == number and it.from <= last }
+  })
+    and (numbers == [] or any it in all { schedule.has_begun(it, :tolerance, last) })
+    and every parameter: Parameter, time: Int {
+      if day * times.day_seconds <= time <= last
+          and schedule.applying(all, :tolerance, time) is not none
+          and schedule.applying(all, parameter, time) is some(it) {
+        numbers.has(it.entry)
+      }
+    }
+}
+
+proof fn order_is_ignored(numbers: [Int], day: Int, a: [Revision], b: [Revision]) {
+  require schedule.are_distinct(a), every it: Revision { a.has(it) == b.has(it) }
+  require lists_revisions(numbers, day, a)
+
+  claim lists_revisions(numbers, day, b)
+
+  prove every parameter: Parameter, time: Int {
+    schedule.applying(a, parameter, time) == schedule.applying(b, parameter, time)
+  } by {
+    schedule.still_applies(a, b, parameter, time)
+  }
+}
+
+// The recipe lists every delivery and note in force that reaches its day, and no other, and the
+// revisions that the day needs.
 pub spec fn is_complete(recipe: Recipe, station: Station, journal: Journal) -> Bool {
   margin = quality.margin(station) * station.step
-  are_ranked(journal, recipe.deliveries) and every number: Int {
-    recipe.deliveries.has(number) == delivery_reaches(journal, number, recipe.day, margin)
-      and recipe.notes.has(number) == note_reaches(journal, number, recipe.day)
-  }
+  lists_revisions(recipe.revisions, recipe.day, journal.revisions_in_force())
+    and are_ranked(journal, recipe.deliveries)
+    and every number: Int {
+      recipe.deliveries.has(number) == delivery_reaches(journal, number, recipe.day, margin)
+        and recipe.notes.has(number) == note_reaches(journal, number, recipe.day)
+    }
 }
 
 // Each day that a delivery in force touches has one recipe, which is complete.
@@ -81,9 +116,8 @@ pub fn recipes(station: Station, journal: Journal) -> List<Recipe> {
   claim is_plan(result, station, journal)
 
   deliveries = journal.deliveries()
-  recorded = journal.schedule()
-  var found =
-    days_touched(deliveries).map(day => Recipe { day, revisions: revisions_on(day, recorded) })
+  var found = with_revisions(days_touched(deliveries), journal)
+  spec revisions = found.map(it => it.revisions)
   spec days = found.map(it => it.day)
   spec margin = quality.margin(station) * station.step
   ranked = deliveries.keys().sorted_by(number => (Int(deliveries[number].medium), number))
@@ -94,7 +128,10 @@ pub fn recipes(station: Station, journal: Journal) -> List<Recipe> {
 
   for done, number in ranked {
     invariant found.size == days.size and are_by_day(found)
-    invariant every at, recipe in found { recipe.day == days[at] and recipe.notes == [] }
+    invariant every at, recipe in found {
+      recipe.day == days[at] and recipe.revisions == revisions[at] and recipe.notes == []
+    }
+
     invariant every recipe in found { are_ranked(journal, recipe.deliveries) }
     invariant every recipe in found {
       every it: Int {
@@ -111,7 +148,9 @@ pub fn recipes(station: Station, journal: Journal) -> List<Recipe> {
   for number, note in notes {
     invariant found.size == days.size and are_by_day(found)
     invariant every at, recipe in found {
-      recipe.day == days[at] and recipe.deliveries == before[at].deliveries
+      recipe.day == days[at]
+        and recipe.revisions == revisions[at]
+        and recipe.deliveries == before[at].deliveries
     }
 
     invariant every recipe in found {
@@ -126,8 +165,28 @@ pub fn recipes(station: Station, journal: Journal) -> List<Recipe> {
   found
 }
 
+// Returns a recipe for each day, which has no deliveries or notes yet.
+fn with_revisions(days: [Day], journal: Journal) -> List<Recipe> {
+  claim result.size == days.size
+  claim every at, it in result {
+    it.day == days[at]
+      and it.deliveries == []
+      and it.notes == []
+      and lists_revisions(it.revisions, it.day, journal.revisions_in_force())
+  }
+
+  recorded = journal.schedule()
+  days.map(day => {
+    revisions = revisions_on(day, recorded)
+    proof order_is_ignored(revisions, day, recorded.all, journal.revisions_in_force())
+    Recipe { day, revisions }
+  })
+}
+
 // Until there's a tolerance, offsets can't change which gauge is chosen, so they're left out.
 fn revisions_on(day: Day, recorded: Schedule) -> List<Int> {
+  claim lists_revisions(result, day, recorded.all)
+
   period = times.whole_day(day)
   var found = recorded.during(:tolerance, period)
   if found.is_empty() { return [] }
@@ -186,6 +245,7 @@ fn add_delivery(edit found: List<Recipe>, number: Int, spans: [Period], station:
   claim found.size == (old found).size
   claim every at, was in old found {
     found[at].day == was.day
+      and found[at].revisions == was.revisions
       and found[at].notes == was.notes
       and found[at].deliveries
         == if any span in spans { touches(span.from - margin, span.until + margin, was.day) } {
@@ -198,6 +258,7 @@ fn add_delivery(edit found: List<Recipe>, number: Int, spans: [Period], station:
   for done, span in spans {
     invariant every at, was in old found {
       found[at].day == was.day
+        and found[at].revisions == was.revisions
         and found[at].notes == was.notes
         and found[at].deliveries
           == if any it in spans[..done] { touches(it.from - margin, it.until + margin, was.day) } {
@@ -217,6 +278,7 @@ fn add_note(edit found: List<Recipe>, number: Int, period: Period) {
   claim found.size == (old found).size
   claim every at, was in old found {
     found[at].day == was.day
+      and found[at].revisions == was.revisions
       and found[at].deliveries == was.deliveries
       and found[at].notes
         == if touches(period.from, period.until, was.day) {

@@ -7,6 +7,7 @@ import ./journal { Digest, Journal, Note }
 import ./plan { Recipe }
 import ./readings
 import ./rules { Evidence }
+import ./schedule { Revision }
 import ./selection { Selector }
 import ./station { Station }
 import ./times { Day, Period }
@@ -142,11 +143,13 @@ fn build<E>(
   }
 
   revisions = recipe.revisions.map(number => journal.revision(number))
+  prove revisions == recipe.revisions.map(number => revision_of(number, journal))
   block = blocks.build(station, recipe.day, start, sources, notes, revisions)
   file = block_file.encode(block.samples, block.disputes)
   digest = sha256.sha256(file)
   prove digest_of(block.samples, block.disputes) == digest
   prove block.samples.size <= times.day_seconds
+  prove block.disputes.size <= times.day_seconds
   keep(recipe.day, digest, file)
   Built { recipe, start, end: block.end, digest }
 }

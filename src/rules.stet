@@ -75,6 +75,10 @@ pub spec fn Evidence.candidate(self, gauge: Gauge, slot: Int) -> Candidate? {
 pub spec fn Evidence.eligible(self, gauge: Gauge, slot: Int) -> Sample? {
   opaque
 
+  claim if result is some(it) {
+    it.gauge == gauge and it.reading.time == slot * @station.step
+  }
+
   found = @candidate(gauge, slot) else return none
   if found.quality is :good and not found.is_marked { found.sample } else { none }
 }
@@ -95,6 +99,8 @@ pub spec fn dispute_among(eligible: [Sample?; 3], revisions: [Revision]) -> Disp
 }
 
 pub spec fn Evidence.dispute(self, slot: Int) -> Dispute? {
+  opaque
+
   dispute_among([@eligible(0, slot), @eligible(1, slot), @eligible(2, slot)], @revisions)
 }
 

@@ -42,18 +42,43 @@ pub spec fn applying(all: [Revision], parameter: Parameter, time: Int) -> Revisi
   if has_begun(last, parameter, time) and not is_beaten { last } else { rest }
 }
 
+// No entry makes two revisions, so only one can apply.
+pub spec fn are_distinct(all: [Revision]) -> Bool {
+  every a in all {
+    every b in all {
+      if a.entry == b.entry { a == b }
+    }
+  }
+}
+
+// Leaving out revisions that don't apply, or changing their order, makes no difference.
+pub proof fn still_applies(all: [Revision], kept: [Revision], parameter: Parameter, time: Int) {
+  require are_distinct(all), every it in kept { all.has(it) }
+  require if applying(all, parameter, time) is some(it) { kept.has(it) }
+
+  claim applying(kept, parameter, time) == applying(all, parameter, time)
+}
+
 pub type Schedule { pub readonly all: List<Revision> }
+  claim are_distinct(@all)
   claim every i in 0..@all.size {
     every j in i..@all.size { @all[i].key() <= @all[j].key() }
   }
 
 pub fn Schedule.new(revisions: [Revision]) -> Schedule {
+  proved require are_distinct(revisions)
   claim is_permutation(result.all, revisions)
+  claim every parameter: Parameter, time: Int {
+    applying(result.all, parameter, time) == applying(revisions, parameter, time)
+  } by {
+    still_applies(revisions, result.all, parameter, time)
+  }
 
   Schedule { all: revisions.sorted_by(revision => revision.key()) }
 }
 
 pub fn Schedule.at(self, parameter: Parameter, time: Int) -> Revision? {
+  claim result == applying(@all, parameter, time)
   claim if result is some(found) { applies(found, @all, parameter, time) }
   claim if result is none {
     every other in @all { not has_begun(other, parameter, time) }
@@ -67,8 +92,19 @@ pub fn Schedule.at(self, parameter: Parameter, time: Int) -> Revision? {
 
 // Returns the parameter's revisions that apply at some time in the period, latest first.
 pub fn Schedule.during(self, parameter: Parameter, period: Period) -> List<Revision> {
+  claim every it in result { @all.has(it) and has_begun(it, parameter, period.until - 1) }
+  claim every time in period.from..period.until {
+    if applying(@all, parameter, time) is some(it) { result.has(it) }
+  }
+
   var found = List<Revision>(), until = period.until
   while until > period.from {
+    invariant until <= period.until
+    invariant every it in found { @all.has(it) and has_begun(it, parameter, period.until - 1) }
+    invariant every time in until..period.until {
+      if applying(@all, parameter, time) is some(it) { found.has(it) }
+    }
+
     revision = @at(parameter, until - 1) else break
     found.push(revision)
     until = revision.from

@@ -7,6 +7,7 @@ import ./quality
 import ./readings
 import ./rebuild { Built, Files }
 import ./rules { Evidence }
+import ./schedule { Parameter }
 import ./selection { Selector }
 import ./station { Gauge, Station, Step }
 import ./times { Day }
@@ -23,10 +24,17 @@ spec fn notes_in_force(journal: Journal) -> List<Int> {
     .filter(number => journal.note_in_force(number) is not none)
 }
 
-// Every delivery and note in force. The cards come last, so they beat the radio.
+// All that's in force. The cards come last, so they beat the radio.
 pub spec fn everything(station: Station, journal: Journal, files: Files) -> Evidence {
   deliveries = deliveries_by(:radio, journal) + deliveries_by(:card, journal)
-  rebuild.evidence_of(deliveries, notes_in_force(journal), station, journal, files)
+  rebuild.evidence_of(
+    deliveries,
+    notes_in_force(journal),
+    journal.revisions_in_force(),
+    station,
+    journal,
+    files,
+  )
 }
 
 // Each delivery's spans hold all of its file's readings.
@@ -45,6 +53,7 @@ const first_day = times.earliest / times.day_seconds
 const end_day = (times.latest + 1) / times.day_seconds
 
 // The blocks' contents, end to end, are the series from the first day of the calendar to the last.
+// Their disputes are all the disputes, too.
 pub spec fn is_the_series(
   index: [Built],
   station: Station,
@@ -56,7 +65,9 @@ pub spec fn is_the_series(
   from = rules.first_slot(first_day, station.step)
   until = rules.first_slot(end_day, station.step)
   index.flat_map(built => rebuild.contents(built, station, journal, files))
-    == everything(station, journal, files).series(Selector {}, from, until)
+      == everything(station, journal, files).series(Selector {}, from, until)
+    and index.flat_map(built => rebuild.disputes_in(built, station, journal, files))
+      == everything(station, journal, files).disputes(from, until)
 }
 
 // The requirements are what `rebuild.refresh` claims of its result, and the truth of the spans.

@@ -20,10 +20,12 @@ proof fn stays_faithful(
 
   claim is_faithful(built, station, later, files)
 
-  Recipe { deliveries, notes, .. } = built.recipe
+  Recipe { deliveries, notes, revisions, .. } = built.recipe
   prove deliveries.map(number => source_of(number, station, earlier, files))
     == deliveries.map(number => source_of(number, station, later, files))
   prove notes.map(number => note_of(number, earlier)) == notes.map(number => note_of(number, later))
+  prove revisions.map(number => revision_of(number, earlier))
+    == revisions.map(number => revision_of(number, later))
 }
 
 proof fn agree_so_far(

@@ -169,10 +169,6 @@ proof fn recipe_has_the_notes(recipe: Recipe, sample: Sample, station: Station, 
   }
 }
 
-spec fn own_evidence(recipe: Recipe, station: Station, journal: Journal, files: Files) -> Evidence {
-  rebuild.evidence_of(recipe.deliveries, recipe.notes, station, journal, files)
-}
-
 proof fn recipe_is_enough(
   recipe: Recipe,
   gauge: Gauge,
@@ -182,14 +178,14 @@ proof fn recipe_is_enough(
   files: Files,
 ) {
   spec all = everything(station, journal, files)
-  spec own = own_evidence(recipe, station, journal, files)
+  spec own = rebuild.own_evidence(recipe, station, journal, files)
 
   require plan.is_complete(recipe, station, journal), spans_are_true(station, journal, files)
   require rules.first_slot(recipe.day, station.step)
     <= slot
     < rules.first_slot(recipe.day + 1, station.step)
 
-  claim all.usable(gauge, slot) == own.usable(gauge, slot)
+  claim all.eligible(gauge, slot) == own.eligible(gauge, slot)
 
   margin = quality.margin(station)
   prove every near in slot - margin..slot + margin + 1 {
@@ -205,6 +201,54 @@ proof fn recipe_is_enough(
   }
 }
 
+proof fn recipe_has_the_revision(
+  recipe: Recipe,
+  parameter: Parameter,
+  time: Int,
+  journal: Journal,
+) {
+  spec all = journal.revisions_in_force()
+  spec own = recipe.revisions.map(number => rebuild.revision_of(number, journal))
+
+  require plan.lists_revisions(recipe.revisions, recipe.day, all)
+  require recipe.day * times.day_seconds <= time < (recipe.day + 1) * times.day_seconds
+  require parameter is :tolerance or schedule.applying(all, :tolerance, time) is not none
+
+  claim schedule.applying(own, parameter, time) == schedule.applying(all, parameter, time)
+
+  schedule.still_applies(all, own, parameter, time)
+}
+
+proof fn recipe_settles_the_slot(
+  recipe: Recipe,
+  slot: Int,
+  station: Station,
+  journal: Journal,
+  files: Files,
+) {
+  spec all = everything(station, journal, files)
+  spec own = rebuild.own_evidence(recipe, station, journal, files)
+
+  require plan.is_complete(recipe, station, journal), spans_are_true(station, journal, files)
+  require rules.first_slot(recipe.day, station.step)
+    <= slot
+    < rules.first_slot(recipe.day + 1, station.step)
+
+  claim all.dispute(slot) == own.dispute(slot)
+  claim every gauge: Gauge { all.usable(gauge, slot) == own.usable(gauge, slot) }
+
+  recipe_is_enough(recipe, 0, slot, station, journal, files)
+  recipe_is_enough(recipe, 1, slot, station, journal, files)
+  recipe_is_enough(recipe, 2, slot, station, journal, files)
+  time = slot * station.step
+  slot_in_days(slot, recipe.day, recipe.day + 1, 0, station.step)
+  recipe_has_the_revision(recipe, :tolerance, time, journal)
+  if schedule.applying(all.revisions, :tolerance, time) is none { return }
+  recipe_has_the_revision(recipe, :offset(0), time, journal)
+  recipe_has_the_revision(recipe, :offset(1), time, journal)
+  recipe_has_the_revision(recipe, :offset(2), time, journal)
+}
+
 proof fn same_heights(a: Evidence, b: Evidence, gauge: Gauge, from: Int, until: Int) {
   require a.station == b.station
   require every slot in from..until {
@@ -218,13 +262,15 @@ proof fn same_heights(a: Evidence, b: Evidence, gauge: Gauge, from: Int, until: 
 proof fn same_series(a: Evidence, b: Evidence, start: Selector, from: Int, until: Int) {
   require a.station == b.station
   require every slot in from..until {
-    every gauge: Gauge { a.usable(gauge, slot) == b.usable(gauge, slot) }
+    a.dispute(slot) == b.dispute(slot)
+      and every gauge: Gauge { a.usable(gauge, slot) == b.usable(gauge, slot) }
   }
 
   decreases until - from
 
   claim a.selector(start, from, until) == b.selector(start, from, until)
   claim a.series(start, from, until) == b.series(start, from, until)
+  claim a.disputes(from, until) == b.disputes(from, until)
 
   if until > from { same_series(a, b, start, from, until - 1) }
 }
@@ -238,25 +284,27 @@ proof fn series_joins(evidence: Evidence, start: Selector, from: Int, middle: In
   claim evidence.selector(start, from, until) == evidence.selector(carried, middle, until)
   claim evidence.series(start, from, until)
     == evidence.series(start, from, middle) + evidence.series(carried, middle, until)
+  claim evidence.disputes(from, until)
+    == evidence.disputes(from, middle) + evidence.disputes(middle, until)
 
   if until > middle { series_joins(evidence, start, from, middle, until - 1) }
 }
 
 proof fn through_a_gap(evidence: Evidence, start: Selector, from: Int, until: Int) {
   require every slot in from..until {
-    every gauge: Gauge { not evidence.is_usable(gauge, slot) }
+    every gauge: Gauge { evidence.eligible(gauge, slot) is none }
   }
 
   decreases until - from
 
-  claim evidence.series(start, from, until) == []
+  claim evidence.series(start, from, until) == [] and evidence.disputes(from, until) == []
   claim evidence.selector(start, from, until)
     == if until > from { Selector { in_use: start.in_use } } else { start }
 
   if until > from { through_a_gap(evidence, start, from, until - 1) }
 }
 
-// Nothing is usable on days that have no recipe.
+// Nothing is eligible on days that have no recipe.
 proof fn silent_days(
   recipes: [Recipe],
   first: Int,
@@ -272,7 +320,7 @@ proof fn silent_days(
   require first_day <= first, end <= end_day
   require rules.first_slot(first, station.step) <= slot < rules.first_slot(end, station.step)
 
-  claim not everything(station, journal, files).is_usable(gauge, slot)
+  claim everything(station, journal, files).eligible(gauge, slot) is none
 
   time = slot * station.step
   day: Day = first_day + (time - times.earliest) / times.day_seconds
@@ -308,6 +356,8 @@ proof fn hold_until(
 
   claim index[..count].flat_map(built => rebuild.contents(built, station, journal, files))
     == all.series(Selector {}, from, until)
+  claim index[..count].flat_map(built => rebuild.disputes_in(built, station, journal, files))
+    == all.disputes(from, until)
   claim rebuild.start_after(index[..count], day) == all.selector(Selector {}, from, until)
 
   recipes = index.map(built => built.recipe)
@@ -315,7 +365,7 @@ proof fn hold_until(
   quiet_day = if count == 0 { first_day } else { index[count - 1].recipe.day + 1 }
   quiet = rules.first_slot(quiet_day, step)
   prove every slot in quiet..until {
-    every gauge: Gauge { not all.is_usable(gauge, slot) }
+    every gauge: Gauge { all.eligible(gauge, slot) is none }
   } by {
     silent_days(recipes, quiet_day, day, 0, slot, station, journal, files)
     silent_days(recipes, quiet_day, day, 1, slot, station, journal, files)
@@ -344,14 +394,14 @@ proof fn block_is_right(built: Built, station: Station, journal: Journal, files:
 
   claim built.end == all.selector(built.start, from, until)
   claim rebuild.contents(built, station, journal, files) == all.series(built.start, from, until)
+  claim rebuild.disputes_in(built, station, journal, files) == all.disputes(from, until)
 
-  own = own_evidence(built.recipe, station, journal, files)
+  own = rebuild.own_evidence(built.recipe, station, journal, files)
   prove every slot in from..until {
-    every gauge: Gauge { all.usable(gauge, slot) == own.usable(gauge, slot) }
+    all.dispute(slot) == own.dispute(slot)
+      and every gauge: Gauge { all.usable(gauge, slot) == own.usable(gauge, slot) }
   } by {
-    recipe_is_enough(built.recipe, 0, slot, station, journal, files)
-    recipe_is_enough(built.recipe, 1, slot, station, journal, files)
-    recipe_is_enough(built.recipe, 2, slot, station, journal, files)
+    recipe_settles_the_slot(built.recipe, slot, station, journal, files)
   }
 
   same_series(all, own, built.start, from, until)
