@@ -184,7 +184,66 @@ pub spec fn is_sound(sample: Sample, evidence: Evidence) -> Bool {
     and not quality.stands_out(around, margin, station.spike_mm)
 }
 
-// A time is a gap only if no gauge is usable then.
+// No height is from a gauge that the other two outvoted.
+pub proof fn outvoted_is_never_chosen(evidence: Evidence, start: Selector, from: Int, until: Int) {
+  decreases until - from
+  claim every sample in evidence.series(start, from, until) { not lost_the_vote(sample, evidence) }
+
+  if until > from { outvoted_is_never_chosen(evidence, start, from, until - 1) }
+}
+
+pub spec fn lost_the_vote(sample: Sample, evidence: Evidence) -> Bool {
+  slot = sample.reading.time / evidence.station.step
+  heights = [
+    corrected(evidence.eligible(0, slot), evidence.revisions),
+    corrected(evidence.eligible(1, slot), evidence.revisions),
+    corrected(evidence.eligible(2, slot), evidence.revisions),
+  ]
+  schedule.applying(evidence.revisions, :tolerance, sample.reading.time) is some(tolerance)
+    and comparison.is_outvoted(heights, sample.gauge, tolerance.mm)
+}
+
+// Nobody is outvoted unless each gauge has a reading for that time that isn't superseded, marked
+// bad, stuck or a spike. It's those readings that were compared.
+pub proof fn only_sound_readings_vote(evidence: Evidence, slot: Int, gauge: Gauge) {
+  require evidence.dispute(slot)?.outvoted is not none
+
+  claim evidence.eligible(gauge, slot) is some(voter)
+    and voter.gauge == gauge
+    and voter.reading.time == slot * evidence.station.step
+    and is_sound(voter, evidence)
+}
+
+// Until a tolerance begins, there's no dispute, and no offset makes a reading unusable.
+pub proof fn nothing_is_compared_early(evidence: Evidence, slot: Int, gauge: Gauge) {
+  require every it in evidence.revisions {
+    if it.parameter is :tolerance { slot * evidence.station.step < it.from }
+  }
+
+  claim evidence.dispute(slot) is none
+  claim evidence.usable(gauge, slot) == evidence.eligible(gauge, slot)
+}
+
+// The same times have a height, whatever the tolerances and offsets.
+pub proof fn comparing_keeps_the_gaps(evidence: Evidence, start: Selector, from: Int, until: Int) {
+  spec uncompared = Evidence { ..evidence, revisions: [] }
+
+  decreases until - from
+
+  claim evidence.series(start, from, until).map(it => it.reading.time)
+    == uncompared.series(start, from, until).map(it => it.reading.time)
+
+  if until <= from { return }
+  comparing_keeps_the_gaps(evidence, start, from, until - 1)
+  prove every gauge: Gauge {
+    evidence.eligible(gauge, until - 1) == uncompared.eligible(gauge, until - 1)
+  }
+
+  gap_is_exact(evidence, start, from, until - 1)
+  gap_is_exact(uncompared, start, from, until - 1)
+}
+
+// A time is a gap only if no gauge is eligible then.
 pub proof fn no_needless_gap(
   evidence: Evidence,
   start: Selector,
@@ -193,13 +252,14 @@ pub proof fn no_needless_gap(
   slot: Int,
   gauge: Gauge,
 ) {
-  require from <= slot < until, evidence.is_usable(gauge, slot)
+  require from <= slot < until, evidence.eligible(gauge, slot) is not none
   decreases until - from
 
   claim any sample in evidence.series(start, from, until) {
     sample.reading.time == slot * evidence.station.step
   }
 
+  gap_is_exact(evidence, start, from, slot)
   if slot < until - 1 {
     no_needless_gap(evidence, start, from, until - 1, slot, gauge)
   }

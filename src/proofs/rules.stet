@@ -16,3 +16,17 @@ proof fn streak_is_counted(evidence: Evidence, gauge: Gauge, from: Int, until: I
 
   if until > from { streak_is_counted(evidence, gauge, from, until - 1) }
 }
+
+// Only one gauge can be outvoted, and then the other two are usable.
+proof fn gap_is_exact(evidence: Evidence, start: Selector, from: Int, slot: Int) {
+  spec is_gap = evidence.eligible(0, slot) is none
+    and evidence.eligible(1, slot) is none
+    and evidence.eligible(2, slot) is none
+
+  require from <= slot
+
+  claim match evidence.preferred(start, from, slot) {
+    some(sample) => not is_gap and sample.reading.time == slot * evidence.station.step
+    none => is_gap
+  }
+}
