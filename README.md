@@ -1,8 +1,8 @@
 # One Tide From Three Gauges
 
 `tide` keeps the overlapping files of three tide gauges intact, and derives one preferred series from
-them. It passes over stuck values, spikes and periods marked bad, favors the best gauge without
-flickering, and traces each height to its gauge, file, line and offset.
+them. It passes over stuck values, spikes, periods marked bad and a gauge that the other two outvote,
+favors the best gauge without flickering, and traces each height to its gauge, file, line and offset.
 
 ## Try it
 
@@ -31,6 +31,38 @@ The last command prints:
     2027-01-08T07:10:00Z,1805,radar,radar-card.csv,6,9,1805,0,
     2027-01-08T07:20:00Z,1831,radar,radar-card.csv,6,10,1831,0,
 
+## Finding a fault
+
+The next morning the boat is back, and stays too long to be a spike. Say that the gauges should be
+within 30 mm of each other, and ask where they weren't:
+
+    tmp/tide tmp/island deliver radar radio examples/radar-next-day.csv
+    tmp/tide tmp/island deliver pressure radio examples/pressure-next-day.csv
+    tmp/tide tmp/island deliver float radio examples/float-next-day.csv
+    tmp/tide tmp/island tolerance 30 --from 2027-01-01
+    tmp/tide tmp/island disputes
+
+The radar was outvoted five times, so the series has already turned to the pressure gauge:
+
+    first,last,times,outvoted,spread_mm
+    2027-01-09T06:40:00Z,2027-01-09T07:20:00Z,5,radar,911
+
+Once you know the cause, mark it, until one step after `last`. The period then stays out even where
+another gauge has no reading, and `disputes` stops listing it.
+
+    tmp/tide tmp/island mark radar --from 2027-01-09T06:40:00Z --until 2027-01-09T07:30:00Z --why boat
+
+A row is of one kind: a gauge that was outvoted, whether or not the series was using it, or
+undecided times, for which `outvoted` is empty. A disputed time in the range joins the latest row of
+its kind if it's at most `--settle` steps after it, so rows of different kinds may overlap.
+`spread_mm` is the furthest apart that the compared heights were at any of the row's times.
+
+Comparing has limits:
+
+- Two gauges that are wrong together outvote a right one.
+- A missing offset looks like a fault.
+- With only two usable readings, neither is outvoted.
+
 ## Commands
 
 Each is `tide STORE COMMAND`, where STORE is a folder. `--help` after one lists its options.
@@ -40,13 +72,15 @@ Each is `tide STORE COMMAND`, where STORE is a folder. `--help` after one lists 
 | `init BEST SECOND THIRD` | Makes a store, and ranks its gauges |
 | `deliver GAUGE radio\|card FILE` | Seals a file, and rebuilds the days that it can affect |
 | `offset GAUGE MM --from TIME` | Sets what's added to a gauge's readings, until its next offset |
+| `tolerance MM --from TIME` | Sets how far gauges may differ and still agree, 0 to 1,000,000,000, until the next tolerance |
 | `mark GAUGE --from TIME --until TIME --why TEXT` | Marks a period bad, in later files too |
-| `withdraw ENTRY...` | Stops using a delivery, offset or note. Its record and its file stay |
+| `withdraw ENTRY...` | Stops using a delivery, offset, tolerance or note. Its record and its file stay |
 | `query [--from TIME] [--until TIME]` | Prints the series as CSV. A gap has no rows |
 | `sources [--from TIME] [--until TIME]` | Prints each gauge's stretches, and the gaps between them |
+| `disputes [--from TIME] [--until TIME]` | Prints when a gauge was outvoted, or no two agreed |
 | `explain TIME` | Prints every reading for one time, and why it was or wasn't chosen |
 | `log` | Lists the entries, by number |
-| `verify` | Checks every sealed file and block, and compares the series with a full rebuild |
+| `verify` | Checks every sealed file and block, and compares the series and its disputes with a full rebuild |
 | `rebuild` | Builds every block again from the sealed files |
 
 A TIME is RFC 3339, or a date for its midnight in UTC. `--from` is included, and `--until` isn't. The
@@ -77,7 +111,11 @@ withdraw it first. Once this version has changed a store, an earlier one can't o
    if it's more than `--spike` mm (300) above most of its neighbors, or below most of them. Neighbors
    are within three steps, so two lost readings don't end a run. The rest are usable, unless marked
    bad.
-3. A gauge is **steady** after `--settle` usable readings in a row (30). The series stays with its
+3. Once a tolerance has begun, those readings are compared, each with its offset. Two agree if they
+   differ by the tolerance or less. If two agree and a third agrees with neither, it's **outvoted**,
+   and isn't usable. If there are two or three and no two agree, the time is **undecided**, and they
+   all stay usable.
+4. A gauge is **steady** after `--settle` usable readings in a row (30). The series stays with its
    gauge until that has no usable reading, or a better one is steady. When it has to move, it takes
    the best steady gauge, or else the one that has been usable for longest.
 
@@ -88,11 +126,14 @@ the tide can move in three steps.
 
 `sealed/` has each delivery under its SHA-256, `catalog` has the journal and an index, and `blocks/`
 has a file for each day. Back up the first two. A block is rebuilt when the deliveries or notes that
-reach it change, or when the day before ends differently. Offsets are added as blocks are read.
+reach it change, or when the day before ends differently. Offsets are added as blocks are read, but a
+day that has a tolerance is also rebuilt when its tolerances or offsets change.
 
 With ten years of three gauges at one reading a minute, a full rebuild took 2.5 s and 125 MB, a note
 0.1 s, and a query of everything 1.5 s and 110 MB. Every change reads and rewrites the whole journal,
-so batch the radio's readings: after 8,640 deliveries, another took 0.03 s.
+so batch the radio's readings: after 8,640 deliveries, another took 0.03 s. A tolerance or an offset
+that reaches all ten years costs a full rebuild. With most times disputed, `disputes` took 0.3 s, and
+it and a query took 140 MB.
 
 ## What's proved, and what's tested
 
@@ -110,15 +151,20 @@ Proved, for every input on which the code finishes:
   a repeat only if the same thing already counts. No change loses an entry or alters the settings,
   and one that succeeds has saved a catalog in which its entry counts. A rebuild reads each file's
   last line by the rule that's in its entry.
-- **Blocks.** A day is built from every delivery and note in force that can affect it. Its heights,
-  and the state that it hands to the next day, are exactly what the rules give.
+- **Blocks.** A day is built from every delivery, note, tolerance and offset in force that can affect
+  it. Its heights, its disputes and the state that it hands to the next day are exactly what the
+  rules give.
 - **Rebuilding.** A partial rebuild gives the same blocks as a full one. End to end, the blocks that a
-  change lists are the series that the rules give for all the deliveries and notes in force, as if
+  change lists are the series and the disputes that the rules give for all that's in force, as if
   there were no blocks.
 - **That series** has at most one height for a time, in order. Each is a delivered reading, and none
-  is superseded, marked bad, stuck or a spike. A time is a gap only if no gauge is usable. A working
-  gauge is left only for a better one that's steady, and a steady one is never passed over for a
-  worse.
+  is superseded, marked bad, stuck, a spike or outvoted. A time is a gap only if no gauge is usable.
+  A working gauge is left only for a better one that's steady, and a steady one is never passed over
+  for a worse.
+- **Comparing.** A gauge is outvoted only if all three have a reading that isn't superseded, marked
+  bad, stuck or a spike, and it's more than the tolerance above both of the others, or below both.
+  Nothing is compared before a tolerance begins. The same times have a height with any tolerances as
+  with none.
 - **Offsets.** A height is its reading plus the offset that's shown with it, which is the gauge's
   latest to have begun by then.
 - **Writes.** A delivery is recorded only after the bytes that were read have been sealed unchanged.
@@ -134,8 +180,8 @@ Where those proofs stop:
   covers, which is proved as it's delivered. Joining these up supposes that the catalog and the
   sealed files read back as they were saved. On a real store, `verify` compares the series with a
   full rebuild.
-- "Stuck", "spike" and "steady" mean just what "How a height is chosen" says. NOTES.md has faults
-  that those rules let through.
+- "Stuck", "spike", "outvoted" and "steady" mean just what "How a height is chosen" says. NOTES.md
+  and "Finding a fault" have faults that those rules let through.
 - The proofs end at the catalog and each block's SHA-256. They don't cover what the disk does, or
   say that no command panics.
 
@@ -146,13 +192,16 @@ Only tested:
 - The files' names, that a rebuild asks for the right sealed files, and that every new block is
   written.
 - What `verify` reports.
-- Reading the blocks back for a range, handing them the journal's offsets, and what the commands
-  print. After each step of random histories, `query`, `sources` and `explain` are compared with a
-  plain model that has no blocks. The histories vary the step, the file names and the ranges, and mix
-  old deliveries with new.
+- Reading the blocks back for a range, handing them the journal's offsets, grouping disputes into
+  rows, and what the commands print. After each step of random histories, `query`, `sources`,
+  `disputes` and `explain` are compared with a plain model that has no blocks. The histories vary the
+  step, the file names and the ranges, and mix old deliveries with new.
 - That a store from before the rule on last lines opens, and keeps its readings. test/old_store/ is
   one.
-- That a change leaves alone the blocks that it can't affect.
+- That a store from before tolerances opens, passes `verify`, keeps its series and can be given one.
+  test/uncompared_store/ is one.
+- That a change leaves alone the blocks that it can't affect, such as those before an offset or a
+  tolerance begins.
 - That a command is all or nothing under kills, power cuts and a failing disk, and beside another.
 - That a command whose output isn't being read keeps no other waiting.
 

@@ -113,7 +113,7 @@ test "a card beats the radio even if it comes first, and each height is traced" 
 
 const samples = embed "../examples/"
 
-test "the sample files give the series that README.md shows" with scenarios {
+test "the sample files give the series and the dispute that README.md shows" with scenarios {
   scenarios.run(main, autostart: false, () => {
     for (name, contents) in samples { write_file(name, contents) }
     _ = output("init radar pressure float --step 600 --stuck 4 --settle 3")
@@ -136,6 +136,15 @@ test "the sample files give the series that README.md shows" with scenarios {
       2027-01-08T07:20:00Z,1831,radar,radar-card.csv,6,10,1831,0,
 
       """
+    for gauge in ["radar", "pressure", "float"] {
+      _ = output("deliver {gauge} radio {gauge}-next-day.csv")
+    }
+
+    _ = output("tolerance 30 --from 2027-01-01")
+    expect output("disputes")
+      == dispute_columns + "2027-01-09T06:40:00Z,2027-01-09T07:20:00Z,5,radar,911\n"
+    _ = output("mark radar --from 2027-01-09T06:40:00Z --until 2027-01-09T07:30:00Z --why boat")
+    expect output("disputes") == dispute_columns
   })
 }
 
