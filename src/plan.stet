@@ -83,8 +83,6 @@ proof fn order_is_ignored(numbers: [Int], day: Int, a: [Revision], b: [Revision]
 
   prove every parameter: Parameter, time: Int {
     schedule.applying(a, parameter, time) == schedule.applying(b, parameter, time)
-  } by {
-    schedule.still_applies(a, b, parameter, time)
   }
 }
 

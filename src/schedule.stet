@@ -100,10 +100,6 @@ pub fn Schedule.during(self, parameter: Parameter, period: Period) -> List<Revis
   var found = List<Revision>(), until = period.until
   while until > period.from {
     invariant until <= period.until
-    invariant every it in found { @all.has(it) and has_begun(it, parameter, period.until - 1) }
-    invariant every time in until..period.until {
-      if applying(@all, parameter, time) is some(it) { found.has(it) }
-    }
 
     revision = @at(parameter, until - 1) else break
     found.push(revision)

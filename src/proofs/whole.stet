@@ -241,7 +241,6 @@ proof fn recipe_settles_the_slot(
   recipe_is_enough(recipe, 1, slot, station, journal, files)
   recipe_is_enough(recipe, 2, slot, station, journal, files)
   time = slot * station.step
-  slot_in_days(slot, recipe.day, recipe.day + 1, 0, station.step)
   recipe_has_the_revision(recipe, :tolerance, time, journal)
   if schedule.applying(all.revisions, :tolerance, time) is none { return }
   recipe_has_the_revision(recipe, :offset(0), time, journal)
