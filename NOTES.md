@@ -1,7 +1,9 @@
 # Notes
 
 ## Open questions
-None.
+- **Should a preferred gauge be used even when it's outvoted, or isn't yet steady?** It isn't, since
+  rules 3 and 5 forbid that. So two noisy gauges that happen to agree can outvote the float in a
+  storm, and it then has to settle again. A larger tolerance for the storm avoids that.
 
 ## Rules that must always hold
 1. A file that was delivered is kept byte for byte, and nothing that a keeper recorded is lost or
@@ -12,15 +14,21 @@ None.
    marked bad, stuck or a spike never helps to outvote another.
 4. A time with no usable reading is a gap, and a time with one isn't. Comparing the gauges never
    makes or fills a gap: the times that have a height are the same with any tolerances as with none.
+   Nor does a preference make or fill one.
 5. The series uses the best gauge that has been steady, and doesn't flicker: it leaves a working
-   gauge only for a better one that has been steady.
-6. After any change, offsets and tolerances included, rebuilding only the affected blocks gives the
-   same series and the same disputes as rebuilding everything.
+   gauge only for a better one that has been steady. "Best" and "better" go by the ranking at that
+   time, in which a preferred gauge comes first and the other two keep their order.
+6. After any change, offsets, tolerances and preferences included, rebuilding only the affected
+   blocks gives the same series and the same disputes as rebuilding everything.
 7. A command happens completely or not at all, even if the power fails or another is running.
 8. Wherever a good file is cut off, delivering it never gives a reading that the whole file doesn't
    have.
 9. A delivery that's already recorded goes on giving the same readings, whatever is rebuilt later.
    That includes an unended last line that an older version trusted, since it may be published.
+10. A preference changes no height before its `--from`, and no dispute. Once it's withdrawn, every
+    height and its gauge are what they'd be without it.
+11. A store that an older version wrote opens, passes `verify`, keeps its series, and can be given a
+    preference.
 
 ## Other rules that a user would notice
 - The gauges read on a shared clock. A reading between the station's steps is a damaged line, and
@@ -30,7 +38,7 @@ None.
 - A file with no readings and no damaged line is sealed and recorded, since a radio outage makes them.
 - Within a file, the later of two lines for one time wins. Only the copy that wins is judged: if it's
   a spike, the series turns to another gauge, and not to the gauge's other copy.
-- The ranking and the thresholds can't be changed once the store is made.
+- The usual ranking and the thresholds can't be changed once the store is made.
 - One different reading, even a spike, or three lost ones, end a stuck run. So a frozen gauge that
   glitches every 30 readings is never found stuck.
 - Neighbors vote on spikes, even those that are marked bad. Beside lost readings, part of a spike
@@ -49,6 +57,14 @@ None.
   time: give a large tolerance instead.
 - An offset or a tolerance rebuilds the days on which it applies, and later ones for as long as the
   day before ends differently. An offset rebuilds no day that ends before the first tolerance begins.
+- A preference is a repeat if one with the same gauge, period and reason hasn't been withdrawn, even
+  if later ones cover all of it. With another reason it's a new one, as a note is.
+- The usual best gauge can be preferred too, which brings the usual ranking back inside an earlier
+  preference.
+- Readings from before a preference begins or ends count toward being steady after it.
+- A preference rebuilds the days that it touches, even where a later one covers it, and later days
+  for as long as the day before ends differently.
+- `explain` lists the gauges in their usual order, whichever is preferred.
 - If one reading agrees with both of the others, there's no dispute, even if those two disagree.
 - `disputes` reads the blocks, as `sources` does, so it prints no rows if it needs a damaged one.
 - Stuck values and spikes are found in the heights as they were sent, whatever the notes and offsets.
