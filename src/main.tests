@@ -687,6 +687,32 @@ test "a store from before tolerances can be given one, and have it withdrawn" wi
   })
 }
 
+// This was written by a build that had no preferences, so don't make it again. It has files from
+// examples/, and every other kind of entry. The radar is outvoted on the second day.
+const fixed_ranking_store = embed "../test/fixed_ranking_store/"
+
+const fixed_ranking_heights = "1510 1562 1657 1700 1739 1774 1805 1831 "
+  + "1190 1246 1301 1355 1407 1457 1504 1548 1589 1626 1659 1688 1712"
+
+const boat_dispute = dispute_columns + "2027-01-09T06:40:00Z,2027-01-09T07:20:00Z,5,radar,911\n"
+
+fn with_fixed_ranking_store(scene: fn()) {
+  scenarios.run(main, autostart: false, () => {
+    for (name, contents) in fixed_ranking_store { write_file("s/{name}", contents) }
+    scene()
+  })
+}
+
+test "a store from before preferences passes verify, and keeps its series" with scenarios {
+  change = each("log", "rebuild")
+  with_fixed_ranking_store(() => {
+    _ = output(change)
+    expect output("verify") == all_is_well
+    expect heights() == fixed_ranking_heights
+    expect output("disputes") == boat_dispute
+  })
+}
+
 // Returns the time of a slot, or a second before or after it.
 fn random_time(edit rng: random.Rng, slot: Int, step: Int) -> Int {
   slot * step + [-1, 0, 0, 1][rng.below(4)]
