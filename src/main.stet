@@ -51,7 +51,7 @@ fn main() -> u8 {
   reply = run(given.store.path(), given.command, edit complaints) catch e {
     :failure(match e {
       Refusal(refusal) => refusal.message
-      journal.CannotWithdraw(it) => "there's no delivery, offset or note numbered {it.number}"
+      journal.CannotWithdraw(it) => "there's no entry numbered {it.number} that can be withdrawn"
       store.Problem(problem) => "{problem}"
       io.Error(failure) => "{failure}"
     })

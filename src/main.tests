@@ -230,10 +230,11 @@ test "withdrawing undoes an entry's effect, and keeps its record and its file" w
     _ = output("deliver radar radio in/radar.csv")
     _ = output(mark_eleven)
     _ = output("offset radar 5 --from 2027-01-01")
-    expect refusal("withdraw 2 9") == "tide: there's no delivery, offset or note numbered 9\n"
+    expect refusal("withdraw 2 9") == "tide: there's no entry numbered 9 that can be withdrawn\n"
     expect heights() == "105 125"
     expect output("withdraw 2 3") == "recorded as entry 4, recorded as entry 5; rebuilt 2 blocks\n"
     expect heights() == "100 110 120"
+    expect refusal("withdraw 4") == "tide: there's no entry numbered 4 that can be withdrawn\n"
     _ = output("withdraw 1")
     expect heights() == ""
     expect read_file("s/{sealed(radar)}") == radar
