@@ -10,7 +10,7 @@ import ./rules { Evidence }
 import ./schedule { Revision, Schedule }
 import ./selection { Selector }
 import ./series { Point }
-import ./station { Gauge, Station, Step, gauge_count, ranks }
+import ./station { Gauge, Station, Step, gauge_count, ranks, usual_best }
 import ./times { Day, Period }
 
 part proofs/blocks
@@ -106,7 +106,7 @@ pub fn build(
 
     prove every gauge in 0..3 { usable[gauge] == evidence.usable(gauge, from + at) }
     is_usable = [usable[0] is not none, usable[1] is not none, usable[2] is not none]
-    gauge = selector.choose(is_usable, station.settle_readings) else continue
+    gauge = selector.choose(is_usable, usual_best, station.settle_readings) else continue
     samples.push(usable[gauge] else panic("a chosen gauge has a usable reading"))
   }
 

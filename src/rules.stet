@@ -7,7 +7,7 @@ import ./quality
 import ./readings
 import ./schedule { Revision }
 import ./selection { Selector }
-import ./station { Gauge, Millimeters, Station, Step }
+import ./station { Gauge, Millimeters, Station, Step, usual_best }
 import ./times
 
 part proofs/rules
@@ -130,7 +130,7 @@ pub spec fn Evidence.selector(self, start: Selector, from: Int, until: Int) -> S
   if until <= from { return start }
   slot = until - 1
   usable = [@is_usable(0, slot), @is_usable(1, slot), @is_usable(2, slot)]
-  @selector(start, from, slot).after_step(usable, @station.settle_readings)
+  @selector(start, from, slot).after_step(usable, usual_best, @station.settle_readings)
 }
 
 pub spec fn Evidence.preferred(self, start: Selector, from: Int, slot: Int) -> Sample? {

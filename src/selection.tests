@@ -1,9 +1,12 @@
 // Takes a row for each gauge, with x where it's usable. Returns the choices, with a dot for a gap.
-fn choices(a: Str, b: Str, c: Str) -> Text {
+// `bests` names the best gauge at each step, unless that's always a.
+fn choices(a: Str, b: Str, c: Str, bests: Str? = none) -> Text {
   var selector = Selector {}, chosen = ""
   for at in 0..a.size {
     usable = [a[at] == 'x', b[at] == 'x', c[at] == 'x']
-    chosen.add(if selector.choose(usable, 3) is some(gauge) { ["a", "b", "c"][gauge] } else { "." })
+    best = if bests is some(names) { Int(names[at] - 'a') } else { 0 }
+    choice = selector.choose(usable, best, 3)
+    chosen.add(if choice is some(gauge) { ["a", "b", "c"][gauge] } else { "." })
   }
 
   chosen
@@ -32,11 +35,26 @@ test "a gap doesn't change the gauge in use" {
   expect choices("...xxx", "xx.xxx", "......") == "bb.bba"
 }
 
+test "among steady gauges, the series follows the ranking at once" {
+  expect choices("xxxxxxxx", "xxxxxxxx", "xxxxxxxx", bests: "aaacbcaa") == "aaacbcaa"
+}
+
+test "a new ranking doesn't take the series from a working gauge to an unsteady one" {
+  expect choices("xxxxxx", "xxxxxx", "..xxxx", bests: "aacccc") == "aaaacc"
+  expect choices("xx.xxx", "......", "xxxxxx", bests: "cccaaa") == "ccccca"
+}
+
+test "the other two gauges keep their order" {
+  expect choices("xxxx..", "xxxxxx", "xxx...", bests: "cccccc") == "cccabb"
+  expect choices("xxxx..", "xxx...", "xxxxxx", bests: "bbbbbb") == "bbbacc"
+}
+
 test "after_gap is the same as stepping through a gap" (
   selector: Selector,
+  best: Gauge,
   settle: SettleReadings,
 ) {
   var stepped = copy selector
-  expect stepped.choose([false; gauge_count], settle) is none
+  expect stepped.choose([false; gauge_count], best, settle) is none
   expect stepped == selector.after_gap()
 }

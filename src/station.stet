@@ -3,9 +3,10 @@ import ./times
 
 pub const gauge_count = 3
 
-// A gauge is known by its rank, and 0 is the best.
+// A gauge is known by its place in the usual ranking.
 pub type Gauge = Int where 0 <= it < gauge_count
 pub const ranks: [Gauge; gauge_count] = [0, 1, 2]
+pub const usual_best: Gauge = 0
 
 pub type Millimeters = Int where -1_000_000_000 <= it <= 1_000_000_000
 pub type ToleranceHeight = Int where 0 <= it <= 1_000_000_000
