@@ -29,11 +29,15 @@ pub data Tolerance { from: Second, mm: ToleranceHeight }
 // Marks a gauge's readings in a period as bad, including those that are delivered later.
 pub data Note { gauge: Gauge, period: Period, reason: Text }
 
+// Makes a gauge the best for a period. Where preferences overlap, the one recorded last applies.
+pub data Preference { gauge: Gauge, period: Period, reason: Text }
+
 pub type Entry =
   | delivery(Delivery)
   | offset(Offset)
   | tolerance(Tolerance)
   | note(Note)
+  | preference(Preference)
   | withdrawal(Int)
 
 // Returns what an offset or a tolerance puts in the schedule, if it's recorded under this number.
@@ -46,7 +50,7 @@ pub fn Entry.revision(self, number: Int) -> Revision? {
       mm: it.mm,
     }
     :tolerance(it) => Revision { entry: number, parameter: :tolerance, from: it.from, mm: it.mm }
-    :delivery(_) | :note(_) | :withdrawal(_) => none
+    :delivery(_) | :note(_) | :preference(_) | :withdrawal(_) => none
   }
 }
 
@@ -67,7 +71,7 @@ pub fn Journal.new() -> Journal { Journal {} }
 pub data Recorded { number: Int, is_new: Bool }
 
 // The entry with this number counts, and does all that `entry` asks for. An offset or a tolerance
-// that a later one replaced doesn't.
+// that a later one replaced doesn't, but a preference that a later one overlaps does.
 pub spec fn Journal.stands_for(self, number: Int, entry: Entry) -> Bool {
   match entry {
     :delivery(new) => @entries.get(number - 1) is some(:delivery(had))
@@ -84,7 +88,7 @@ pub spec fn Journal.stands_for(self, number: Int, entry: Entry) -> Bool {
         other.from != new.from
       }
     }
-    :note(_) => @is_in_force(number, entry)
+    :note(_) | :preference(_) => @is_in_force(number, entry)
     :withdrawal(_) => @entries.get(number - 1) == entry
   }
 }
@@ -103,8 +107,7 @@ pub fn Journal.record(edit self, entry: Entry) -> Recorded {
     every number in 1..@entries.size { not (old self).stands_for(number, entry) }
   }
 
-  // All that's refused is withdrawing something other than a delivery, an offset, a tolerance or a
-  // note.
+  // All that's refused is withdrawing a withdrawal, or an entry that isn't there.
   claim fails
     == (entry is :withdrawal(number)
       and (old @entries).get(number - 1) is none | some(:withdrawal(_)))
@@ -135,6 +138,9 @@ fn Journal.find_repeat(self, entry: Entry) -> Int? {
     :tolerance(new) => return @find_applying(entry, :tolerance, new.from)
     :note(new) => for number, had in @notes() {
       if had == new { return number }
+    }
+    :preference(new) => for number in @preference_numbers() {
+      if @preference(number) == new { return number }
     }
     :withdrawal(_) => return 1 + try @entries.find(entry)
   }
@@ -170,6 +176,11 @@ pub fn Journal.revision(self, number: Int) -> Revision {
   claim result == @revision_numbered(number)
 
   @entries[number - 1].revision(number) else panic("a recipe's revisions are offsets or tolerances")
+}
+
+pub fn Journal.preference(self, number: Int) -> read Preference {
+  :preference(found) = @entries[number - 1] else panic("the number is from preference_numbers")
+  found
 }
 
 pub fn Journal.withdrawn(self) -> Set<Int> {
@@ -269,6 +280,17 @@ pub fn Journal.notes(self) -> Map<Int, Note> {
     }
 
     if entry is :note(note) and not withdrawn.has(index + 1) { found[index + 1] = note }
+  }
+
+  found
+}
+
+// They're in the order in which they were recorded.
+pub fn Journal.preference_numbers(self) -> List<Int> {
+  withdrawn = @withdrawn()
+  var found = List<Int>()
+  for index, entry in @entries {
+    if entry is :preference(_) and not withdrawn.has(index + 1) { found.push(index + 1) }
   }
 
   found

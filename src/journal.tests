@@ -6,6 +6,10 @@ fn tolerance_of(mm: ToleranceHeight, from: Second = 0) -> Entry {
   :tolerance(Tolerance { from, mm })
 }
 
+fn preference_of(gauge: Gauge, reason: Str = "storm") -> Entry {
+  :preference(Preference { gauge, period: weed.period, reason })
+}
+
 fn delivery_of(gauge: Gauge, medium: Medium, name: Str) -> Entry {
   :delivery(Delivery { gauge, medium, name, digest: [7; 32], spans: [] })
 }
@@ -39,14 +43,30 @@ test "a tolerance is a repeat until another that begins with it replaces it" {
     == [none, 5, 5, 3]
 }
 
+test "a preference is a repeat even under a later one, unless it has another reason" {
+  var journal = Journal()
+  expect journal.record(preference_of(2)).is_new
+  expect journal.record(preference_of(1)).is_new
+  expect journal.record(preference_of(2)) == Recorded { number: 1, is_new: false }
+  expect journal.record(preference_of(2, "swell")).is_new
+  expect journal.preference_numbers() == [1, 2, 3]
+}
+
 test "a withdrawn entry stays in the journal, counts no more, and can be recorded again" {
-  entry = each(Entry.note(weed), offset_of(10), tolerance_of(10), delivery_of(0, :card, "a"))
+  entry = each(
+    Entry.note(weed),
+    offset_of(10),
+    tolerance_of(10),
+    preference_of(2),
+    delivery_of(0, :card, "a"),
+  )
   var journal = Journal()
   _ = journal.record(entry)
   expect journal.record(:withdrawal(1)) == Recorded { number: 2, is_new: true }
   expect journal.record(:withdrawal(1)) == Recorded { number: 2, is_new: false }
   expect journal.entries == [entry, :withdrawal(1)]
   expect journal.notes().size + journal.deliveries().size + journal.schedule().all.size == 0
+  expect journal.preference_numbers() == []
   expect journal.record(entry) == Recorded { number: 3, is_new: true }
   expect journal.record(entry) == Recorded { number: 3, is_new: false }
 }

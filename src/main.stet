@@ -4,8 +4,8 @@
 import cli
 import io
 import system
-import ./journal { Delivery, Entry, Medium, Note, Offset, Tolerance }
-import ./options { Command, Mark, Options, Settings }
+import ./journal { Delivery, Entry, Medium, Note, Offset, Preference, Tolerance }
+import ./options { Command, Mark, Options, Prefer, Settings }
 import ./readings
 import ./reports
 import ./station { Gauge, Millimeters, Station, ToleranceHeight }
@@ -90,6 +90,7 @@ fn run(folder: Path, command: Command, edit complaints: List<Text>) -> Reply {
     :offset(gauge, mm, start) => offset(folder, gauge, mm, start.from.second)
     :tolerance(mm, start) => tolerance(folder, mm, start.from.second)
     :mark(gauge, bad) => mark(folder, gauge, bad)
+    :prefer(gauge, given) => prefer(folder, gauge, given)
     :withdraw(numbers) => withdraw(folder, numbers)
     :query(range) => return :heights(store.open(folder, :reading).excerpt(range.period()))
     :sources(range) => reports.sources(store.open(folder, :reading).excerpt(range.period()))
@@ -160,6 +161,13 @@ fn mark(folder: Path, gauge_name: Str, bad: Mark) -> Text {
   gauge = find_gauge(opened, gauge_name)
   period = Period { from: bad.from.second, until: bad.until.second }
   record(opened, [:note(Note { gauge, period, reason: bad.why })])
+}
+
+fn prefer(folder: Path, gauge_name: Str, given: Prefer) -> Text {
+  opened = store.open(folder, :writing)
+  gauge = find_gauge(opened, gauge_name)
+  period = Period { from: given.from.second, until: given.until.second }
+  record(opened, [:preference(Preference { gauge, period, reason: given.why })])
 }
 
 // Several can go at once, since withdrawing one lost file may rebuild a block that needs another.

@@ -225,6 +225,38 @@ test "a note holds for files that arrive after it" with scenarios {
   })
 }
 
+const prefer_eleven = "prefer float --from 2027-01-01T23:00:00Z --until 2027-01-02 --why storm"
+
+test "a preference is recorded once, logged and withdrawn" with scenarios {
+  with_store(() => {
+    expect output(prefer_eleven) == "recorded as entry 1; rebuilt 0 blocks\n"
+    expect output(prefer_eleven) == "already recorded as entry 1; rebuilt 0 blocks\n"
+    _ = output("withdraw 1")
+    expect output("log").lines()[1..] == [
+      "1: (withdrawn) float preferred from 2027-01-01T23:00:00Z until 2027-01-02T00:00:00Z: storm",
+      "2: withdraws 1",
+    ]
+  })
+}
+
+test "prefer refuses what mark does" with scenarios {
+  (arguments, exit_code) = each(
+    ("sonar --from 2027-01-01 --until 2027-01-02 --why x", 1),
+    ("float --from 2027-01-02 --until 2027-01-02 --why x", 2),
+    ("float --from 2027-01-03 --until 2027-01-02 --why x", 2),
+    ("float --from yesterday --until 2027-01-02 --why x", 2),
+    ("float --until 2027-01-02 --why x", 2),
+    ("float --from 2027-01-01 --why x", 2),
+    ("float --from 2027-01-01 --until 2027-01-02", 2),
+  )
+  with_store(() => {
+    refused = run_command("s prefer {arguments}")
+    expect refused.exit_code == exit_code
+    expect refused.stderr == run_command("s mark {arguments}").stderr.replace("mark", "prefer")
+    expect output("log").lines().size == 1
+  })
+}
+
 test "withdrawing undoes an entry's effect, and keeps its record and its file" with scenarios {
   with_store(() => {
     _ = output("deliver radar radio in/radar.csv")

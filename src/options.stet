@@ -14,7 +14,8 @@ pub type Command =
   | offset(gauge: Text, mm: Millimeters, Start)  // correct a gauge's heights, until its next offset
   | tolerance(mm: ToleranceHeight, Start)  // set how far two gauges may differ and still agree
   | mark(gauge: Text, Mark)  // mark a period of a gauge's readings as bad
-  | withdraw(entries: Numbers)  // stop using mistaken deliveries, offsets, tolerances or notes
+  | prefer(gauge: Text, Prefer)  // make a gauge the best for a period
+  | withdraw(entries: Numbers)  // stop using mistaken entries, by their numbers in the log
   | query(Range)  // print each preferred height as CSV, with its gauge, file and correction
   | sources(Range)  // print the stretches that each gauge supplied, and the gaps between them
   | disputes(Range)  // print when the gauges disagreed, and which was outvoted
@@ -45,6 +46,12 @@ pub data Mark {
   from: When,   // the first bad time
   until: When,  // the first time that isn't bad
   why: Text,    // what was wrong
+} where from.second < until.second, "--until has to be after --from"
+
+pub data Prefer {
+  from: When,   // the first time that the gauge is preferred
+  until: When,  // the first time that it isn't
+  why: Text,    // why it's the best then
 } where from.second < until.second, "--until has to be after --from"
 
 pub data Range {

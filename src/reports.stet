@@ -145,6 +145,8 @@ fn describe(entry: Entry, station: Station) -> Text {
     :offset(it) => "{station.names[it.gauge]} offset {it.mm} mm from {times.format(it.from)}"
     :tolerance(it) => "tolerance {it.mm} mm from {times.format(it.from)}"
     :note(it) => "{station.names[it.gauge]} bad {describe_period(it.period)}: {it.reason}"
+    :preference(it) =>
+      "{station.names[it.gauge]} preferred {describe_period(it.period)}: {it.reason}"
     :withdrawal(number) => "withdraws {number}"
   })
 }
