@@ -3,7 +3,7 @@
 // A block holds heights as they were sent, and offsets are added as it's read. So an offset, which
 // may reach years ahead, matters here only where there's a tolerance to compare the gauges by.
 import ./comparison { Dispute, Height }
-import ./journal { Delivery, Note }
+import ./journal { Delivery, Note, Preference }
 import ./quality { Quality }
 import ./readings { Reading }
 import ./rules { Evidence }
@@ -54,7 +54,8 @@ pub fn with_margin(period: Period, station: Station) -> Period {
   Period { from: period.from - margin, until: period.until + margin }
 }
 
-// Where sources overlap, the later in the list wins. `start` is where the day before left off.
+// Where sources or preferences overlap, the later in the list wins. `start` is where the day before
+// left off.
 pub fn build(
   station: Station,
   day: Day,
@@ -62,8 +63,9 @@ pub fn build(
   sources: [Frozen<Source>],
   notes: [Note],
   revisions: [Revision],
+  preferences: [Preference],
 ) -> Block {
-  spec evidence = Evidence { station, sources, notes, revisions }
+  spec evidence = Evidence { station, sources, notes, revisions, preferences }
   spec from = rules.first_slot(day, station.step)
   spec until = rules.first_slot(day + 1, station.step)
   proved require rules.are_on_steps(sources, station.step), schedule.are_distinct(revisions)
@@ -106,11 +108,18 @@ pub fn build(
 
     prove every gauge in 0..3 { usable[gauge] == evidence.usable(gauge, from + at) }
     is_usable = [usable[0] is not none, usable[1] is not none, usable[2] is not none]
-    gauge = selector.choose(is_usable, usual_best, station.settle_readings) else continue
+    best = best_at(preferences, period.from + at * station.step)
+    gauge = selector.choose(is_usable, best, station.settle_readings) else continue
     samples.push(usable[gauge] else panic("a chosen gauge has a usable reading"))
   }
 
   Block { samples, disputes, end: selector }
+}
+
+fn best_at(preferences: [Preference], time: Int) -> Gauge {
+  claim result == rules.best_at(preferences, time)
+
+  preferences.last_where(it => it.period.has(time))?.gauge else usual_best
 }
 
 fn eligible_sample(candidate: Candidate?) -> Sample? {

@@ -23,7 +23,7 @@ fn source(
 
 // Builds day 0, and returns the hour, delivery and height of each sample.
 fn chosen(sources: [Frozen<Source>], notes: [Note] = []) -> List<(Int, Int, Int)> {
-  build(hourly, 0, Selector {}, sources, notes, []).samples
+  build(hourly, 0, Selector {}, sources, notes, [], []).samples
     .map(it => (it.reading.time / hour, it.delivery, Int(it.reading.height)))
 }
 
@@ -56,8 +56,8 @@ test "marking most of a stuck run doesn't free the rest" {
 
 test "a day begins with the gauge that the last one ended with" {
   sources = [source(1, 0, 23, [1, 2, 3, 4]), source(2, 1, 20, [1, 2, 3, 4, 5, 6, 7])]
-  first = build(hourly, 0, Selector {}, sources, [], [])
-  expect build(hourly, 1, first.end, sources, [], []).samples.map(it => it.gauge) == [1, 0, 0]
+  first = build(hourly, 0, Selector {}, sources, [], [], [])
+  expect build(hourly, 1, first.end, sources, [], [], []).samples.map(it => it.gauge) == [1, 0, 0]
 }
 
 const within_20 = Revision { entry: 4, parameter: :tolerance, from: 0, mm: 20 }
@@ -71,8 +71,13 @@ fn gauges(
 }
 
 // Builds day 0, and returns the name of each sample's gauge.
-fn gauges_used(sources: [Frozen<Source>], revisions: [Revision], notes: [Note] = []) -> Text {
-  build(hourly, 0, Selector {}, sources, notes, revisions).samples
+fn gauges_used(
+  sources: [Frozen<Source>],
+  revisions: [Revision],
+  notes: [Note] = [],
+  preferences: [Preference] = [],
+) -> Text {
+  build(hourly, 0, Selector {}, sources, notes, revisions, preferences).samples
     .map(it => hourly.names[it.gauge])
     .join("")
 }
@@ -99,4 +104,33 @@ test "a reading that's superseded, marked bad, stuck or a spike has no vote" {
   expect gauges_used(gauges(a, b, b), [within_20], [note]) == "aaaa"
   expect gauges_used(gauges(a, b, [2, 2, 2, 2]), [within_20]) == "aaaa"
   expect gauges_used(gauges(a, b, [501, 2, 503, 504]), [within_20]) == "aaaa"
+}
+
+fn preference(gauge: Gauge, from: Int = 0, until: Int = 24 * hour) -> Preference {
+  Preference { gauge, period: Period { from, until }, reason: "" }
+}
+
+const rising: List<station.Millimeters> = [1, 2, 3, 4, 5, 6, 7, 8]
+
+test "a preference includes its first second, and leaves out its last" {
+  sources = gauges(rising, rising, rising)
+  expect gauges_used(sources, [], [], [preference(2, 3 * hour, 5 * hour)]) == "aaaccaaa"
+  expect gauges_used(sources, [], [], [preference(2, 3 * hour + 1, 5 * hour + 1)]) == "aaaaccaa"
+}
+
+test "in an overlap, the earlier preference doesn't even make its gauge second" {
+  sources = gauges(rising, rising[..4], rising)
+  expect gauges_used(sources, [], [], [preference(2), preference(1, 3 * hour, 6 * hour)])
+    == "cccbaacc"
+}
+
+test "a preferred gauge is still passed over if it's marked bad, stuck, a spike or outvoted" {
+  storm = [preference(2)]
+  note = Note { gauge: 2, period: Period { from: 3 * hour, until: 4 * hour }, reason: "" }
+  expect gauges_used(gauges(rising, rising, rising), [], [note], storm) == "cccaaacc"
+  expect gauges_used(gauges(rising, rising, [1, 1, 1, 1, 5, 6, 7, 8]), [], [], storm) == "aaaaaacc"
+  expect gauges_used(gauges(rising, rising, [1, 2, 3, 900, 5, 6, 7, 8]), [], [], storm)
+    == "cccaaacc"
+  expect gauges_used(gauges(rising, rising, [1, 2, 3, 60, 5, 6, 7, 8]), [within_20], [], storm)
+    == "cccaaacc"
 }

@@ -560,6 +560,49 @@ test "with the largest --settle, one row of disputes can span the calendar" with
   })
 }
 
+test "the series follows the latest preference, and then the usual ranking" with scenarios {
+  scenarios.run(main, autostart: false, () => {
+    expect output("init radar pressure float --settle 2") == ""
+    _ = deliver_minutes("radar", "1000 1018 1012 1039 1031 1058 1052 1070 1080")
+    _ = deliver_minutes("pressure", "1003 1006 1027 1024 1042 1051 1066 1072 1083")
+    _ = deliver_minutes("float", "1001 1011 1021 1030 1041 1049 1061 1071 1081")
+    storm = "prefer float --from 2027-01-08T06:02:00Z --until 2027-01-08T06:07:00Z --why storm"
+    work = "prefer pressure --from 2027-01-08T06:04:00Z --until 2027-01-08T06:06:00Z "
+      + "--why 'work on the well'"
+    expect output(storm) == "recorded as entry 4; rebuilt 1 block\n"
+    expect output(work) == "recorded as entry 5; rebuilt 1 block\n"
+    expect output(storm) == "already recorded as entry 4; rebuilt 0 blocks\n"
+    expect output("query") == columns + """
+      2027-01-08T06:00:00Z,1000,radar,radar.csv,1,2,1000,0,
+      2027-01-08T06:01:00Z,1018,radar,radar.csv,1,3,1018,0,
+      2027-01-08T06:02:00Z,1021,float,float.csv,3,4,1021,0,
+      2027-01-08T06:03:00Z,1030,float,float.csv,3,5,1030,0,
+      2027-01-08T06:04:00Z,1042,pressure,pressure.csv,2,6,1042,0,
+      2027-01-08T06:05:00Z,1051,pressure,pressure.csv,2,7,1051,0,
+      2027-01-08T06:06:00Z,1061,float,float.csv,3,8,1061,0,
+      2027-01-08T06:07:00Z,1070,radar,radar.csv,1,9,1070,0,
+      2027-01-08T06:08:00Z,1080,radar,radar.csv,1,10,1080,0,
+
+      """
+    expect output("log").lines()[4..] == [
+      "4: float preferred from 2027-01-08T06:02:00Z until 2027-01-08T06:07:00Z: storm",
+      "5: pressure preferred from 2027-01-08T06:04:00Z until 2027-01-08T06:06:00Z: "
+        + "work on the well",
+    ]
+  })
+}
+
+test "a preference holds for files that arrive after it" with scenarios {
+  with_store(() => {
+    _ = output("deliver radar radio in/radar.csv")
+    _ = output(prefer_eleven)
+    expect heights() == "100 110 120"
+    write_file("float.csv", radar.replace("0\n", "1\n"))
+    _ = output("deliver float card float.csv")
+    expect heights() == "100 111 120"
+  })
+}
+
 const whole_radio = "time,height_mm\n2027-01-08T06:00:00Z,262\n2027-01-08T06:01:00Z,259\n"
   + "2027-01-08T06:02:00Z,256\n2027-01-08T06:03:00Z,253\n"
 
@@ -743,6 +786,20 @@ test "a store from before preferences passes verify, and keeps its series" with 
     expect output("verify") == all_is_well
     expect heights() == fixed_ranking_heights
     expect output("disputes") == boat_dispute
+  })
+}
+
+const prefer_morning = "prefer float --from 2027-01-09T06:30:00Z --until 2027-01-10 --why storm"
+
+test "a store from before preferences can be given one, and have it withdrawn" with scenarios {
+  with_fixed_ranking_store(() => {
+    expect output(prefer_morning) == "recorded as entry 10; rebuilt 1 block\n"
+    expect heights("--from 2027-01-09")
+      == "1190 1246 1301 1344 1396 1446 1493 1537 1578 1615 1648 1677 1701"
+    expect output("disputes") == boat_dispute
+    expect output("verify") == all_is_well
+    _ = output("withdraw 10")
+    expect heights() == fixed_ranking_heights
   })
 }
 

@@ -14,7 +14,8 @@ pub data Recipe {
   day: Day,
   deliveries: List<Int> = [],  // Where they overlap, the later in this list wins.
   notes: List<Int> = [],
-  revisions: List<Int> = [],  // The tolerances and offsets that the gauges are compared by.
+  revisions: List<Int> = [],    // The tolerances and offsets that the gauges are compared by.
+  preferences: List<Int> = [],  // Here too the later wins.
 }
 
 pub spec fn touches(from: Int, until: Int, day: Int) -> Bool {
@@ -160,10 +161,11 @@ pub fn recipes(station: Station, journal: Journal) -> List<Recipe> {
     add_note(edit found, number, note.period)
   }
 
+  add_preferences(edit found, journal)
   found
 }
 
-// Returns a recipe for each day, which has no deliveries or notes yet.
+// Returns a recipe for each day, which has no deliveries, notes or preferences yet.
 fn with_revisions(days: [Day], journal: Journal) -> List<Recipe> {
   claim result.size == days.size
   claim every at, it in result {
@@ -288,6 +290,15 @@ fn add_note(edit found: List<Recipe>, number: Int, period: Period) {
 
   (first, end) = positions_touching(found, period)
   for at in first..end { found[at].notes.push(number) }
+}
+
+fn add_preferences(edit found: List<Recipe>, journal: Journal) {
+  proved require are_by_day(found)
+
+  for number in journal.preference_numbers() {
+    (first, end) = positions_touching(found, journal.preference(number).period)
+    for at in first..end { found[at].preferences.push(number) }
+  }
 }
 
 fn positions_touching(in_order: [Recipe], period: Period) -> (Int, Int) {

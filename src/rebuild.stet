@@ -144,7 +144,8 @@ fn build<E>(
 
   revisions = recipe.revisions.map(number => journal.revision(number))
   prove revisions == recipe.revisions.map(number => revision_of(number, journal))
-  block = blocks.build(station, recipe.day, start, sources, notes, revisions)
+  preferences = recipe.preferences.map(number => copy journal.preference(number))
+  block = blocks.build(station, recipe.day, start, sources, notes, revisions, preferences)
   file = block_file.encode(block.samples, block.disputes)
   digest = sha256.sha256(file)
   prove digest_of(block.samples, block.disputes) == digest

@@ -1,4 +1,4 @@
-import ./journal { Delivery, Entry, Note, Offset, Tolerance }
+import ./journal { Delivery, Entry, Note, Offset, Preference, Tolerance }
 import ./readings { Reading }
 import ./station { Gauge }
 import ./times { Period }
@@ -28,6 +28,11 @@ fn Bench.deliver(edit self, gauge: Gauge, hours: [Int]) -> List<Day> {
 fn Bench.mark(edit self, gauge: Gauge, at: Int) -> List<Day> {
   period = Period { from: at * hour, until: (at + 1) * hour }
   @record(:note(Note { gauge, period, reason: "" }))
+}
+
+fn Bench.prefer(edit self, gauge: Gauge, from: Int, until: Int) -> List<Day> {
+  period = Period { from: from * hour, until: until * hour }
+  @record(:preference(Preference { gauge, period, reason: "" }))
 }
 
 fn Bench.record(edit self, entry: Entry) -> List<Day> {
@@ -82,4 +87,17 @@ test "an offset or a tolerance rebuilds no day before it begins, and an offset a
   expect bench.record(:withdrawal(2)) == [2, 3]
   expect bench.record(:withdrawal(3)) == [2, 3, 4]
   expect bench.record(:withdrawal(4)) == []
+}
+
+test "a preference rebuilds no day before it begins, and nor does withdrawing it" {
+  var bench = Bench {}
+  _ = bench.deliver(0, five_days())
+  _ = bench.deliver(2, five_days())
+  before = bench.index
+  expect bench.prefer(2, 24, 72) == [1, 2, 3]  // Day 2 ends with another gauge in use.
+  expect bench.prefer(0, 50, 60) == [2]
+  expect bench.prefer(2, 24, 72) == []
+  expect bench.record(:withdrawal(3)) == [1, 2, 3]
+  expect bench.record(:withdrawal(4)) == [2]
+  expect bench.index == before
 }

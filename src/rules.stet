@@ -2,22 +2,23 @@
 // this runs: claims compare the code with it. A slot is a number of steps from the start of 1970.
 import ./blocks { Candidate, Sample, Source }
 import ./comparison { Dispute, Height }
-import ./journal { Note }
+import ./journal { Note, Preference }
 import ./quality
 import ./readings
 import ./schedule { Revision }
 import ./selection { Selector }
-import ./station { Gauge, Millimeters, Station, Step, usual_best }
+import ./station { Gauge, Millimeters, Station, Step }
 import ./times
 
 part proofs/rules
 
-// Where sources overlap, the later in the list wins.
+// Where sources or preferences overlap, the later in the list wins.
 pub spec data Evidence {
   station: Station,
   sources: List<Frozen<Source>>,
   notes: List<Note>,
   revisions: List<Revision> = [],
+  preferences: List<Preference> = [],
 }
 
 pub spec fn are_on_steps(sources: [Frozen<Source>], step: Step) -> Bool {
@@ -123,6 +124,15 @@ pub spec fn Evidence.is_usable(self, gauge: Gauge, slot: Int) -> Bool {
   @usable(gauge, slot) is not none
 }
 
+// Returns the gauge of the last preference that covers the time, or else the station's first.
+pub spec fn best_at(preferences: [Preference], time: Int) -> Gauge {
+  last = preferences.last() else return 0
+  if last.period.from <= time < last.period.until { return last.gauge }
+  best_at(preferences[..preferences.size - 1], time)
+}
+
+pub spec fn Evidence.best(self, slot: Int) -> Gauge { best_at(@preferences, slot * @station.step) }
+
 // Returns the selector after the slots in from..until.
 pub spec fn Evidence.selector(self, start: Selector, from: Int, until: Int) -> Selector {
   decreases until - from
@@ -130,7 +140,7 @@ pub spec fn Evidence.selector(self, start: Selector, from: Int, until: Int) -> S
   if until <= from { return start }
   slot = until - 1
   usable = [@is_usable(0, slot), @is_usable(1, slot), @is_usable(2, slot)]
-  @selector(start, from, slot).after_step(usable, usual_best, @station.settle_readings)
+  @selector(start, from, slot).after_step(usable, @best(slot), @station.settle_readings)
 }
 
 pub spec fn Evidence.preferred(self, start: Selector, from: Int, slot: Int) -> Sample? {
@@ -278,7 +288,8 @@ pub proof fn no_flicker(evidence: Evidence, from: Int, slot: Int, earlier: Sampl
   require evidence.preferred(Selector {}, from, slot) == later
   require later.gauge != earlier.gauge, evidence.is_usable(earlier.gauge, slot)
 
-  claim later.gauge < earlier.gauge and evidence.is_steady(later.gauge, from, slot)
+  claim selection.outranks(later.gauge, earlier.gauge, evidence.best(slot))
+    and evidence.is_steady(later.gauge, from, slot)
 
   streak_is_counted(evidence, later.gauge, from, slot + 1)
 }
@@ -287,7 +298,8 @@ pub proof fn no_flicker(evidence: Evidence, from: Int, slot: Int, earlier: Sampl
 pub proof fn best_is_favored(evidence: Evidence, from: Int, slot: Int, gauge: Gauge) {
   require slot < from + Size.largest(), evidence.is_steady(gauge, from, slot)
 
-  claim evidence.preferred(Selector {}, from, slot) is some(sample) and sample.gauge <= gauge
+  claim evidence.preferred(Selector {}, from, slot) is some(sample)
+    and not selection.outranks(gauge, sample.gauge, evidence.best(slot))
 
   streak_is_counted(evidence, gauge, from, slot + 1)
 }
