@@ -838,15 +838,24 @@ fn random_echo(edit rng: random.Rng, event: Event) -> Event {
     :corrected(gauge, from, mm) => :corrected(gauge, from, mm + change)
     :tolerated(from, mm) => :tolerated(from, mm + change)
     :marked(gauge, from, until) => :marked(gauge, from, until + change)
+    :preferred(gauge, from, until) => :preferred((gauge + change) % 3, from, until)
     :withdrew(_) => event
   }
+}
+
+fn random_preference(edit rng: random.Rng, step: Int) -> Event {
+  slot = rng.below(25) - 12
+  from = random_time(edit rng, slot, step)
+  until = random_time(edit rng, slot + 1 + rng.below(16), step)
+  :preferred(rng.below(3), from, until)
 }
 
 fn random_event(edit rng: random.Rng, events: [Event], step: Int) -> Event {
   gauge = rng.below(3)
   slot = rng.below(25) - 12
   from = random_time(edit rng, slot, step)
-  kind = rng.below(12)
+  kind = rng.below(14)
+  if kind >= 12 { return random_preference(edit rng, step) }
   if kind == 11 { return :tolerated(from, rng.below(10)) }
   if kind == 0 { return :corrected(gauge, from, rng.below(21) - 10) }
   if kind <= 2 {
@@ -905,6 +914,8 @@ fn perform(event: Event, expected: Model) -> Text {
     :tolerated(from, mm) => "tolerance {mm} --from {time_text(from)}"
     :marked(gauge, from, until) =>
       "mark {model.names[gauge]} --from {time_text(from)} --until {time_text(until)} --why x"
+    :preferred(gauge, from, until) =>
+      "prefer {model.names[gauge]} --from {time_text(from)} --until {time_text(until)} --why x"
     :withdrew(number) => "withdraw {number}"
   })
 }
@@ -954,7 +965,7 @@ test "after each change, every report is the model's, and the series a full rebu
       _ = expected.record(:delivered(file))
     }
 
-    for _ in 0..18 {
+    for _ in 0..21 {
       event = random_event(edit rng, expected.events, expected.rules.step)
       check_event(edit rng, edit expected, event)
     }
@@ -992,7 +1003,7 @@ test "the same holds where the gauges are often outvoted" (seed: u32) with scena
 
     rng.shuffle(edit opening)
     for event in opening { check_event(edit rng, edit expected, event) }
-    for _ in 0..8 {
+    for _ in 0..10 {
       event = random_event(edit rng, expected.events, step)
       check_event(edit rng, edit expected, event)
     }
@@ -1003,12 +1014,45 @@ test "the same holds where the gauges are often outvoted" (seed: u32) with scena
   })
 }
 
+// The histories above seldom have overlapping preferences among three working gauges.
+test "preferences change no earlier height and no dispute, and withdrawing undoes them" (seed: u32)
+    with scenarios {
+  set_time_limit(120s)
+  var rng = random.new(seed)
+  scenarios.run(main, autostart: false, () => {
+    var expected = init_at_random(edit rng)
+    step = expected.rules.step
+    files = [0, 1, 2].map(gauge => Event.delivered(calm_file(edit rng, gauge)))
+    for event in files + [:tolerated(0, 5 + rng.below(10))] {
+      check_event(edit rng, edit expected, event)
+    }
+
+    (series, disputes) = (output("query"), output("disputes"))
+    var withdrawals = List<Event>()
+    for _ in 0..4 {
+      event = random_preference(edit rng, step)
+      :preferred(_, from, _) = event else panic("it's a preference")
+      earlier = output("query --until {time_text(from)}")
+      check_event(edit rng, edit expected, event)
+      expect output("query --until {time_text(from)}") == earlier
+      expect output("disputes") == disputes
+      withdrawals.push(:withdrew(expected.events.size))
+    }
+
+    rng.shuffle(edit withdrawals)
+    for event in withdrawals { check_event(edit rng, edit expected, event) }
+    expect output("query") == series
+    expect output("verify") == all_is_well
+  })
+}
+
 table Action | arguments: Str {
   deliver    | "s deliver radar card card.csv"
   redeliver  | "s deliver radar radio in/radar.csv"
   offset     | "s offset radar 5 --from 2027-01-01"
   tolerance  | "s tolerance 20 --from 2027-01-01"
   mark       | "s {mark_eleven}"
+  prefer     | "s {prefer_eleven}"
   withdraw   | "s withdraw 1"
   rebuild    | "s rebuild"
   query      | "s query"
@@ -1090,6 +1134,11 @@ test "whatever fails, a tolerance brings all of its disputes or none" with scena
   with_uncompared_store(() => check_all_or_nothing(Action.tolerance.arguments, reads: whole_state))
 }
 
+test "whatever fails, a preference changes all of its heights or none" with scenarios {
+  set_time_limit(120s)
+  with_fixed_ranking_store(() => check_all_or_nothing("s {prefer_morning}", reads: whole_state))
+}
+
 test "whatever fails, init can be run again" with scenarios {
   scenarios.run(main, autostart: false, () => check_all_or_nothing("s init a b c", reads: [
     "s log",
@@ -1108,6 +1157,12 @@ test "a tolerance and another command at once agree on the disputes" with scenar
   with_uncompared_store(
     () => check_concurrent(Action.tolerance.arguments, other, reads: whole_state)
   )
+}
+
+test "a preference and another command at once agree on the series" with scenarios {
+  set_time_limit(120s)
+  other = each("s query", "s {prefer_morning}", "s {prefer_morning.replace("float", "pressure")}")
+  with_fixed_ranking_store(() => check_concurrent("s {prefer_morning}", other, reads: whole_state))
 }
 
 test "of two inits at once, one wins" with scenarios {

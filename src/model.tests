@@ -26,6 +26,7 @@ pub type Event =
   | corrected(gauge: Rank, from: Int, mm: Int)
   | tolerated(from: Int, mm: Int)
   | marked(gauge: Rank, from: Int, until: Int)
+  | preferred(gauge: Rank, from: Int, until: Int)
   | withdrew(Int)
 
 pub data Model { rules: Rules, events: List<Event> = [] }
@@ -185,6 +186,18 @@ fn Model.status(self, merged: Map<(Int, Int), Found>, gauge: Int, slot: Int) -> 
   own
 }
 
+// Returns the gauges, best first.
+fn Model.ranking(self, slot: Int) -> List<Int> {
+  var order: List<Int> = [0, 1, 2]
+  for (_, event) in @live() {
+    if event is :preferred(gauge, from, until) and from <= slot * @rules.step < until {
+      order = [0, 1, 2].sorted_by(it => it != gauge)
+    }
+  }
+
+  order
+}
+
 // The gauge that's chosen for each slot that isn't a gap, from one time until another.
 fn Model.choices(self, merged: Map<(Int, Int), Found>, from: Int, until: Int) -> Map<Int, Int> {
   var chosen = Map<Int, Int>(), in_use: Int? = none, streaks = [0, 0, 0]
@@ -194,11 +207,14 @@ fn Model.choices(self, merged: Map<(Int, Int), Found>, from: Int, until: Int) ->
     }
 
     if streaks == [0, 0, 0] { continue }
-    best_steady = streaks.find_where(streak => streak >= @rules.settle)
+    order = @ranking(slot)
+    best_steady = order.first_where(it => streaks[it] >= @rules.settle)
     gauge = if in_use is some(was) and streaks[was] > 0 {
-      min(was, best_steady else was)
+      order.first_where(it => it == was or it == best_steady) else panic("all are ranked")
     } else {
-      best_steady else streaks.find(streaks.max() else 0) else panic("one is the longest")
+      best_steady
+        else order.first_where(it => streaks[it] == streaks.max())
+        else panic("one is the longest")
     }
 
     in_use = gauge
