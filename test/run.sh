@@ -32,6 +32,7 @@ rm -r store/blocks
 # Output that's lost is a failure like any other.
 for command in 'deliver float card 10.csv' 'offset float 5 --from 2027-01-01' 'withdraw 1' \
   'mark float --from 2027-01-01 --until 2027-01-02 --why weed' 'tolerance 9 --from 2027-01-01' \
+  'prefer float --from 2027-01-01 --until 2027-01-02 --why storm' \
   query sources disputes 'explain 2027-01-01' log verify rebuild; do
   code=0
   "$PROGRAM" store $command > /dev/full || code=$?

@@ -58,6 +58,7 @@ check_stalled("deliver float radio noisy.csv --skip-damaged")
 check_stalled("offset pressure 1 --from 2027-01-01")
 check_stalled("tolerance 30 --from 2027-01-01")
 check_stalled("mark float --from 2027-01-01 --until 2027-01-02 --why weed")
+check_stalled("prefer float --from 2027-01-01 --until 2027-01-02 --why storm")
 check_stalled("withdraw 2")
 check_stalled("rebuild")
 shutil.rmtree("store/blocks")

@@ -82,3 +82,20 @@ undecided = sum(m % 10_007 < 90 or m % 1009 in (500, 510) for m in drift)
 undecided += sum(m % 10_007 == 0 and TIDE[m - 1] == TIDE[m] for m in drift)
 assert counts == {"radar": len(boat), "float": len(drift) - undecided, "": undecided}
 tide("verify")
+
+# The float is preferred from before the outage until well into its drift. The drift gets in only
+# while the radar is stuck, when nothing can outvote the float, and once it has had time to settle.
+before = tide("query")
+season = range(150 * DAY + 720, 340 * DAY + 720)
+reply = tide("prefer", "float", "--from", STAMPS[season.start], "--until", STAMPS[season.stop], "--why", "storms")
+assert reply == "recorded as entry 14; rebuilt 190 blocks\n"
+rows = list(csv.DictReader(tide("query").splitlines()))
+errors = {STAMPS[m]: 31 + (m - drift[0]) // DAY for m in drift if m in season and 29 <= m % 10_007 < 90}
+expected = [(stamp, mm + errors.get(stamp, 0)) for stamp, mm in expected]
+assert [(row["time"], int(row["height_mm"])) for row in rows] == expected
+used = [row["time"] for row in rows if row["gauge"] == "float" and row["time"] >= STAMPS[season.start]]
+assert len(used) > 0.95 * (drift.start - season.start)
+assert tide("disputes").splitlines() == disputes
+tide("verify")
+tide("withdraw", "14")
+assert tide("query") == before
