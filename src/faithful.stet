@@ -37,6 +37,7 @@ pub spec fn evidence_of(
   deliveries: [Int],
   notes: [Int],
   revisions: [Revision],
+  preferences: [Int],
   station: Station,
   journal: Journal,
   files: Files,
@@ -46,6 +47,7 @@ pub spec fn evidence_of(
     sources: deliveries.map(number => source_of(number, station, journal, files)),
     notes: notes.map(number => note_of(number, journal)),
     revisions,
+    preferences: preferences.map(number => journal.preference_numbered(number)),
   }
 }
 
@@ -56,7 +58,9 @@ pub spec fn own_evidence(
   files: Files,
 ) -> Evidence {
   revisions = recipe.revisions.map(number => revision_of(number, journal))
-  evidence_of(recipe.deliveries, recipe.notes, revisions, station, journal, files)
+  evidence_of(
+    recipe.deliveries, recipe.notes, revisions, recipe.preferences, station, journal, files,
+  )
 }
 
 // This is for claims. To a proof it's none if encoding doesn't return.
@@ -67,6 +71,7 @@ pub fn digest_of(samples: [Sample], disputes: [Dispute]) -> Digest? {
 spec fn is_recorded(recipe: Recipe, journal: Journal) -> Bool {
   (every number in recipe.deliveries { 1 <= number <= journal.entries.size })
     and (every number in recipe.revisions { 1 <= number <= journal.entries.size })
+    and (every number in recipe.preferences { 1 <= number <= journal.entries.size })
     and every number in recipe.notes { 1 <= number <= journal.entries.size }
 }
 

@@ -179,6 +179,8 @@ pub fn Journal.revision(self, number: Int) -> Revision {
 }
 
 pub fn Journal.preference(self, number: Int) -> read Preference {
+  claim result == @preference_numbered(number)
+
   :preference(found) = @entries[number - 1] else panic("the number is from preference_numbers")
   found
 }
@@ -206,6 +208,29 @@ pub spec fn Journal.delivery_in_force(self, number: Int) -> Delivery? {
 pub spec fn Journal.note_in_force(self, number: Int) -> Note? {
   some(:note(found)) = @entries.get(number - 1) else return none
   if @entries.has(:withdrawal(number)) { none } else { found }
+}
+
+// A number that isn't a preference's gets one that covers no time.
+pub spec fn Journal.preference_numbered(self, number: Int) -> Preference {
+  some(:preference(found)) = @entries.get(number - 1)
+    else return Preference { gauge: 0, period: Period { from: 0, until: 0 }, reason: "" }
+  found
+}
+
+pub spec fn Journal.is_preference_in_force(self, number: Int) -> Bool {
+  @entries.get(number - 1) is some(:preference(_)) and not @entries.has(:withdrawal(number))
+}
+
+// Returns the numbers of the preferences in force, up to `last`, in order.
+pub spec fn Journal.preferences_through(self, last: Int) -> List<Int> {
+  decreases last
+  claim every number: Int {
+    result.has(number) == (number <= last and @is_preference_in_force(number))
+  }
+
+  if last <= 0 { return [] }
+  earlier = @preferences_through(last - 1)
+  if @is_preference_in_force(last) { earlier + [last] } else { earlier }
 }
 
 pub spec fn Journal.revision_numbered(self, number: Int) -> Revision? {
@@ -287,9 +312,13 @@ pub fn Journal.notes(self) -> Map<Int, Note> {
 
 // They're in the order in which they were recorded.
 pub fn Journal.preference_numbers(self) -> List<Int> {
+  claim result == @preferences_through(@entries.size)
+
   withdrawn = @withdrawn()
   var found = List<Int>()
   for index, entry in @entries {
+    invariant found == @preferences_through(index)
+
     if entry is :preference(_) and not withdrawn.has(index + 1) { found.push(index + 1) }
   }
 

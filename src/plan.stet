@@ -32,6 +32,20 @@ pub spec fn note_reaches(journal: Journal, number: Int, day: Int) -> Bool {
   journal.note_in_force(number) is some(note) and touches(note.period.from, note.period.until, day)
 }
 
+// Returns those of these preferences that touch the day.
+pub spec fn preferences_on(day: Int, numbers: [Int], journal: Journal) -> List<Int> {
+  numbers.filter(number => {
+    period = journal.preference_numbered(number).period
+    touches(period.from, period.until, day)
+  })
+}
+
+pub spec fn lists_preferences(numbers: [Int], day: Int, journal: Journal) -> Bool {
+  opaque
+
+  numbers == preferences_on(day, journal.preferences_through(journal.entries.size), journal)
+}
+
 spec fn is_card(journal: Journal, number: Int) -> Bool {
   journal.delivery_in_force(number) is some(delivery) and delivery.medium is :card
 }
@@ -87,11 +101,12 @@ proof fn order_is_ignored(numbers: [Int], day: Int, a: [Revision], b: [Revision]
   }
 }
 
-// The recipe lists every delivery and note in force that reaches its day, and no other, and the
-// revisions that the day needs.
+// The recipe lists every delivery, note and preference in force that reaches its day, and no other,
+// and the revisions that the day needs.
 pub spec fn is_complete(recipe: Recipe, station: Station, journal: Journal) -> Bool {
   margin = quality.margin(station) * station.step
   lists_revisions(recipe.revisions, recipe.day, journal.revisions_in_force())
+    and lists_preferences(recipe.preferences, recipe.day, journal)
     and are_ranked(journal, recipe.deliveries)
     and every number: Int {
       recipe.deliveries.has(number) == delivery_reaches(journal, number, recipe.day, margin)
@@ -116,6 +131,8 @@ pub fn recipes(station: Station, journal: Journal) -> List<Recipe> {
 
   deliveries = journal.deliveries()
   var found = with_revisions(days_touched(deliveries), journal)
+  add_preferences(edit found, journal)
+  spec preferences = found.map(it => it.preferences)
   spec revisions = found.map(it => it.revisions)
   spec days = found.map(it => it.day)
   spec margin = quality.margin(station) * station.step
@@ -128,7 +145,10 @@ pub fn recipes(station: Station, journal: Journal) -> List<Recipe> {
   for done, number in ranked {
     invariant found.size == days.size and are_by_day(found)
     invariant every at, recipe in found {
-      recipe.day == days[at] and recipe.revisions == revisions[at] and recipe.notes == []
+      recipe.day == days[at]
+        and recipe.revisions == revisions[at]
+        and recipe.preferences == preferences[at]
+        and recipe.notes == []
     }
 
     invariant every recipe in found { are_ranked(journal, recipe.deliveries) }
@@ -149,6 +169,7 @@ pub fn recipes(station: Station, journal: Journal) -> List<Recipe> {
     invariant every at, recipe in found {
       recipe.day == days[at]
         and recipe.revisions == revisions[at]
+        and recipe.preferences == preferences[at]
         and recipe.deliveries == before[at].deliveries
     }
 
@@ -161,7 +182,6 @@ pub fn recipes(station: Station, journal: Journal) -> List<Recipe> {
     add_note(edit found, number, note.period)
   }
 
-  add_preferences(edit found, journal)
   found
 }
 
@@ -172,6 +192,7 @@ fn with_revisions(days: [Day], journal: Journal) -> List<Recipe> {
     it.day == days[at]
       and it.deliveries == []
       and it.notes == []
+      and it.preferences == []
       and lists_revisions(it.revisions, it.day, journal.revisions_in_force())
   }
 
@@ -246,6 +267,7 @@ fn add_delivery(edit found: List<Recipe>, number: Int, spans: [Period], station:
   claim every at, was in old found {
     found[at].day == was.day
       and found[at].revisions == was.revisions
+      and found[at].preferences == was.preferences
       and found[at].notes == was.notes
       and found[at].deliveries
         == if any span in spans { touches(span.from - margin, span.until + margin, was.day) } {
@@ -259,6 +281,7 @@ fn add_delivery(edit found: List<Recipe>, number: Int, spans: [Period], station:
     invariant every at, was in old found {
       found[at].day == was.day
         and found[at].revisions == was.revisions
+        and found[at].preferences == was.preferences
         and found[at].notes == was.notes
         and found[at].deliveries
           == if any it in spans[..done] { touches(it.from - margin, it.until + margin, was.day) } {
@@ -279,6 +302,7 @@ fn add_note(edit found: List<Recipe>, number: Int, period: Period) {
   claim every at, was in old found {
     found[at].day == was.day
       and found[at].revisions == was.revisions
+      and found[at].preferences == was.preferences
       and found[at].deliveries == was.deliveries
       and found[at].notes
         == if touches(period.from, period.until, was.day) {
@@ -293,9 +317,20 @@ fn add_note(edit found: List<Recipe>, number: Int, period: Period) {
 }
 
 fn add_preferences(edit found: List<Recipe>, journal: Journal) {
-  proved require are_by_day(found)
+  proved require are_by_day(found), every recipe in found { recipe.preferences == [] }
+  claim found.size == (old found).size
+  claim every at, was in old found {
+    found[at] == Recipe { ..was, preferences: found[at].preferences }
+      and lists_preferences(found[at].preferences, was.day, journal)
+  }
 
-  for number in journal.preference_numbers() {
+  numbers = journal.preference_numbers()
+  for done, number in numbers {
+    invariant every at, was in old found {
+      found[at] == Recipe { ..was, preferences: found[at].preferences }
+        and found[at].preferences == preferences_on(was.day, numbers[..done], journal)
+    }
+
     (first, end) = positions_touching(found, journal.preference(number).period)
     for at in first..end { found[at].preferences.push(number) }
   }

@@ -145,6 +145,7 @@ fn build<E>(
   revisions = recipe.revisions.map(number => journal.revision(number))
   prove revisions == recipe.revisions.map(number => revision_of(number, journal))
   preferences = recipe.preferences.map(number => copy journal.preference(number))
+  prove preferences == recipe.preferences.map(number => journal.preference_numbered(number))
   block = blocks.build(station, recipe.day, start, sources, notes, revisions, preferences)
   file = block_file.encode(block.samples, block.disputes)
   digest = sha256.sha256(file)

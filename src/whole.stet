@@ -31,6 +31,7 @@ pub spec fn everything(station: Station, journal: Journal, files: Files) -> Evid
     deliveries,
     notes_in_force(journal),
     journal.revisions_in_force(),
+    journal.preferences_through(journal.entries.size),
     station,
     journal,
     files,

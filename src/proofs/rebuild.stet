@@ -20,12 +20,14 @@ proof fn stays_faithful(
 
   claim is_faithful(built, station, later, files)
 
-  Recipe { deliveries, notes, revisions, .. } = built.recipe
+  Recipe { deliveries, notes, revisions, preferences, .. } = built.recipe
   prove deliveries.map(number => source_of(number, station, earlier, files))
     == deliveries.map(number => source_of(number, station, later, files))
   prove notes.map(number => note_of(number, earlier)) == notes.map(number => note_of(number, later))
   prove revisions.map(number => revision_of(number, earlier))
     == revisions.map(number => revision_of(number, later))
+  prove preferences.map(number => earlier.preference_numbered(number))
+    == preferences.map(number => later.preference_numbered(number))
 }
 
 proof fn agree_so_far(

@@ -219,6 +219,18 @@ proof fn recipe_has_the_revision(
   schedule.still_applies(all, own, parameter, time)
 }
 
+// Leaving out the preferences that don't touch a day doesn't change which gauge is best on it.
+proof fn same_best(numbers: [Int], day: Int, time: Int, journal: Journal) {
+  spec kept = plan.preferences_on(day, numbers, journal)
+
+  require day * times.day_seconds <= time < (day + 1) * times.day_seconds
+
+  claim rules.best_at(numbers.map(number => journal.preference_numbered(number)), time)
+    == rules.best_at(kept.map(number => journal.preference_numbered(number)), time)
+
+  if numbers.size > 0 { same_best(numbers[..numbers.size - 1], day, time, journal) }
+}
+
 proof fn recipe_settles_the_slot(
   recipe: Recipe,
   slot: Int,
@@ -235,12 +247,14 @@ proof fn recipe_settles_the_slot(
     < rules.first_slot(recipe.day + 1, station.step)
 
   claim all.dispute(slot) == own.dispute(slot)
+  claim all.best(slot) == own.best(slot)
   claim every gauge: Gauge { all.usable(gauge, slot) == own.usable(gauge, slot) }
 
   recipe_is_enough(recipe, 0, slot, station, journal, files)
   recipe_is_enough(recipe, 1, slot, station, journal, files)
   recipe_is_enough(recipe, 2, slot, station, journal, files)
   time = slot * station.step
+  same_best(journal.preferences_through(journal.entries.size), recipe.day, time, journal)
   recipe_has_the_revision(recipe, :tolerance, time, journal)
   if schedule.applying(all.revisions, :tolerance, time) is none { return }
   recipe_has_the_revision(recipe, :offset(0), time, journal)
@@ -262,6 +276,7 @@ proof fn same_series(a: Evidence, b: Evidence, start: Selector, from: Int, until
   require a.station == b.station
   require every slot in from..until {
     a.dispute(slot) == b.dispute(slot)
+      and a.best(slot) == b.best(slot)
       and every gauge: Gauge { a.usable(gauge, slot) == b.usable(gauge, slot) }
   }
 
@@ -398,6 +413,7 @@ proof fn block_is_right(built: Built, station: Station, journal: Journal, files:
   own = rebuild.own_evidence(built.recipe, station, journal, files)
   prove every slot in from..until {
     all.dispute(slot) == own.dispute(slot)
+      and all.best(slot) == own.best(slot)
       and every gauge: Gauge { all.usable(gauge, slot) == own.usable(gauge, slot) }
   } by {
     recipe_settles_the_slot(built.recipe, slot, station, journal, files)
