@@ -265,7 +265,7 @@ pub spec fn Journal.revisions_in_force(self) -> List<Revision> {
   @revisions_through(@entries.size)
 }
 
-spec fn Journal.revisions_through(self, last: Int) -> List<Revision> {
+pub spec fn Journal.revisions_through(self, last: Int) -> List<Revision> {
   decreases last
   claim every it: Revision {
     result.has(it) == (it.entry <= last and @revision_in_force(it.entry) == it)

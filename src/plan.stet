@@ -135,6 +135,10 @@ pub fn recipes(station: Station, journal: Journal) -> List<Recipe> {
   spec preferences = found.map(it => it.preferences)
   spec revisions = found.map(it => it.revisions)
   spec days = found.map(it => it.day)
+  prove every day: Day, number: Int {
+    if delivery_reaches(journal, number, day, 0) { days.has(day) }
+  }
+
   spec margin = quality.margin(station) * station.step
   ranked = deliveries.keys().sorted_by(number => (Int(deliveries[number].medium), number))
   prove are_ranked(journal, ranked)

@@ -303,3 +303,61 @@ pub proof fn best_is_favored(evidence: Evidence, from: Int, slot: Int, gauge: Ga
 
   streak_is_counted(evidence, gauge, from, slot + 1)
 }
+
+// A preferred gauge that's steady gives the height, unless a later preference covers that time.
+pub proof fn preference_is_followed(evidence: Evidence, at: Int, from: Int, slot: Int) {
+  spec time = slot * evidence.station.step
+
+  require 0 <= at < evidence.preferences.size, slot < from + Size.largest()
+  require every other, it in evidence.preferences {
+    if other >= at { (it.period.from <= time < it.period.until) == (other == at) }
+  }
+
+  require evidence.is_steady(evidence.preferences[at].gauge, from, slot)
+
+  claim evidence.preferred(Selector {}, from, slot)?.gauge == evidence.preferences[at].gauge
+
+  later_ones_miss(evidence.preferences, at + 1, time)
+  best_is_favored(evidence, from, slot, evidence.preferences[at].gauge)
+}
+
+// Before a preference begins, the series is what it would be without it.
+pub proof fn preference_spares_the_past(evidence: Evidence, at: Int, from: Int, until: Int) {
+  require 0 <= at < evidence.preferences.size
+  require (until - 1) * evidence.station.step < evidence.preferences[at].period.from
+
+  spec others = evidence.preferences[..at] + evidence.preferences[at + 1..]
+  spec without = Evidence { ..evidence, preferences: others }
+
+  decreases until - from
+
+  claim evidence.series(Selector {}, from, until) == without.series(Selector {}, from, until)
+  claim evidence.selector(Selector {}, from, until) == without.selector(Selector {}, from, until)
+
+  if until <= from { return }
+  preference_spares_the_past(evidence, at, from, until - 1)
+  judged_alike(evidence, others, until - 1)
+  one_misses(evidence.preferences, at, (until - 1) * evidence.station.step)
+}
+
+// The same times have a height, and the disputes are the same, whatever the preferences.
+pub proof fn preferring_keeps_gaps_and_disputes(
+  evidence: Evidence,
+  start: Selector,
+  from: Int,
+  until: Int,
+) {
+  spec usual = Evidence { ..evidence, preferences: [] }
+
+  decreases until - from
+
+  claim evidence.series(start, from, until).map(it => it.reading.time)
+    == usual.series(start, from, until).map(it => it.reading.time)
+  claim evidence.disputes(from, until) == usual.disputes(from, until)
+
+  if until <= from { return }
+  preferring_keeps_gaps_and_disputes(evidence, start, from, until - 1)
+  judged_alike(evidence, [], until - 1)
+  gap_is_exact(evidence, start, from, until - 1)
+  gap_is_exact(usual, start, from, until - 1)
+}

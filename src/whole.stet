@@ -1,7 +1,7 @@
 // Proves that the blocks, put end to end, are the series that the rules give for all that's in
 // force. So nothing is lost by dividing time into days, or by giving each day only its recipe.
 import ./blocks { Sample }
-import ./journal { Journal, Medium }
+import ./journal { Journal, Medium, Preference }
 import ./plan { Recipe }
 import ./quality
 import ./readings
@@ -85,4 +85,32 @@ pub proof fn blocks_hold_the_series(
   claim is_the_series(index, station, journal, files)
 
   hold_until(index, index.size, end_day, station, journal, files)
+}
+
+// Recording a preference and withdrawing it leaves all that the series is worked out from.
+pub proof fn withdrawing_undoes_a_preference(
+  earlier: Journal,
+  later: Journal,
+  preference: Preference,
+  station: Station,
+  files: Files,
+) {
+  require later.entries
+    == earlier.entries + [:preference(preference), :withdrawal(earlier.entries.size + 1)]
+
+  claim everything(station, later, files) == everything(station, earlier, files)
+
+  same_lists(earlier, later, earlier.entries.size)
+  lists_are_complete(earlier)
+  lists_are_complete(later)
+  same_numbers(deliveries_by(:radio, earlier), deliveries_by(:radio, later))
+  same_numbers(deliveries_by(:card, earlier), deliveries_by(:card, later))
+  same_numbers(notes_in_force(earlier), notes_in_force(later))
+  prove later.revisions_in_force() == earlier.revisions_in_force()
+  prove later.preferences_through(later.entries.size)
+    == earlier.preferences_through(earlier.entries.size)
+  (now, was) = (everything(station, later, files), everything(station, earlier, files))
+  prove now.sources == was.sources
+  prove now.notes == was.notes
+  prove now.preferences == was.preferences
 }

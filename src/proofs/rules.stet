@@ -30,3 +30,36 @@ proof fn gap_is_exact(evidence: Evidence, start: Selector, from: Int, slot: Int)
     none => is_gap
   }
 }
+
+// Preferences have no say in which readings are usable.
+proof fn judged_alike(evidence: Evidence, preferences: [Preference], slot: Int) {
+  spec other = Evidence { ..evidence, preferences }
+
+  claim every gauge: Gauge {
+    evidence.eligible(gauge, slot) == other.eligible(gauge, slot)
+  }
+
+  claim evidence.dispute(slot) == other.dispute(slot)
+  claim every gauge: Gauge { evidence.usable(gauge, slot) == other.usable(gauge, slot) }
+}
+
+// In these two, leaving out preferences that don't cover a time keeps the best gauge then.
+
+proof fn later_ones_miss(preferences: [Preference], kept: Int, time: Int) {
+  require 0 <= kept <= preferences.size
+  require every it in preferences[kept..] { not (it.period.from <= time < it.period.until) }
+
+  claim best_at(preferences, time) == best_at(preferences[..kept], time)
+
+  if kept < preferences.size {
+    later_ones_miss(preferences[..preferences.size - 1], kept, time)
+  }
+}
+
+proof fn one_misses(preferences: [Preference], at: Int, time: Int) {
+  require 0 <= at < preferences.size, time < preferences[at].period.from
+
+  claim best_at(preferences, time) == best_at(preferences[..at] + preferences[at + 1..], time)
+
+  if at < preferences.size - 1 { one_misses(preferences[..preferences.size - 1], at, time) }
+}

@@ -421,3 +421,37 @@ proof fn block_is_right(built: Built, station: Station, journal: Journal, files:
 
   same_series(all, own, built.start, from, until)
 }
+
+// Journals that have the same entries in force list them alike.
+proof fn same_lists(a: Journal, b: Journal, last: Int) {
+  require every number in 1..last + 1 {
+    a.revision_in_force(number) == b.revision_in_force(number)
+      and a.is_preference_in_force(number) == b.is_preference_in_force(number)
+  }
+
+  decreases last
+
+  claim a.revisions_through(last) == b.revisions_through(last)
+  claim a.preferences_through(last) == b.preferences_through(last)
+
+  if last > 0 { same_lists(a, b, last - 1) }
+}
+
+spec fn are_rising(numbers: [Int]) -> Bool {
+  every i in 0..numbers.size {
+    every j in i + 1..numbers.size { numbers[i] < numbers[j] }
+  }
+}
+
+proof fn same_numbers(a: [Int], b: [Int]) {
+  require are_rising(a), are_rising(b), every number: Int { a.has(number) == b.has(number) }
+
+  claim a == b
+
+  prove if a.size > 0 { b.has(a[a.size - 1]) }
+  prove if b.size > 0 { a.has(b[b.size - 1]) }
+
+  if a.size == 0 { return }
+  prove a[a.size - 1] == b[b.size - 1]
+  same_numbers(a[..a.size - 1], b[..b.size - 1])
+}
