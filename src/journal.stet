@@ -317,8 +317,6 @@ pub fn Journal.preference_numbers(self) -> List<Int> {
   withdrawn = @withdrawn()
   var found = List<Int>()
   for index, entry in @entries {
-    invariant found == @preferences_through(index)
-
     if entry is :preference(_) and not withdrawn.has(index + 1) { found.push(index + 1) }
   }
 

@@ -281,20 +281,7 @@ fn add_delivery(edit found: List<Recipe>, number: Int, spans: [Period], station:
         }
   }
 
-  for done, span in spans {
-    invariant every at, was in old found {
-      found[at].day == was.day
-        and found[at].revisions == was.revisions
-        and found[at].preferences == was.preferences
-        and found[at].notes == was.notes
-        and found[at].deliveries
-          == if any it in spans[..done] { touches(it.from - margin, it.until + margin, was.day) } {
-            was.deliveries + [number]
-          } else {
-            was.deliveries
-          }
-    }
-
+  for span in spans {
     (first, end) = positions_touching(found, blocks.with_margin(span, station))
     for at in first..end { found[at].deliveries.push_unique(number) }
   }

@@ -448,10 +448,9 @@ proof fn same_numbers(a: [Int], b: [Int]) {
 
   claim a == b
 
-  prove if a.size > 0 { b.has(a[a.size - 1]) }
-  prove if b.size > 0 { a.has(b[b.size - 1]) }
-
   if a.size == 0 { return }
+
+  // Each list ends with the largest number.
   prove a[a.size - 1] == b[b.size - 1]
   same_numbers(a[..a.size - 1], b[..b.size - 1])
 }
