@@ -63,6 +63,28 @@ Comparing has limits:
 - A missing offset looks like a fault.
 - With only two usable readings, neither is outvoted.
 
+## Preferring a gauge
+
+In a storm, the float in its well gives the better record. Make it the best gauge for that period:
+
+    tmp/tide tmp/island prefer float --from 2027-01-09T06:20:00Z --until 2027-01-09T07:50:00Z --why storm
+    tmp/tide tmp/island sources --from 2027-01-09
+
+The other two keep their order, and at `--until` the usual ranking returns:
+
+    first,last,steps,gauge
+    2027-01-09T06:00:00Z,2027-01-09T06:10:00Z,2,radar
+    2027-01-09T06:20:00Z,2027-01-09T07:40:00Z,9,float
+    2027-01-09T07:50:00Z,2027-01-09T08:00:00Z,2,radar
+
+Where preferences overlap, only the one recorded last applies. Repeating an earlier one records
+nothing, so to have it win, withdraw it first. A preference changes only the ranking:
+
+- A preferred gauge is still passed over where it's marked bad, stuck, a spike or outvoted. Two noisy
+  gauges that happen to agree can outvote it, so a storm may need a larger tolerance.
+- At `--from` and `--until`, as at any time, a working gauge is left only for a better one that's
+  steady. So the switch can come later, or go by way of the remaining gauge.
+
 ## Commands
 
 Each is `tide STORE COMMAND`, where STORE is a folder. `--help` after one lists its options.
@@ -74,7 +96,8 @@ Each is `tide STORE COMMAND`, where STORE is a folder. `--help` after one lists 
 | `offset GAUGE MM --from TIME` | Sets what's added to a gauge's readings, until its next offset |
 | `tolerance MM --from TIME` | Sets how far gauges may differ and still agree, 0 to 1,000,000,000, until the next tolerance |
 | `mark GAUGE --from TIME --until TIME --why TEXT` | Marks a period bad, in later files too |
-| `withdraw ENTRY...` | Stops using a delivery, offset, tolerance or note. Its record and its file stay |
+| `prefer GAUGE --from TIME --until TIME --why TEXT` | Makes a gauge the best for a period, in later files too |
+| `withdraw ENTRY...` | Stops using a delivery, offset, tolerance, note or preference. Its record and its file stay |
 | `query [--from TIME] [--until TIME]` | Prints the series as CSV. A gap has no rows |
 | `sources [--from TIME] [--until TIME]` | Prints each gauge's stretches, and the gaps between them |
 | `disputes [--from TIME] [--until TIME]` | Prints when a gauge was outvoted, or no two agreed |
@@ -117,7 +140,8 @@ withdraw it first. Once this version has changed a store, an earlier one can't o
    all stay usable.
 4. A gauge is **steady** after `--settle` usable readings in a row (30). The series stays with its
    gauge until that has no usable reading, or a better one is steady. When it has to move, it takes
-   the best steady gauge, or else the one that has been usable for longest.
+   the best steady gauge, or else the one that has been usable for longest. The gauges rank as they
+   were given to `init`, except that one that's preferred at that time comes first.
 
 The defaults suit the default `--step` of 60 seconds. With a longer one, keep `--spike` above what
 the tide can move in three steps.
@@ -125,15 +149,15 @@ the tide can move in three steps.
 ## The files
 
 `sealed/` has each delivery under its SHA-256, `catalog` has the journal and an index, and `blocks/`
-has a file for each day. Back up the first two. A block is rebuilt when the deliveries or notes that
-reach it change, or when the day before ends differently. Offsets are added as blocks are read, but a
-day that has a tolerance is also rebuilt when its tolerances or offsets change.
+has a file for each day. Back up the first two. A block is rebuilt when the deliveries, notes or
+preferences that reach it change, or when the day before ends differently. Offsets are added as blocks
+are read, but a day that has a tolerance is also rebuilt when its tolerances or offsets change.
 
 With ten years of three gauges at one reading a minute, a full rebuild took 2.5 s and 125 MB, a note
 0.1 s, and a query of everything 1.5 s and 110 MB. Every change reads and rewrites the whole journal,
-so batch the radio's readings: after 8,640 deliveries, another took 0.03 s. A tolerance or an offset
-that reaches all ten years costs a full rebuild. With most times disputed, `disputes` took 0.3 s, and
-it and a query took 140 MB.
+so batch the radio's readings: after 8,640 deliveries, another took 0.03 s. A tolerance, an offset or
+a preference that reaches all ten years costs a full rebuild. With most times disputed, `disputes` took
+0.3 s, and it and a query took 140 MB.
 
 ## What's proved, and what's tested
 
@@ -151,20 +175,23 @@ Proved, for every input on which the code finishes:
   a repeat only if the same thing already counts. No change loses an entry or alters the settings,
   and one that succeeds has saved a catalog in which its entry counts. A rebuild reads each file's
   last line by the rule that's in its entry.
-- **Blocks.** A day is built from every delivery, note, tolerance and offset in force that can affect
-  it. Its heights, its disputes and the state that it hands to the next day are exactly what the
-  rules give.
+- **Blocks.** A day is built from every delivery, note, tolerance, offset and preference in force that
+  can affect it. Its heights, its disputes and the state that it hands to the next day are exactly
+  what the rules give.
 - **Rebuilding.** A partial rebuild gives the same blocks as a full one. End to end, the blocks that a
   change lists are the series and the disputes that the rules give for all that's in force, as if
   there were no blocks.
 - **That series** has at most one height for a time, in order. Each is a delivered reading, and none
   is superseded, marked bad, stuck, a spike or outvoted. A time is a gap only if no gauge is usable.
   A working gauge is left only for a better one that's steady, and a steady one is never passed over
-  for a worse.
+  for a worse, by the ranking at that time.
 - **Comparing.** A gauge is outvoted only if all three have a reading that isn't superseded, marked
   bad, stuck or a spike, and it's more than the tolerance above both of the others, or below both.
   Nothing is compared before a tolerance begins. The same times have a height with any tolerances as
   with none.
+- **Preferences.** A preferred gauge that's steady gives the height, unless a later preference covers
+  that time. A preference changes no height before it begins, makes or fills no gap, and changes no
+  dispute. Recording one and withdrawing it as the next entry leaves the series as it was.
 - **Offsets.** A height is its reading plus the offset that's shown with it, which is the gauge's
   latest to have begun by then.
 - **Writes.** A delivery is recorded only after the bytes that were read have been sealed unchanged.
@@ -200,8 +227,10 @@ Only tested:
   one.
 - That a store from before tolerances opens, passes `verify`, keeps its series and can be given one.
   test/uncompared_store/ is one.
-- That a change leaves alone the blocks that it can't affect, such as those before an offset or a
-  tolerance begins.
+- The same for a store from before preferences. test/fixed_ranking_store/ is one.
+- That withdrawing several preferences, in any order, brings back the series from before them.
+- That a change leaves alone the blocks that it can't affect, such as those before an offset, a
+  tolerance or a preference begins.
 - That a command is all or nothing under kills, power cuts and a failing disk, and beside another.
 - That a command whose output isn't being read keeps no other waiting.
 

@@ -113,7 +113,8 @@ test "a card beats the radio even if it comes first, and each height is traced" 
 
 const samples = embed "../examples/"
 
-test "the sample files give the series and the dispute that README.md shows" with scenarios {
+test "the sample files give the series, the dispute and the storm that README.md shows"
+    with scenarios {
   scenarios.run(main, autostart: false, () => {
     for (name, contents) in samples { write_file(name, contents) }
     _ = output("init radar pressure float --step 600 --stuck 4 --settle 3")
@@ -145,6 +146,14 @@ test "the sample files give the series and the dispute that README.md shows" wit
       == dispute_columns + "2027-01-09T06:40:00Z,2027-01-09T07:20:00Z,5,radar,911\n"
     _ = output("mark radar --from 2027-01-09T06:40:00Z --until 2027-01-09T07:30:00Z --why boat")
     expect output("disputes") == dispute_columns
+    _ = output("prefer float --from 2027-01-09T06:20:00Z --until 2027-01-09T07:50:00Z --why storm")
+    expect output("sources --from 2027-01-09") == """
+      first,last,steps,gauge
+      2027-01-09T06:00:00Z,2027-01-09T06:10:00Z,2,radar
+      2027-01-09T06:20:00Z,2027-01-09T07:40:00Z,9,float
+      2027-01-09T07:50:00Z,2027-01-09T08:00:00Z,2,radar
+
+      """
   })
 }
 
