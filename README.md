@@ -162,76 +162,72 @@ a preference that reaches all ten years costs a full rebuild. With most times di
 ## What's proved, and what's tested
 
 src/rules.stet says what the series has to be, a step at a time, as "How a height is chosen" does.
+An entry is "in force" if it was recorded and hasn't been withdrawn.
 
 Proved, for every input on which the code finishes:
 
 - **Files.** A file's readings are exactly those that its lines give on the station's steps, each
-  with its line number, apart from a new delivery's last line if that has no end. Any other line with
-  a height counts as damaged, and then the file is sealed only with `--skip-damaged`.
+  with its line number. In a new delivery, a last line with no end gives none. Any other line that has
+  a height but gives no reading is damaged, unless it's a comment or the header. A file with a damaged
+  line is sealed only with `--skip-damaged`.
 - **Cut files.** Wherever a file is cut off, a new delivery of it has no reading that the whole file
-  doesn't. A last line with no end is found damaged, once and for that reason, unless it's white
-  space.
-- **The journal.** What counts is exactly what was recorded and not withdrawn. An entry is taken for
-  a repeat only if the same thing already counts. No change loses an entry or alters the settings,
-  and one that succeeds has saved a catalog in which its entry counts. A rebuild reads each file's
-  last line by the rule that's in its entry.
-- **Blocks.** A day is built from every delivery, note, tolerance, offset and preference in force that
-  can affect it. Its heights, its disputes and the state that it hands to the next day are exactly
-  what the rules give.
-- **Rebuilding.** A partial rebuild gives the same blocks as a full one. End to end, the blocks that a
-  change lists are the series and the disputes that the rules give for all that's in force, as if
-  there were no blocks.
-- **That series** has at most one height for a time, in order. Each is a delivered reading, and none
+  doesn't. A last line with no end gets that one complaint, unless it's white space. An old delivery
+  that trusted its last line still does at each rebuild.
+- **The journal.** Exactly the entries in force are used. An entry is taken for a repeat only if the
+  same thing is already in force. No change loses an entry or alters the settings, and one that
+  succeeds has saved its entry in the catalog.
+- **Blocks.** Each day is built from every entry in force that can affect it. Put end to end, the days
+  are exactly the series and the disputes that the rules give, so midnight makes no difference.
+- **Rebuilding.** A partial rebuild gives the same blocks as a full one.
+- **The series** has at most one height for a time, in order. Each is a delivered reading, and none
   is superseded, marked bad, stuck, a spike or outvoted. A time is a gap only if no gauge is usable.
   A working gauge is left only for a better one that's steady, and a steady one is never passed over
   for a worse, by the ranking at that time.
 - **Comparing.** A gauge is outvoted only if all three have a reading that isn't superseded, marked
-  bad, stuck or a spike, and it's more than the tolerance above both of the others, or below both.
-  Nothing is compared before a tolerance begins. The same times have a height with any tolerances as
-  with none.
+  bad, stuck or a spike. With offsets added, its own is then more than the tolerance above both of the
+  others, or below both. Nothing is compared before a tolerance begins, and comparing makes or fills
+  no gap.
 - **Preferences.** A preferred gauge that's steady gives the height, unless a later preference covers
   that time. A preference changes no height before it begins, makes or fills no gap, and changes no
   dispute. Recording one and withdrawing it as the next entry leaves the series as it was.
 - **Offsets.** A height is its reading plus the offset that's shown with it, which is the gauge's
   latest to have begun by then.
-- **Writes.** A delivery is recorded only after the bytes that were read have been sealed unchanged.
-  Commands write nothing but sealed files, blocks and the catalog, and a change first takes the
-  writer's lock. It saves the catalog only after syncing each new block that it names, and as bytes
-  that decode to the same catalog. Then it removes only what's in blocks/, is named like a block or
-  an unfinished save, and isn't in the new catalog.
+- **Writes.** Commands write nothing but sealed files, blocks and the catalog. A delivery is recorded
+  only after its bytes have been sealed unchanged. The catalog is saved only after its new blocks have
+  been flushed to disk, and in a form that reads back the same. Only then is anything removed, and
+  only files in blocks/ that the catalog doesn't list, named like a block or an unfinished save.
+- **Locking.** Each change but `init` takes the writer's lock before it writes.
 
 Where those proofs stop:
 
-- "Rebuilding" is proved for one change at a time. It supposes that the blocks were right before,
-  which the last change's proof gives, and that the journal says truly which periods each file
-  covers, which is proved as it's delivered. Joining these up supposes that the catalog and the
-  sealed files read back as they were saved. On a real store, `verify` compares the series with a
-  full rebuild.
-- "Stuck", "spike", "outvoted" and "steady" mean just what "How a height is chosen" says. NOTES.md
-  and "Finding a fault" have faults that those rules let through.
-- The proofs end at the catalog and each block's SHA-256. They don't cover what the disk does, or
-  say that no command panics.
+- "Blocks" and "Rebuilding" are proved for one change at a time: if the store was right before the
+  change, it's right after. That supposes that its files read back as they were saved. On a real
+  store, `verify` compares the series with a full rebuild.
+- "Stuck", "spike", "outvoted" and "steady" mean just what "How a height is chosen" says. NOTES.md,
+  REVIEWS.md and "Finding a fault" have faults that those rules let through.
+- The proofs end at the catalog and each block's SHA-256, so they don't cover what `query` prints.
+  Nor do they cover what the disk does, how long a command takes, or whether one panics.
 
 Only tested:
 
 - Reading a time from its text, that good lines aren't called damaged, and turning a command line
   into an entry.
-- The files' names, that a rebuild asks for the right sealed files, and that every new block is
-  written.
+- That each file is saved under the right name in the right folder, that a rebuild reads the right
+  sealed files, and that every new block is written.
 - What `verify` reports.
-- Reading the blocks back for a range, handing them the journal's offsets, grouping disputes into
+- Reading the blocks back for a range, giving them the journal's offsets, grouping disputes into
   rows, and what the commands print. After each step of random histories, `query`, `sources`,
   `disputes` and `explain` are compared with a plain model that has no blocks. The histories vary the
   step, the file names and the ranges, and mix old deliveries with new.
-- That a store from before the rule on last lines opens, and keeps its readings. test/old_store/ is
-  one.
-- That a store from before tolerances opens, passes `verify`, keeps its series and can be given one.
-  test/uncompared_store/ is one.
-- The same for a store from before preferences. test/fixed_ranking_store/ is one.
 - That withdrawing several preferences, in any order, brings back the series from before them.
+- That a store from an older version opens, passes `verify`, keeps its series, and can be given a
+  tolerance or a preference. test/ has three: from before the rule on last lines, from before
+  tolerances, and from before preferences.
 - That a change leaves alone the blocks that it can't affect, such as those before an offset, a
   tolerance or a preference begins.
-- That a command is all or nothing under kills, power cuts and a failing disk, and beside another.
+- That a command is all or nothing under kills, power cuts and a failing disk. That includes flushing
+  a sealed file to disk before the catalog names it.
+- That commands which run at once, `init` included, act as if one ran after the other.
 - That a command whose output isn't being read keeps no other waiting.
 
 Checked at run time: the catalog, a sealed file or a block is compared with its SHA-256 whenever it's
