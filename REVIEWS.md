@@ -79,3 +79,79 @@ Each follows the written rules, and each was seen. The settings are the defaults
 - Ten years of three gauges, a month at one reading a second, and 36 monthly copies of a growing
   card. With the default `--stuck`, none of the timed commands took 4 s.
 - Not counted as a bug: `query` prints U+10FEFF for the byte FF in a file name that isn't UTF-8.
+
+## 2027-01-08, second review, at a1695d2
+
+One bug, which loses entries. It takes a store being replaced while a change runs. The code is the
+same as in the review above, so that one's bug is still open.
+
+### Bug: a running change overwrites the journal of a store that takes its store's place
+
+**Input.** A keeper works on a copy, or restores a backup, and moves it into place while a change is
+running, such as the radio's next delivery. `make` is from the review above.
+
+    make 0 36500 > long.csv    # Long, only so that the rebuild outlasts the sleep.
+    tide s init radar pressure float --step 600
+    tide s deliver radar card long.csv
+    cp -a s new
+    tide new mark radar --from 2020-01-01 --until 2020-01-02 --why boat
+    tide new offset radar -42 --from 2017-01-01
+    tide s rebuild & sleep 0.3; mv s old; mv new s; wait
+    tide s log; tide s verify; tide s query --from 2020-01-01 | head -2
+
+**Right answer.** The store that's now `s` keeps entries 2 and 3, whether the rebuild finishes on
+`old` or fails. NOTES.md's rule 1 says that nothing that a keeper recorded is lost or rewritten.
+
+**What it did.** `rebuild` exited with 0. The note and the offset are gone, and neither `s` nor `old`
+has them. `verify` passes on both. `query` publishes the day that was marked bad, with no offset.
+
+It was also seen in these ways, on ten years at one reading a minute:
+
+- **A day's delivery** in place of `rebuild`, with the move 0.03, 0.1 or 0.3 s in. It replied
+  "recorded as entry 2" and exited with 0. The note and the offset were lost, and the new entry's
+  sealed file was only in `old`. `verify` reported that file and a block, and not the lost entries.
+- **A link.** `cur` led to store A, and `ln -sfn B cur` ran 0.5 s into `tide cur deliver`. B's three
+  entries were replaced by that one delivery, and A didn't get it. The exit code was 0, and `verify`
+  passed on both.
+
+### For the owner to decide
+
+Each follows the written rules, and each was seen. The settings are the defaults unless it says so.
+
+1. **High and low water can be dropped as stuck.** With `--step 10` and a smooth tide of ±1,500 mm,
+   each of the day's four turns was a gap of 6 minutes, though all three gauges agreed. With the
+   default step, gauges that read whole centimeters and a tide of ±300 mm, each gap was 43 minutes or
+   so. README.md warns only of a longer step, and `--stuck` can't be changed later.
+2. **A gauge that reads less often than the step loses its checks.** Read every 6 minutes, a radar
+   that was frozen at 777 all day was published, and so was its one 9000. A float that's read every 2
+   minutes is never steady, so preferring it for a day gave it 1 height of 1,440. Nothing warns.
+3. **One file under two gauges' names outvotes the right gauge.** The pressure gauge's card, 500 mm
+   high, was also delivered as the float's, with no warning that the bytes were the same. With
+   `tolerance 30`, the radar was outvoted all day.
+4. **A logger's clock that's set back replaces good readings in silence.** In a card that repeats an
+   hour, the later lines won, so 01:10 was published as 1334 and not 835. The reply doesn't say that
+   the file has two heights for one time.
+5. **Readers can keep a change out for as long as they overlap.** With two loops of `sources`,
+   `explain` or `verify` on ten years, an `offset` waited 28 s or so, until the loops ended.
+6. **A card that's never wiped costs by the square of its copies.** After 104 weekly copies of one
+   gauge's growing card (26 MB at the end), sealed/ held 1.4 GB. The last delivery took 7.6 s and
+   1.9 GB of memory, and a one-day `mark` 6.5 s and 1.4 GB. Withdrawing the earlier copies took
+   `explain` from 6.3 s to 0.1 s, but README.md doesn't suggest it.
+7. **An older catalog passes for the latest.** With one put back from a backup, `rebuild` and `verify`
+   succeed, and say nothing of the later delivery that's still in sealed/.
+
+### What was tried
+
+- Four earlier versions, built from this history. 600 random stores were begun by one of them, and
+  changed by each later version in turn. Each upgrade kept `query`, `sources` and `log`, and passed
+  `verify`. The earlier versions then refused the store, but for three with no blocks and no
+  preference, which the last of them could still use. That does no harm.
+- A store that's moved, or whose link is changed, during a command. A backup of only `catalog` and
+  sealed/, restored. SIGINT, SIGTERM and SIGHUP during five commands.
+- 25 spellings of STORE, and odd gauge names, numbers and options. `s/.` is refused as an invalid
+  path, and `log`'s first line prints control characters in a gauge's name. Neither is counted.
+- Deliveries from pipes, files joined end to end, NUL bytes, and each report fed back in.
+- Ten years of shuffled lines or of damaged ones, 525,600 lines for one time, 1,500 offsets in two
+  days, and `--settle 100000000`. No command took 4 s.
+- 20,000 readings two days apart took 4 s to deliver, and 130 s with `--step 1`. That isn't counted,
+  since no station is likely to have such a file.
