@@ -1,5 +1,6 @@
 // These tests run the real main on a simulated machine.
 import codec
+import file_details
 import random
 import sha256
 import server/scenarios {
@@ -339,6 +340,31 @@ test "a change leaves other people's things in blocks/, and isn't stopped by the
     write_file(path, "mine")
     _ = output("deliver radar radio in/radar.csv")
     expect read_file(path) == "mine"
+  })
+}
+
+fn move(from: Path, to: Path) {
+  scenarios.main_host().run_function(() => io.rename(from, to) catch e { panic("{e}") })
+}
+
+fn link(at: Path, target: Path) {
+  scenarios.main_host().run_function(() => {
+    io.remove(at) catch e { panic("{e}") }
+    file_details.make_symlink(target, at) catch e { panic("{e}") }
+  })
+}
+
+test "a store works through a link, and so does a part that was moved within it" with scenarios {
+  name = each("catalog", "sealed", "blocks")
+  with_one_delivery(() => {
+    move("s/{name}", "s/moved")
+    link(at: "s/{name}", target: if name == "blocks" { "./moved/" } else { "moved" })
+    move("s", "elsewhere")
+    link(at: "s", target: "elsewhere")
+    _ = output("init radar pressure float --step 3600 --stuck 3 --settle 2")
+    _ = output("deliver radar card card.csv")
+    expect heights() == "100 111 120"
+    expect output("verify") == all_is_well
   })
 }
 
@@ -809,6 +835,30 @@ test "a store from before preferences can be given one, and have it withdrawn" w
     expect output("verify") == all_is_well
     _ = output("withdraw 10")
     expect heights() == fixed_ranking_heights
+  })
+}
+
+// This was written by a build that took -9999 for a height, and any --stuck up to 100,000, so don't
+// make it again. The radar's card has four of -9999, and the pressure gauge's has five heights.
+const no_value_store = embed "../test/no_value_store/"
+
+const no_value_heights = "-9999 -9999 -9999 -9999 1688"
+
+fn with_no_value_store(scene: fn()) {
+  scenarios.run(main, autostart: false, () => {
+    for (name, contents) in no_value_store { write_file("s/{name}", contents) }
+    scene()
+  })
+}
+
+test "an old store keeps its -9999 and its large --stuck, whatever is rebuilt" with scenarios {
+  change = each("log", "rebuild", "mark float --from 2027-01-08 --until 2027-01-09 --why weed")
+  with_no_value_store(() => {
+    _ = output(change)
+    expect output("verify") == all_is_well
+    expect heights() == no_value_heights
+    expect output("log").lines()[0]
+      == "gauges radar, pressure, float; step 600 s, stuck 100000, spike 300 mm, settle 30"
   })
 }
 
