@@ -3,6 +3,7 @@ import codec
 import file_details
 import random
 import sha256
+import sim
 import server/scenarios {
   CommandResult, check_all_or_nothing, check_concurrent, read_file, read_file_bytes, run_command,
   write_file,
@@ -1230,4 +1231,37 @@ test "of two inits at once, one wins" with scenarios {
     autostart: false,
     () => check_concurrent("s init a b c", "s init c b a", reads: ["s log"]),
   )
+}
+
+// Returns a store's files, by their paths below its folder.
+fn snapshot(folder: Str) -> Map<Text, List<u8>> {
+  Map.of(files_below("{folder}/"), path => {
+    (copy path.trim_prefix("{folder}/"), read_file_bytes(path) else panic("it was listed"))
+  })
+}
+
+fn restore(folder: Str, files: Map<Text, List<u8>>) {
+  for name, contents in files { write_file("{folder}/{name}", contents) }
+}
+
+test "a store that's moved into place during a rebuild keeps its note and its offset"
+    with scenarios {
+  operation = each(1..=80)
+  with_one_delivery(() => {
+    restore("new", snapshot("s"))
+    expect run_command("new {mark_eleven}").exit_code == 0
+    expect run_command("new offset radar 5 --from 2027-01-01").exit_code == 0
+    (_, moved) = sim.pause_at_file_operation(
+      operation,
+      1m,
+      () => run_command("s rebuild"),
+      _ => {
+        move("s", "old")
+        move("new", "s")
+      },
+    )
+
+    if operation == 80 { expect moved is none }  // So no operation was left out.
+    if moved is not none { expect heights() == "105 125" }
+  })
 }
