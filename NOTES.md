@@ -29,6 +29,8 @@
     height and its gauge are what they'd be without it.
 11. A store that an older version wrote opens, passes `verify`, keeps its series, and can be given a
     preference.
+12. No command loses or replaces an entry of any store, even if stores are moved while it runs. It
+    acts wholly on one store, or fails and records nothing.
 
 ## Other rules that a user would notice
 - The gauges read on a shared clock. A reading between the station's steps is a damaged line, and
@@ -85,3 +87,5 @@
   with 1 though it has happened. Repeating it is safe.
 - A change waits while other commands read the store, and they wait for a running change. Nothing
   waits for a command that's only printing. A query that needs a damaged block prints no rows.
+- The catalog, sealed/ or blocks/ may be a link, if it leads straight to a place within the store by
+  a relative path with no `..`. No other link inside a store is followed.

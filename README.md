@@ -153,6 +153,11 @@ has a file for each day. Back up the first two. A block is rebuilt when the deli
 preferences that reach it change, or when the day before ends differently. Offsets are added as blocks
 are read, but a day that has a tolerance is also rebuilt when its tolerances or offsets change.
 
+A store can be moved, or a link to it changed, at any time. A command that's running or waiting its
+turn stays with the store that it found. So after `mv s old; mv new s`, a delivery that had begun is
+in `old`, and has to be sent again. Copying files over a store, or moving it to another disk, isn't
+safe while a command runs.
+
 With ten years of three gauges at one reading a minute, a full rebuild took 2.5 s and 125 MB, a note
 0.1 s, and a query of everything 1.5 s and 110 MB. Every change reads and rewrites the whole journal,
 so batch the radio's readings: after 8,640 deliveries, another took 0.03 s. A tolerance, an offset or
@@ -196,7 +201,8 @@ Proved, for every input on which the code finishes:
   only after its bytes have been sealed unchanged. The catalog is saved only after its new blocks have
   been flushed to disk, and in a form that reads back the same. Only then is anything removed, and
   only files in blocks/ that the catalog doesn't list, named like a block or an unfinished save.
-- **Locking.** Each change but `init` takes the writer's lock before it writes.
+- **Locking.** Each change but `init` takes the writer's lock before it writes. A command opens
+  a store's folder at most once.
 
 Where those proofs stop:
 
@@ -228,6 +234,7 @@ Only tested:
 - That a command is all or nothing under kills, power cuts and a failing disk. That includes flushing
   a sealed file to disk before the catalog names it.
 - That commands which run at once, `init` included, act as if one ran after the other.
+- That a command acts wholly on one store, if that's moved, relinked or removed at any point.
 - That a command whose output isn't being read keeps no other waiting.
 
 Checked at run time: the catalog, a sealed file or a block is compared with its SHA-256 whenever it's

@@ -13,7 +13,14 @@ import ./store { Excerpt, Store }
 import ./times { Period, Second }
 
 // These are the only ways to change a store, and each has claims of its own.
-claim never uses files except [files.read, io.lock, store.create, Store.seal, Store.commit]
+claim never uses files except [
+  files.read,
+  io.Folder.open_to_edit,
+  io.Folder.lock,
+  store.create,
+  Store.seal,
+  Store.commit,
+]
 
 // Nothing is written under a reader's lock, which another command could share.
 claim before Store.seal(_, _) { last store.open(access: :writing) returned _ }
@@ -79,6 +86,9 @@ fn run(folder: Path, command: Command, edit complaints: List<Text>) -> Reply {
   claim never uses Console
   claim never uses Stdout
   claim never uses Stderr
+
+  // A second look at the path could find another store.
+  claim io.Folder.open_to_read.calls.size + io.Folder.open_to_edit.calls.size <= 1
 
   :text(match command {
     :init(best, second, third, settings) => {

@@ -1351,3 +1351,24 @@ test "whenever a store is replaced, a command acts wholly on the old one or whol
     expect operation > 3
   })
 }
+
+fn hold_lock(folder: Path) -> io.Lock {
+  scenarios.main_host().run_function(() => io.lock("{folder}/") catch e { panic("{e}") })
+}
+
+test "a command that waited its turn at one store doesn't take it at another" with scenarios {
+  command = each(Action.all.map(it => copy it.arguments) + other_commands)
+  how = each(Replacement.by_moving, :by_linking)
+  with_one_delivery(() => {
+    (first, second) = two_stores()
+    (on_first, first_after) = undisturbed(command, first)
+    lay_out(how, first, second)
+    (old_lock, _new_lock) = (hold_lock("s"), hold_lock("new"))
+    waiting = scenarios.start_command(command)
+    expect waiting.wait_for_exit(1s) is none
+    new = replace_store(how)
+    _ = take old_lock
+    expect (waiting.wait_for_exit(1s), waiting.stdout()) == (0, on_first.stdout)
+    expect (snapshot("old"), snapshot(new)) == (first_after, second)
+  })
+}

@@ -6,10 +6,15 @@
 //
 // A change writes its new files first, and then replaces the catalog, so a crash leaves the old
 // state or the new.
+//
+// A command opens the folder once, and reaches every file through that handle. The path may lead to
+// another store by the time of the next call, so it isn't kept.
 import codec
+import file_details
 import file_trees
 import io
 import sha256
+import system
 import time
 import ./block_file
 import ./blocks { Sample, Source }
@@ -55,85 +60,118 @@ pub Problem is Shown {
 pub type Access = reading | writing
 
 // An open store. It keeps out writers, or everyone if it's open for writing, until it's dropped.
-pub type Store { folder: Path, lock: io.Lock, pub readonly catalog: Catalog }
+pub type Store {
+  folder: io.Folder,
+  lock: io.Lock,
+  sealed_at: Text,  // Where sealed/ and blocks/ are, below the folder.
+  blocks_at: Text,
+  pub readonly catalog: Catalog,
+}
 
 // Does nothing if the store is there already with the same settings.
-pub fn create(folder: Path, station: Station) {
-  claim never uses files except [files.read, io.lock, io.make_folders, io.sync_parent, save_catalog]
+pub fn create(path: Path, station: Station) {
+  claim never uses files except [
+    files.read,
+    io.make_folders,
+    io.sync_parent,
+    io.Folder.open_to_edit,
+    io.Folder.lock,
+    save_catalog,
+  ]
   claim before save_catalog(_, saved) {
     last load_catalog returned found and saved == (found else Catalog { station })
   }
 
-  io.make_folders(folder)
-  _lock = io.lock("{folder}/")
+  io.make_folders(path)
+  io.sync_parent(path)
+  folder = io.Folder.open_to_edit(path)
+  _lock = folder.lock()
   existing = load_catalog(folder)
   if existing is some(had) and had.station != station { fail Problem.other_settings }
-  if existing is none and (io.exists("{folder}/sealed") or io.exists("{folder}/blocks")) {
+  if existing is none and (folder.exists("sealed") or folder.exists("blocks")) {
     fail Problem.lost_catalog
   }
 
-  io.sync_parent(folder)
   save_catalog(folder, existing else Catalog { station })
 }
 
-pub fn open(folder: Path, access: Access) -> Store {
-  claim before load_catalog(_) { io.lock(shared: access is :reading) returned _ }
+pub fn open(path: Path, access: Access) -> Store {
+  claim before load_catalog(_) { io.Folder.lock(shared: access is :reading) returned _ }
   claim if succeeds { last load_catalog returned found and found == result.catalog }
 
-  lock = io.lock("{folder}/", shared: access is :reading) catch io.Error { reason: :missing, .. } {
+  folder = open_folder(path, access) catch io.Error { reason: :missing, .. } {
     fail Problem.no_store
   }
 
+  lock = folder.lock(shared: access is :reading)
   catalog = load_catalog(folder) else fail Problem.no_store
-  Store { folder, lock, catalog }
+  (sealed_at, blocks_at) = (locate(folder, "sealed"), locate(folder, "blocks"))
+  Store { folder, lock, sealed_at, blocks_at, catalog }
 }
 
-fn read_if_there(path: Path) -> List<u8>? {
-  io.read(path) catch io.Error { reason: :missing, .. } { none }
+fn open_folder(path: Path, access: Access) -> io.Folder {
+  match access {
+    :reading => io.Folder.open_to_read(path)
+    :writing => io.Folder.open_to_edit(path)
+  }
 }
 
-fn catalog_path(folder: Path) -> Path { "{folder}/catalog" }
+// A keeper may move a part of the store within it, and leave a link. A Folder follows none itself,
+// and refuses a path that leaves it.
+fn locate(folder: io.Folder, name: Str) -> Text {
+  if folder.stat(name)?.kind != :link { return name }
+  target = system.decode_file_name(file_details.link_target_in(folder, name))
+  target.trim_prefix("./").trim_suffix("/")
+}
 
-fn load_catalog(folder: Path) -> Catalog? {
-  claim before io.read(path, _) { path == catalog_path(folder) }
+fn read_if_there(folder: io.Folder, path: Str) -> List<u8>? {
+  folder.read(path) catch io.Error { reason: :missing, .. } { none }
+}
+
+fn load_catalog(folder: io.Folder) -> Catalog? {
+  claim before io.Folder.read(_, path, _) { locate(_, "catalog") returned path }
   claim if succeeds {
-    every io.read(_, _) returned file { result is some(found) and catalog.decode(file) == found }
+    every io.Folder.read(_, _, _) returned file {
+      result is some(found) and catalog.decode(file) == found
+    }
   }
 
-  claim if succeeds and result is not none { io.read returned _ }
+  claim if succeeds and result is not none { io.Folder.read returned _ }
 
-  file = try read_if_there(catalog_path(folder))
+  file = try read_if_there(folder, locate(folder, "catalog"))
   catalog.decode(file) else fail Problem.damaged_catalog
 }
 
-fn save_catalog(folder: Path, saved: Catalog) {
-  claim never uses files except [io.save]
-  claim before io.save(path, file, durable) {
-    path == catalog_path(folder) and catalog.decode(file) == saved and durable
+fn save_catalog(folder: io.Folder, saved: Catalog) {
+  claim never uses files except [files.read, io.Folder.save]
+  claim before io.Folder.save(_, path, file, _, durable) {
+    locate(_, "catalog") returned path and catalog.decode(file) == saved and durable
   }
 
-  claim if succeeds { io.save returned _ }
+  claim if succeeds { io.Folder.save returned _ }
 
-  io.save(catalog_path(folder), saved.encode())
+  folder.save(locate(folder, "catalog"), saved.encode())
 }
 
 pub fn sealed_name(digest: Digest) -> Text { "{codec.hex(digest)}.csv" }
 
-fn Store.sealed_path(self, digest: Digest) -> Path { "{@folder}/sealed/{sealed_name(digest)}" }
+fn Store.sealed_path(self, digest: Digest) -> Text { "{@sealed_at}/{sealed_name(digest)}" }
 
 // Keeps a file under a name that only these bytes can have. So sealing one again can't change it,
 // and mends it if it was damaged.
 pub fn Store.seal(self, contents: [u8]) -> Digest {
-  claim never uses files except [io.make_folders, io.save]
-  claim before io.save(path, saved, _) {
+  claim never uses files except [io.Folder.make_folders, io.Folder.save]
+  claim before io.Folder.save(_, path, saved, _, _) {
     saved == contents and path == @sealed_path(sha256.sha256(contents))
   }
 
-  claim if succeeds { io.save returned _ and result == sha256.sha256(contents) }
+  claim if succeeds {
+    io.Folder.save returned _ and result == sha256.sha256(contents)
+  }
 
   digest = sha256.sha256(contents)
-  io.make_folders("{@folder}/sealed")
-  io.save(@sealed_path(digest), contents)
+  @folder.make_folders(@sealed_at)
+  @folder.save(@sealed_path(digest), contents)
   digest
 }
 
@@ -157,13 +195,13 @@ pub fn Store.sources_for(self, day: Day) -> List<Frozen<Source>> {
 }
 
 fn Store.read_sealed(self, digest: Digest) -> List<u8>? {
-  read_intact(@sealed_path(digest), digest)
+  @read_intact(@sealed_path(digest), digest)
 }
 
-fn read_intact(path: Path, digest: Digest) -> List<u8>? {
+fn Store.read_intact(self, path: Str, digest: Digest) -> List<u8>? {
   claim if succeeds and result is some(file) { sha256.sha256(file) == digest }
 
-  file = try read_if_there(path)
+  file = try read_if_there(@folder, path)
   if sha256.sha256(file) == digest { file } else { none }
 }
 
@@ -177,19 +215,19 @@ fn is_block_name(name: Str) -> Bool {
     and hash.bytes.all(digit => digit is '0'..='9' | 'a'..='f')
 }
 
-fn Store.in_blocks(self, name: Str) -> Path { "{@folder}/blocks/{name}" }
+fn Store.in_blocks(self, name: Str) -> Text { "{@blocks_at}/{name}" }
 
-fn Store.block_path(self, day: Day, digest: Digest) -> Path { @in_blocks(block_name(day, digest)) }
+fn Store.block_path(self, day: Day, digest: Digest) -> Text { @in_blocks(block_name(day, digest)) }
 
 fn Store.save_block(self, day: Day, digest: Digest, file: [u8], durable: Bool) {
-  claim never uses files except [io.save]
-  claim before io.save(path, saved, is_durable) {
+  claim never uses files except [io.Folder.save]
+  claim before io.Folder.save(_, path, saved, _, is_durable) {
     path == @block_path(day, digest) and saved == file and is_durable == durable
   }
 
-  claim if succeeds { io.save returned _ }
+  claim if succeeds { io.Folder.save returned _ }
 
-  io.save(@block_path(day, digest), file, durable)
+  @folder.save(@block_path(day, digest), file, durable: durable)
 }
 
 // A period of the series, which can be read after the store is closed. Its blocks are still
@@ -201,8 +239,8 @@ pub fn Store.excerpt(self, period: Period) -> Excerpt {
   for built in @catalog.index {
     day = built.recipe.day
     if not times.whole_day(day).overlaps(period) { continue }
-    file =
-      read_intact(@block_path(day, built.digest), built.digest) else fail Problem.damaged_block(day)
+    file = @read_intact(@block_path(day, built.digest), built.digest)
+      else fail Problem.damaged_block(day)
     files.push((day, file))
   }
 
@@ -280,7 +318,7 @@ pub fn Store.verify(self) -> List<Problem> {
 
   for built in @catalog.index {
     day = built.recipe.day
-    if read_intact(@block_path(day, built.digest), built.digest) is none {
+    if @read_intact(@block_path(day, built.digest), built.digest) is none {
       problems.push(:damaged_block(day))
     }
   }
@@ -309,9 +347,9 @@ fn Store.commit(self, journal: Journal, reusable: [Built]) -> Int {
   // It writes only blocks, each under its own digest, and the catalog.
   claim never uses files except [
     files.read,
-    io.make_folders,
-    io.sync,
-    io.sync_all,
+    io.Folder.make_folders,
+    io.Folder.sync,
+    io.Folder.sync_all,
     save_catalog,
     Store.save_block,
     Store.remove_block,
@@ -319,19 +357,19 @@ fn Store.commit(self, journal: Journal, reusable: [Built]) -> Int {
   claim before Store.save_block(_, _, digest, file, _) { digest == sha256.sha256(file) }
 
   // The new blocks are on disk before the catalog names them, and the old ones stay until it does.
-  claim before save_catalog(_, _) { io.sync_all returned _ and io.sync returned _ }
+  claim before save_catalog(_, _) { io.Folder.sync_all returned _ and io.Folder.sync returned _ }
   claim before Store.save_block(_, day, digest, _, durable) {
-    durable or not (@is_in_use(day, digest) or io.sync_all called)
+    durable or not (@is_in_use(day, digest) or io.Folder.sync_all called)
   }
 
   claim before save_catalog(_, saved) {
-    last io.sync_all(synced) returned _ and every built in saved.index {
+    last io.Folder.sync_all(_, synced) returned _ and every built in saved.index {
       @is_in_use(built.recipe.day, built.digest)
         or synced.has(@block_path(built.recipe.day, built.digest))
     }
   }
 
-  claim before io.remove(_, _) { save_catalog returned _ }
+  claim before io.Folder.remove(_, _, _) { save_catalog returned _ }
   claim before Store.remove_blocks_except(_, index) {
     any save_catalog(_, saved) returned _ { saved.index == index }
   }
@@ -344,7 +382,7 @@ fn Store.commit(self, journal: Journal, reusable: [Built]) -> Int {
     rebuild.stay_faithful(reusable, @catalog.station, @catalog.journal, journal, files)
   }
 
-  io.make_folders("{@folder}/blocks")
+  @folder.make_folders(@blocks_at)
   committed = block_names(@catalog.index)
   var built_count = 0
   index = rebuild.refresh(
@@ -368,8 +406,8 @@ fn Store.commit(self, journal: Journal, reusable: [Built]) -> Int {
   }
 
   added = index.filter(built => not committed.has(block_name(built.recipe.day, built.digest)))
-  io.sync_all(added.map(built => @block_path(built.recipe.day, built.digest)))
-  io.sync("{@folder}/blocks")
+  @folder.sync_all(added.map(built => @block_path(built.recipe.day, built.digest)))
+  @folder.sync(@blocks_at)
   save_catalog(@folder, Catalog { station: @catalog.station, journal, index })
   @remove_blocks_except(index)
   built_count
@@ -380,7 +418,7 @@ fn Store.commit(self, journal: Journal, reusable: [Built]) -> Int {
 fn Store.keep_block(self, day: Day, digest: Digest, file: [u8], is_in_use: Bool) {
   claim if succeeds and not is_in_use { Store.save_block(_, day, digest, file) returned _ }
 
-  if is_in_use and read_intact(@block_path(day, digest), digest) is not none { return }
+  if is_in_use and @read_intact(@block_path(day, digest), digest) is not none { return }
   @save_block(day, digest, file, durable: is_in_use)
 }
 
@@ -398,15 +436,15 @@ fn Store.remove_blocks_except(self, index: [Built]) {
   claim before Store.remove_block(_, name) { is_block_name(name) or file_trees.is_unfinished(name) }
 
   in_use = block_names(index)
-  for name in io.list_names("{@folder}/blocks") {
+  for name in @folder.list_names(@blocks_at) {
     is_ours = is_block_name(name) or file_trees.is_unfinished(name)
     if is_ours and not in_use.has(name) { @remove_block(name) }
   }
 }
 
 fn Store.remove_block(self, name: Str) {
-  claim never uses files except [io.remove]
-  claim before io.remove(path, _) { path == @in_blocks(name) }
+  claim never uses files except [io.Folder.remove]
+  claim before io.Folder.remove(_, path, _) { path == @in_blocks(name) }
 
-  io.remove(@in_blocks(name), durable: false)
+  @folder.remove(@in_blocks(name), durable: false)
 }
