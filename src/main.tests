@@ -696,6 +696,15 @@ test "a card whose lines end with CR alone isn't taken for one comment" with sce
   })
 }
 
+test "a logger's -9999 isn't published, and the next gauge's heights are" with scenarios {
+  scenarios.run(main, autostart: false, () => {
+    _ = output("init radar pressure float")
+    _ = deliver_minutes("radar", "-9999 -9999 -9999 -9999")
+    _ = deliver_minutes("pressure", "1501 1503 1504 1506")
+    expect heights() == "1501 1503 1504 1506"
+  })
+}
+
 // This was written by a build that trusted a last line with no end, so don't make it again. Its
 // entries are whole_radio, cut_card, a file whose lines end with CR, and one unended reading.
 const old_store = embed "../test/old_store/"
