@@ -27,6 +27,7 @@ claim before Store.seal(_, _) { last store.open(access: :writing) returned _ }
 claim before Store.commit(_, _, _) { last store.open(access: :writing) returned _ }
 
 // A delivery is recorded only once the file that was read has been sealed, and with true spans.
+// Read as it's recorded, that file never gives a logger's code for no value as a height.
 claim before Store.record(opened, entries) {
   every entry in entries {
     if entry is :delivery(delivery) {
@@ -36,6 +37,7 @@ claim before Store.record(opened, entries) {
           and readings.known(contents, opened.catalog.station.step, delivery.last_line)
             is some(found)
           and readings.are_within(found, delivery.spans)
+          and every reading in found { reading.height != -9999 }
       }
     }
   }

@@ -885,7 +885,7 @@ fn random_file(edit rng: random.Rng, gauge: model.Rank, from: Int) -> File {
   stride = [1, 1, 1, 2, 3][rng.below(5)]
   for slot in from..from + 1 + rng.below(16) by stride {
     for _ in 0..[0, 1, 1, 1, 1, 1, 1, 2][rng.below(8)] {
-      rows.push((slot, [0, 0, 0, 1, 2, 100, 101, -900][rng.below(8)]))
+      rows.push((slot, [0, 0, 0, 1, 2, 100, 101, -900, -9999][rng.below(9)]))
     }
   }
 

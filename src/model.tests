@@ -17,7 +17,7 @@ pub data File {
   name: Text,
   rows: List<(Int, Int)>,  // Each is a slot and a height.
   is_unended: Bool,        // The last row has no line end.
-  is_old: Bool = false,    // It was recorded by a version that trusted such a row.
+  is_old: Bool = false,    // It was recorded by a version that trusted such a row, and -9999.
 }
 
 // These times are in seconds, and needn't fall on a step.
@@ -82,6 +82,7 @@ fn Model.copies(self, gauge: Int, slot: Int) -> List<Found> {
       if event is :delivered(file) and file.gauge == gauge and file.is_card == wants_card {
         for at, (row_slot, height) in file.rows {
           if at == file.rows.size - 1 and file.is_unended and not file.is_old { continue }
+          if height == -9999 and not file.is_old { continue }
           if row_slot == slot {
             found.push(Found { name: file.name, number, line: at + 1, height })
           }
