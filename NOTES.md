@@ -24,17 +24,21 @@
 8. Wherever a good file is cut off, delivering it never gives a reading that the whole file doesn't
    have.
 9. A delivery that's already recorded goes on giving the same readings, whatever is rebuilt later.
-   That includes an unended last line that an older version trusted, since it may be published.
+   That includes an unended last line that an older version trusted, and a -9999 that it took for a
+   height, since they may be published.
 10. A preference changes no height before its `--from`, and no dispute. Once it's withdrawn, every
     height and its gauge are what they'd be without it.
 11. A store that an older version wrote opens, passes `verify`, keeps its series, and can be given a
     preference.
 12. No command loses or replaces an entry of any store, even if stores are moved while it runs. It
     acts wholly on one store, or fails and records nothing.
+13. A new delivery never gives a reading of -9999.
 
 ## Other rules that a user would notice
 - The gauges read on a shared clock. A reading between the station's steps is a damaged line, and
   isn't moved to the nearest step.
+- A line with -9999 is damaged if its time is, as one with a blank height is. `-09999` is the code
+  too, and `-9999.0` is damaged, like any height with a point.
 - A leap second, 23:59:60 at the end of June or December, is the next midnight, and competes with
   midnight's own reading.
 - A file with no readings and no damaged line is sealed and recorded, since a radio outage makes them.

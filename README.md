@@ -123,9 +123,13 @@ reading. This has limits:
 - A file whose lines end with CR alone is all one line, and is refused. Change each CR to LF. Don't
   just add an LF at the end, since a file that begins with `#` would then pass as one long comment.
 
-Deliveries that were recorded before this rule keep every reading that they gave, even from a line
-that was cut off. Sending one again, with `--skip-damaged`, is a repeat. To have it follow the rule,
-withdraw it first. Once this version has changed a store, an earlier one can't open it.
+A height of -9999 is a logger's code for no value, and counts as blank: it gives no reading, and
+supersedes no other copy. No other code is known, and a true height of -9999 mm is lost.
+
+Deliveries that were recorded before these rules keep every reading that they gave, even -9999 or one
+from a line that was cut off. Sending one again, with `--skip-damaged` if it was cut, is a repeat. To
+have it follow the rules, withdraw it first. Once this version has changed a store, an earlier one
+may not open it.
 
 ## How a height is chosen
 
@@ -172,12 +176,12 @@ An entry is "in force" if it was recorded and hasn't been withdrawn.
 Proved, for every input on which the code finishes:
 
 - **Files.** A file's readings are exactly those that its lines give on the station's steps, each
-  with its line number. In a new delivery, a last line with no end gives none. Any other line that has
-  a height but gives no reading is damaged, unless it's a comment or the header. A file with a damaged
-  line is sealed only with `--skip-damaged`.
+  with its line number. In a new delivery, a last line with no end gives none, and nor does -9999.
+  Any other line that has a height but gives no reading is damaged, unless it's a comment or the
+  header. A file with a damaged line is sealed only with `--skip-damaged`.
 - **Cut files.** Wherever a file is cut off, a new delivery of it has no reading that the whole file
   doesn't. A last line with no end gets that one complaint, unless it's white space. An old delivery
-  that trusted its last line still does at each rebuild.
+  that trusted its last line, or took -9999 for a height, still does at each rebuild.
 - **The journal.** Exactly the entries in force are used. An entry is taken for a repeat only if the
   same thing is already in force. No change loses an entry or alters the settings, and one that
   succeeds has saved its entry in the catalog.
@@ -227,8 +231,8 @@ Only tested:
   step, the file names and the ranges, and mix old deliveries with new.
 - That withdrawing several preferences, in any order, brings back the series from before them.
 - That a store from an older version opens, passes `verify`, keeps its series, and can be given a
-  tolerance or a preference. test/ has three: from before the rule on last lines, from before
-  tolerances, and from before preferences.
+  tolerance or a preference. test/ has four: from before the rule on last lines, from before
+  tolerances, from before preferences, and from before the rule on -9999.
 - That a change leaves alone the blocks that it can't affect, such as those before an offset, a
   tolerance or a preference begins.
 - That a command is all or nothing under kills, power cuts and a failing disk. That includes flushing

@@ -28,9 +28,9 @@ pub data Block { samples: List<Sample>, disputes: List<Dispute>, end: Selector }
 pub fn read_source(number: Int, delivery: Delivery, file: [u8], step: Step) -> Frozen<Source> {
   claim readings.are_in_order(result.readings, step)
   claim result.delivery == number and result.gauge == delivery.gauge
-  claim readings.known(file, step, delivery.last_line) == result.readings
+  claim readings.known(file, step, delivery.dialect()) == result.readings
 
-  parsed = readings.parse(file, step, delivery.last_line)
+  parsed = readings.parse(file, step, delivery.dialect())
   Frozen.of(Source { delivery: number, gauge: delivery.gauge, readings: parsed.readings })
 }
 

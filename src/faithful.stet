@@ -18,7 +18,7 @@ pub spec fn source_of(
 ) -> Frozen<Source> {
   some(:delivery(delivery)) = journal.entries.get(number - 1)
     else return Frozen.of(Source { delivery: number, gauge: 0, readings: [] })
-  found = readings.known(files.get(number) else [], station.step, delivery.last_line) else []
+  found = readings.known(files.get(number) else [], station.step, delivery.dialect()) else []
   Frozen.of(Source { delivery: number, gauge: delivery.gauge, readings: found })
 }
 

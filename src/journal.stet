@@ -1,6 +1,6 @@
 // All that the keepers have recorded, in order. Entries are numbered from 1, and only ever added.
 import bytes { Bytes }
-import ./readings { LastLine }
+import ./readings { Dialect, LastLine, NoValue }
 import ./schedule { Parameter, Revision, Schedule }
 import ./station { Gauge, Millimeters, ToleranceHeight }
 import ./times { Period, Second }
@@ -17,8 +17,13 @@ pub data Delivery {
   name: Text,  // The file's name when it was delivered.
   digest: Digest,
   spans: List<Period>,  // Where it has readings, so that it's only opened when it's needed.
-  last_line: LastLine = :trusted,  // The default is for entries that were saved without this field.
+
+  // These defaults are for entries that were saved without the fields.
+  last_line: LastLine = :trusted,
+  no_value: NoValue = :height,
 }
+
+pub fn Delivery.dialect(self) -> Dialect { Dialect { last_line: @last_line, no_value: @no_value } }
 
 // The gauge's whole correction, from this time until its next offset.
 pub data Offset { gauge: Gauge, from: Second, mm: Millimeters }

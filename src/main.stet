@@ -34,7 +34,7 @@ claim before Store.record(opened, entries) {
       any Store.seal(_, contents) returned digest {
         digest == delivery.digest
           and io.read returned contents
-          and readings.known(contents, opened.catalog.station.step, delivery.last_line)
+          and readings.known(contents, opened.catalog.station.step, delivery.dialect())
             is some(found)
           and readings.are_within(found, delivery.spans)
           and every reading in found { reading.height != -9999 }
@@ -134,16 +134,15 @@ fn deliver(
   edit complaints: List<Text>,
 ) -> Text {
   claim before Store.seal(_, sealed) {
-    skip_damaged or any readings.parse(text, _, last_line) returned parsed {
-      text == sealed and last_line is :needs_end and parsed.damaged.is_empty()
+    skip_damaged or any readings.parse(text, _, dialect) returned parsed {
+      text == sealed and dialect.last_line is :needs_end and parsed.damaged.is_empty()
     }
   }
 
   contents = io.read(file.path())
   opened = store.open(folder, :writing)
   gauge = find_gauge(opened, gauge_name)
-  last_line = readings.LastLine.needs_end
-  parsed = readings.parse(contents, opened.catalog.station.step, last_line)
+  parsed = readings.parse(contents, opened.catalog.station.step, readings.current)
   for damaged in parsed.damaged {
     complaints.push("{file.text()}:{damaged.line}: {damaged.flaw.message}")
   }
@@ -155,7 +154,8 @@ fn deliver(
   digest = opened.seal(contents)
   name = file.text().split('/').last() else panic("a split has at least one part")
   spans = readings.spans(parsed.readings)
-  record(opened, [:delivery(Delivery { gauge, medium, name, digest, spans, last_line })])
+  readings.Dialect { last_line, no_value } = readings.current
+  record(opened, [:delivery(Delivery { gauge, medium, name, digest, spans, last_line, no_value })])
 }
 
 fn offset(folder: Path, gauge_name: Str, mm: Millimeters, from: Second) -> Text {

@@ -705,6 +705,15 @@ test "a logger's -9999 isn't published, and the next gauge's heights are" with s
   })
 }
 
+test "a card's -9999 doesn't supersede the radio's copy" with scenarios {
+  with_store(() => {
+    deliver_hours("radar radio", "1 2 3")
+    deliver_hours("radar card", "11 -9999 13")
+    expect heights() == "11 2 13"
+    expect output("explain 2027-01-01T01:00:00Z").lines()[1..] == ["radar,hours.csv,1,2,2,chosen"]
+  })
+}
+
 // This was written by a build that trusted a last line with no end, so don't make it again. Its
 // entries are whole_radio, cut_card, a file whose lines end with CR, and one unended reading.
 const old_store = embed "../test/old_store/"
@@ -872,6 +881,20 @@ test "an old store keeps its -9999 and its large --stuck, whatever is rebuilt" w
   })
 }
 
+test "an old delivery with -9999 is a repeat until it's withdrawn" with scenarios {
+  with_no_value_store(() => {
+    card = read_file("s/sealed/{store.sealed_name(saved_catalog().journal.delivery(1).digest)}")
+    write_file("card.csv", card else panic("it's in the store"))
+    expect output("deliver radar card card.csv")
+      == "already recorded as entry 1; rebuilt 0 blocks\n"
+    expect heights() == no_value_heights
+    _ = output("withdraw 1")
+    expect output("deliver radar card card.csv") == "recorded as entry 4; rebuilt 0 blocks\n"
+    expect heights() == "1501 1552 1600 1645 1688"
+    expect output("verify") == all_is_well
+  })
+}
+
 // Returns the time of a slot, or a second before or after it.
 fn random_time(edit rng: random.Rng, slot: Int, step: Int) -> Int {
   slot * step + [-1, 0, 0, 1][rng.below(4)]
@@ -962,13 +985,14 @@ fn deliver_file(file: File, expected: Model) -> Text {
 // Puts a delivery in the store as an older version would have.
 fn plant_old_file(file: File, expected: Model) {
   contents = contents_of(file, expected)
+  dialect = readings.Dialect { last_line: :trusted, no_value: :height }
   var planted = saved_catalog()
   _ = planted.journal.record(:delivery(Delivery {
     gauge: file.gauge,
     medium: medium_of(file),
     name: file.name,
     digest: sha256.sha256(contents),
-    spans: readings.spans(readings.parse(contents, planted.station.step, :trusted).readings),
+    spans: readings.spans(readings.parse(contents, planted.station.step, dialect).readings),
   }))
 
   write_file("s/{sealed(contents)}", contents)

@@ -18,6 +18,15 @@ pub table Flaw | message: Str {
 // only old deliveries trust it.
 pub type LastLine = trusted | needs_end
 
+// What a logger sends when it has no value, and how to read that. Only old deliveries take it for
+// a height.
+const no_value_code = -9999
+pub type NoValue = height | blank
+
+// The rules for reading a file that have changed over time. Each delivery keeps its own.
+pub data Dialect { last_line: LastLine, no_value: NoValue }
+pub const current = Dialect { last_line: :needs_end, no_value: :blank }
+
 pub data DamagedLine { line: Int, flaw: Flaw }
 
 pub data Parsed {
@@ -68,26 +77,38 @@ spec fn is_unfinished(line: Int, file: [u8]) -> Bool {
   not has_end(line, file) and not text.trim().is_empty()
 }
 
-spec fn counts(reading: Reading, file: [u8], step: Step, last_line: LastLine) -> Bool {
-  is_in_file(reading, file)
-    and reading.time % step == 0
-    and (has_end(reading.line, file) or last_line is :trusted)
+spec fn is_no_value(height: Int?, no_value: NoValue) -> Bool {
+  no_value is :blank and height == -9999
 }
 
-// The line is blank, a comment or the header, or has nothing after its comma.
-spec fn has_no_height(untrimmed: [u8]) -> Bool {
+spec fn counts(reading: Reading, file: [u8], step: Step, dialect: Dialect) -> Bool {
+  is_in_file(reading, file)
+    and reading.time % step == 0
+    and (has_end(reading.line, file) or dialect.last_line is :trusted)
+    and not is_no_value(reading.height, dialect.no_value)
+}
+
+// The line is blank, a comment or the header, or has no value after its comma.
+spec fn has_no_height(untrimmed: [u8], no_value: NoValue) -> Bool {
   text = untrimmed.trim()
   text.is_empty()
     or text.starts_with("#")
     or text == header.bytes
-    or (text.cut(',').1 is some(rest) and rest.is_empty())
+    or (text.cut(',').1 is some(rest)
+      and (rest.is_empty() or is_no_value(rest.trim().to_int(), no_value)))
 }
 
 // No height on these first lines was dropped without a word.
-spec fn accounts_for(file: [u8], lines: Int, readings: [Reading], damaged: [DamagedLine]) -> Bool {
+spec fn accounts_for(
+  file: [u8],
+  no_value: NoValue,
+  lines: Int,
+  readings: [Reading],
+  damaged: [DamagedLine],
+) -> Bool {
   every at, text in lines_of(file) {
     at >= lines
-      or has_no_height(text)
+      or has_no_height(text, no_value)
       or (any reading in readings { reading.line == at + 1 })
       or any it in damaged { it.line == at + 1 }
   }
@@ -100,19 +121,19 @@ spec fn are_reported_once(damaged: [DamagedLine]) -> Bool {
 }
 
 // A sealed file is parsed again at each rebuild, so a change here changes what old files say. A new
-// rule has to be recorded with each delivery that follows it, as `last_line` is.
-pub fn parse(file: [u8], step: Step, last_line: LastLine) -> Parsed {
+// rule has to be recorded with each delivery that follows it, as part of its dialect.
+pub fn parse(file: [u8], step: Step, dialect: Dialect) -> Parsed {
   claim are_in_order(result.readings, step)
   claim every reading: Reading {
-    result.readings.has(reading) == counts(reading, file, step, last_line)
+    result.readings.has(reading) == counts(reading, file, step, dialect)
   }
 
-  claim accounts_for(file, lines_of(file).size, result.readings, result.damaged)
+  claim accounts_for(file, dialect.no_value, lines_of(file).size, result.readings, result.damaged)
 
   // An unfinished line is reported as that, and no line gets two complaints.
   claim every line: Int {
     result.damaged.has(DamagedLine { line, flaw: :no_end })
-      == (last_line is :needs_end and is_unfinished(line, file))
+      == (dialect.last_line is :needs_end and is_unfinished(line, file))
   }
 
   claim are_reported_once(result.damaged)
@@ -123,30 +144,30 @@ pub fn parse(file: [u8], step: Step, last_line: LastLine) -> Parsed {
   for untrimmed in body.split('\n') {
     invariant 0 <= line <= lines_of(file).size and _rest.remaining() == lines_of(file)[line..]
     invariant every reading: Reading {
-      readings.has(reading) == (reading.line <= line and counts(reading, file, step, last_line))
+      readings.has(reading) == (reading.line <= line and counts(reading, file, step, dialect))
     }
 
     invariant every i in 0..readings.size {
       every j in i + 1..readings.size { readings[i].line < readings[j].line }
     }
 
-    invariant accounts_for(file, line, readings, damaged)
+    invariant accounts_for(file, dialect.no_value, line, readings, damaged)
     invariant are_reported_once(damaged) and every it in damaged { it.line <= line }
     invariant every it: Int {
       damaged.has(DamagedLine { line: it, flaw: :no_end })
-        == (it <= line and last_line is :needs_end and is_unfinished(it, file))
+        == (it <= line and dialect.last_line is :needs_end and is_unfinished(it, file))
     }
 
     line += 1
     text = untrimmed.trim()
     if text.is_empty() { continue }
-    if line == line_count and last_line is :needs_end {
+    if line == line_count and dialect.last_line is :needs_end {
       damaged.push(DamagedLine { line, flaw: :no_end })
       continue
     }
 
     if text.starts_with("#") or text == header.bytes { continue }
-    reading = parse_line(text, line, step) catch flaw {
+    reading = parse_line(text, line, step, dialect.no_value) catch flaw {
       damaged.push(DamagedLine { line, flaw })
       continue
     }
@@ -162,25 +183,28 @@ pub fn parse(file: [u8], step: Step, last_line: LastLine) -> Parsed {
 pub proof fn cutting_adds_no_reading(file: [u8], size: Size, step: Step) {
   require size <= file.size
 
-  claim every reading in parse(file[..size], step, :needs_end).readings {
-    parse(file, step, :needs_end).readings.has(reading)
+  claim every reading in parse(file[..size], step, current).readings {
+    parse(file, step, current).readings.has(reading)
   }
 
   ended_lines_stay(body_of(file[..size]), body_of(file))
 }
 
 // This is for claims. To a proof it's none if `parse` doesn't return, as when memory runs out.
-pub fn known(file: [u8], step: Step, last_line: LastLine) -> List<Reading>? {
+pub fn known(file: [u8], step: Step, dialect: Dialect) -> List<Reading>? {
   claim if result is some(found) { are_in_order(found, step) }
 
-  parse(file, step, last_line).readings
+  parse(file, step, dialect).readings
 }
 
-// Returns none if the height is blank, which is how a logger says that it took no reading.
-fn parse_line(text: [u8], line: Int, step: Step) -> Reading? {
+// Returns none if the logger says that it took no reading.
+fn parse_line(text: [u8], line: Int, step: Step, no_value: NoValue) -> Reading? {
   claim every reading: Reading {
     (succeeds and result == reading)
-      == (says(text, reading) and reading.time % step == 0 and reading.line == line)
+      == (says(text, reading)
+        and reading.time % step == 0
+        and reading.line == line
+        and not is_no_value(reading.height, no_value))
   }
 
   (time_text, some(height_text)) = text.cut(',') else fail Flaw.no_comma
@@ -188,6 +212,7 @@ fn parse_line(text: [u8], line: Int, step: Step) -> Reading? {
   if time % step != 0 { fail Flaw.off_step }
   if height_text.is_empty() { return none }
   number = height_text.trim().to_int() else fail Flaw.bad_height
+  if number == no_value_code and no_value is :blank { return none }
   Reading { time, height: Millimeters.of(number) else fail Flaw.bad_height, line }
 }
 
