@@ -714,6 +714,25 @@ test "a card's -9999 doesn't supersede the radio's copy" with scenarios {
   })
 }
 
+const set_back = "has different heights, so the logger's clock may have been set back\n"
+
+const repeated_hour =
+  "2027-01-08T01:00:00Z,790\n2027-01-08T01:10:00Z,835\n" + "2027-01-08T01:10:00Z,1334\n"
+
+test "a card that repeats an hour is accepted with a warning, and the later line wins"
+    with scenarios {
+  scenarios.run(main, autostart: false, () => {
+    _ = output("init radar pressure float --step 600")
+    write_file("card.csv", repeated_hour)
+    expect run_command("s deliver radar card card.csv") == CommandResult {
+      stdout: "recorded as entry 1; rebuilt 1 block\n",
+      stderr: "card.csv: 2027-01-08T01:10:00Z {set_back}",
+    }
+
+    expect heights() == "790 1334"
+  })
+}
+
 // This was written by a build that trusted a last line with no end, so don't make it again. Its
 // entries are whole_radio, cut_card, a file whose lines end with CR, and one unended reading.
 const old_store = embed "../test/old_store/"
