@@ -995,9 +995,14 @@ fn deliver_file(file: File, expected: Model) -> Text {
   path = "in/{file.name}"
   write_file(path, contents_of(file, expected))
   command = "deliver {model.names[file.gauge]} {medium_of(file).name} '{path}'"
-  if not file.is_unended { return output(command) }
-  result = run_command("s {command} --skip-damaged")
-  expect (result.exit_code, result.stderr) == (0, "{path}:{file.rows.size}: {no_end}")
+  var complaints = ""
+  if file.is_unended { complaints.add("{path}:{file.rows.size}: {no_end}") }
+  if file.first_clash() is some(slot) {
+    complaints.add("{path}: {expected.slot_text(slot)} {set_back}")
+  }
+
+  result = run_command("s {command} {if file.is_unended { "--skip-damaged" } else { "" }}")
+  expect (result.exit_code, result.stderr) == (0, complaints)
   result.stdout
 }
 

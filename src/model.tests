@@ -73,6 +73,18 @@ fn Model.find_repeat(self, event: Event) -> Int? {
   none
 }
 
+// Returns a row's slot and height, or none if it gives no reading.
+fn File.reading(self, at: Size) -> (Int, Int)? {
+  is_cut = at == @rows.size - 1 and @is_unended
+  if (is_cut or @rows[at].1 == -9999) and not @is_old { none } else { @rows[at] }
+}
+
+// Returns the earliest slot at which one of the file's readings hides a different one.
+pub fn File.first_clash(self) -> Int? {
+  given = List.filled_by(@rows.size, at => @reading(at)).filter_map(it => it)
+  given.filter(a => given.any(b => a.0 == b.0 and a.1 != b.1)).map(it => it.0).min()
+}
+
 // Every copy of a gauge's reading, with the one that counts last.
 fn Model.copies(self, gauge: Int, slot: Int) -> List<Found> {
   var found = List<Found>()
@@ -80,9 +92,8 @@ fn Model.copies(self, gauge: Int, slot: Int) -> List<Found> {
   for wants_card in [false, true] {
     for (number, event) in live {
       if event is :delivered(file) and file.gauge == gauge and file.is_card == wants_card {
-        for at, (row_slot, height) in file.rows {
-          if at == file.rows.size - 1 and file.is_unended and not file.is_old { continue }
-          if height == -9999 and not file.is_old { continue }
+        for at in 0..file.rows.size {
+          (row_slot, height) = file.reading(at) else continue
           if row_slot == slot {
             found.push(Found { name: file.name, number, line: at + 1, height })
           }
