@@ -44,6 +44,8 @@
 - A file with no readings and no damaged line is sealed and recorded, since a radio outage makes them.
 - Within a file, the later of two lines for one time wins. Only the copy that wins is judged: if it's
   a spike, the series turns to another gauge, and not to the gauge's other copy.
+- A file that's sent again is checked by today's rules. So its -9999 or its cut line brings no warning
+  of different heights, even if the delivery that it repeats took that for a reading.
 - The usual ranking and the thresholds can't be changed once the store is made.
 - One different reading, even a spike, or three lost ones, end a stuck run. So a frozen gauge that
   glitches every 30 readings is never found stuck.

@@ -123,6 +123,11 @@ reading. This has limits:
 - A file whose lines end with CR alone is all one line, and is refused. Change each CR to LF. Don't
   just add an LF at the end, since a file that begins with `#` would then pass as one long comment.
 
+If two of a file's readings have one time and different heights, the later line wins. The file is
+accepted, but the earliest such time gets a warning on standard error, each time that it's sent:
+
+    card.csv: 2027-01-08T01:10:00Z has different heights, so the logger's clock may have been set back
+
 A height of -9999 is a logger's code for no value, and counts as blank: it gives no reading, and
 supersedes no other copy. No other code is known, and a true height of -9999 mm is lost.
 
@@ -182,6 +187,8 @@ Proved, for every input on which the code finishes:
 - **Cut files.** Wherever a file is cut off, a new delivery of it has no reading that the whole file
   doesn't. A last line with no end gets that one complaint, unless it's white space. An old delivery
   that trusted its last line, or took -9999 for a height, still does at each rebuild.
+- **A clock set back.** If a file's readings have different heights for one time, the earliest such
+  time is found, and otherwise none is. Printing the warning is only tested.
 - **The journal.** Exactly the entries in force are used. An entry is taken for a repeat only if the
   same thing is already in force. No change loses an entry or alters the settings, and one that
   succeeds has saved its entry in the catalog.

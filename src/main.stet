@@ -155,7 +155,16 @@ fn deliver(
   name = file.text().split('/').last() else panic("a split has at least one part")
   spans = readings.spans(parsed.readings)
   readings.Dialect { last_line, no_value } = readings.current
-  record(opened, [:delivery(Delivery { gauge, medium, name, digest, spans, last_line, no_value })])
+  delivery = Delivery { gauge, medium, name, digest, spans, last_line, no_value }
+  reply = record(opened, [:delivery(delivery)])
+  if readings.first_clash(parsed.readings) is some(time) {
+    complaints.push(
+      "{file.text()}: {times.format(time)} has different heights, "
+        + "so the logger's clock may have been set back"
+    )
+  }
+
+  reply
 }
 
 fn offset(folder: Path, gauge_name: Str, mm: Millimeters, from: Second) -> Text {

@@ -733,6 +733,24 @@ test "a card that repeats an hour is accepted with a warning, and the later line
   })
 }
 
+test "the warning comes after the damaged lines, and only if the file is accepted" with scenarios {
+  scenarios.run(main, autostart: false, () => {
+    _ = output("init radar pressure float --step 600")
+    write_file("card.csv", repeated_hour + "noise\n")
+    damage = "card.csv:4: expected a time, a comma and a height\n"
+    expect refusal("deliver radar card card.csv") == damage + has_damage
+    for reply in ["recorded as entry 1", "already recorded as entry 1"] {
+      result = run_command("s deliver radar card card.csv --skip-damaged")
+      expect result.stdout.starts_with(reply)
+      expect result.stderr == "{damage}card.csv: 2027-01-08T01:10:00Z {set_back}"
+    }
+
+    write_file("s/{sealed(repeated_hour + "noise\n")}", "")
+    write_file("card.csv", repeated_hour)
+    expect refusal("deliver float card card.csv").starts_with("tide: the sealed file of entry 1")
+  })
+}
+
 // This was written by a build that trusted a last line with no end, so don't make it again. Its
 // entries are whole_radio, cut_card, a file whose lines end with CR, and one unended reading.
 const old_store = embed "../test/old_store/"

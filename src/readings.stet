@@ -216,6 +216,38 @@ fn parse_line(text: [u8], line: Int, step: Step, no_value: NoValue) -> Reading? 
   Reading { time, height: Millimeters.of(number) else fail Flaw.bad_height, line }
 }
 
+// Returns the earliest time that has two different heights. The readings are in order of time.
+pub fn first_clash(readings: [Reading]) -> Second? {
+  proved require every i in 0..readings.size {
+    every j in i + 1..readings.size { readings[i].time <= readings[j].time }
+  }
+
+  claim if result is some(time) {
+    any a in readings {
+      any b in readings { a.time == time and b.time == time and a.height != b.height }
+    }
+  }
+
+  claim every a in readings {
+    every b in readings {
+      if a.time == b.time and a.height != b.height { result is some(time) and time <= a.time }
+    }
+  }
+
+  for at in 1..readings.size {
+    invariant every i in 0..min(at, readings.size) {
+      every j in 0..min(at, readings.size) {
+        if readings[i].time == readings[j].time { readings[i].height == readings[j].height }
+      }
+    }
+
+    (before, reading) = (readings[at - 1], readings[at])
+    if reading.time == before.time and reading.height != before.height { return reading.time }
+  }
+
+  none
+}
+
 // Returns periods that hold all of these readings, which are in order of time. A silence of more
 // than a day begins a new period, so each day that a period touches has a reading.
 pub fn spans(readings: [Reading]) -> List<Period> {
