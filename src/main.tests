@@ -751,6 +751,27 @@ test "the warning comes after the damaged lines, and only if the file is accepte
   })
 }
 
+// Delivers the two hours around a turn of a smooth tide, which is some seconds after midnight.
+fn deliver_turn(gauge: Str, step: Int, amplitude: F64, turn: Int = 0) {
+  var file = ""
+  for second in -3600..=3600 by step {
+    height = amplitude * (F64(second - turn) / 7116.0).cos()
+    file.add("{time_text(second)},{height.round().to_int() else panic("it's small")}\n")
+  }
+
+  write_file("turn.csv", file)
+  _ = output("deliver {gauge} card turn.csv")
+}
+
+test "high and low water are published, with a reading every ten seconds" with scenarios {
+  amplitude = each(1500.0, -1500.0)
+  scenarios.run(main, autostart: false, () => {
+    _ = output("init radar pressure float --step 10")
+    for gauge in ["radar", "pressure", "float"] { deliver_turn(gauge, 10, amplitude) }
+    expect output("sources").lines()[1..] == ["1969-12-31T23:00:00Z,1970-01-01T01:00:00Z,721,radar"]
+  })
+}
+
 // This was written by a build that trusted a last line with no end, so don't make it again. Its
 // entries are whole_radio, cut_card, a file whose lines end with CR, and one unended reading.
 const old_store = embed "../test/old_store/"
