@@ -754,7 +754,8 @@ test "the warning comes after the damaged lines, and only if the file is accepte
 // Delivers the two hours around a turn of a smooth tide, which is some seconds after midnight.
 fn deliver_turn(gauge: Str, step: Int, amplitude: F64, turn: Int = 0) {
   var file = ""
-  for second in -3600..=3600 by step {
+  for slot in -3600 / step..=3600 / step {
+    second = slot * step
     height = amplitude * (F64(second - turn) / 7116.0).cos()
     file.add("{time_text(second)},{height.round().to_int() else panic("it's small")}\n")
   }
@@ -769,6 +770,23 @@ test "high and low water are published, with a reading every ten seconds" with s
     _ = output("init radar pressure float --step 10")
     for gauge in ["radar", "pressure", "float"] { deliver_turn(gauge, 10, amplitude) }
     expect output("sources").lines()[1..] == ["1969-12-31T23:00:00Z,1970-01-01T01:00:00Z,721,radar"]
+  })
+}
+
+fn steps_up_to(longest: Int) -> List<Int> {
+  List.filled_by(longest, at => at + 1).filter(step => 86_400 % step == 0)
+}
+
+test "by default, no turn of a tide is dropped, and a frozen gauge is" (seed: u32) with scenarios {
+  set_time_limit(120s)
+  var rng = random.new(seed)
+  step = rng.choice(steps_up_to(225)) else panic("there are steps")
+  amplitude = F64((200 + rng.below(5000)) * [-1, 1][rng.below(2)])
+  scenarios.run(main, autostart: false, () => {
+    _ = output("init radar pressure float --step {step}")
+    deliver_turn("radar", step, 0.0)
+    deliver_turn("pressure", step, amplitude, turn: rng.below(600) - 300)
+    expect output("sources").lines()[1..].map(row => row.split(',').last()) == ["pressure"]
   })
 }
 
