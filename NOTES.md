@@ -46,7 +46,9 @@
   a spike, the series turns to another gauge, and not to the gauge's other copy.
 - A file that's sent again is checked by today's rules. So its -9999 or its cut line brings no warning
   of different heights, even if the delivery that it repeats took that for a reading.
-- The usual ranking and the thresholds can't be changed once the store is made.
+- The usual ranking and the thresholds can't be changed once the store is made. So an older store
+  with a step under a minute keeps its `--stuck` of 30, and `init` with the new default is refused
+  there, as other settings.
 - One different reading, even a spike, or three lost ones, end a stuck run. So a frozen gauge that
   glitches every 30 readings is never found stuck.
 - Neighbors vote on spikes, even those that are marked bad. Beside lost readings, part of a spike

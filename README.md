@@ -139,10 +139,10 @@ may not open it.
 ## How a height is chosen
 
 1. For each gauge and step, a card's copy beats the radio's, and then a later delivery an earlier.
-2. A reading is **stuck** if it's among `--stuck` or more equal ones in a row (30). It's a **spike**
-   if it's more than `--spike` mm (300) above most of its neighbors, or below most of them. Neighbors
-   are within three steps, so two lost readings don't end a run. The rest are usable, unless marked
-   bad.
+2. A reading is **stuck** if it's among `--stuck` or more equal ones in a row (the whole steps in
+   half an hour, or 30 if that's more). It's a **spike** if it's more than `--spike` mm (300) above
+   most of its neighbors, or below most of them. Neighbors are within three steps, so two lost
+   readings don't end a run. The rest are usable, unless marked bad.
 3. Once a tolerance has begun, those readings are compared, each with its offset. Two agree if they
    differ by the tolerance or less. If two agree and a third agrees with neither, it's **outvoted**,
    and isn't usable. If there are two or three and no two agree, the time is **undecided**, and they
@@ -153,7 +153,8 @@ may not open it.
    were given to `init`, except that one that's preferred at that time comes first.
 
 The defaults suit the default `--step` of 60 seconds. With a longer one, keep `--spike` above what
-the tide can move in three steps.
+the tide can move in three steps. Coarse readings on a small tide need a larger `--stuck`: in whole
+centimeters on ±300 mm, each turn of the tide is a gap of 43 minutes.
 
 ## The files
 
@@ -231,6 +232,7 @@ Only tested:
   into an entry.
 - That each file is saved under the right name in the right folder, that a rebuild reads the right
   sealed files, and that every new block is written.
+- The default `--stuck`, and that it keeps the turns of a smooth tide of ±200 mm or more.
 - What `verify` reports.
 - Reading the blocks back for a range, giving them the journal's offsets, grouping disputes into
   rows, and what the commands print. After each step of random histories, `query`, `sources`,

@@ -119,7 +119,7 @@ fn init(folder: Path, names: [Text; 3], settings: Settings) {
   store.create(folder, Station {
     names,
     step: settings.step,
-    stuck_readings: settings.stuck,
+    stuck_readings: settings.stuck else station.default_stuck(settings.step),
     spike_mm: settings.spike,
     settle_readings: settings.settle,
   })

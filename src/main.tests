@@ -80,6 +80,23 @@ test "init never replaces a store" with scenarios {
   })
 }
 
+test "--stuck is the whole steps in half an hour by default, or 30 if that's more" with scenarios {
+  (step, stuck) = each((1, 1800), (10, 180), (54, 33), (60, 30), (64, 30), (86_400, 30))
+  scenarios.run(main, autostart: false, () => {
+    _ = output("init a b c --step {step}")
+    expect output("log")
+      == "gauges a, b, c; step {step} s, stuck {stuck}, spike 300 mm, settle 30\n"
+  })
+}
+
+test "a store that has the old default keeps it, and init says that it differs" with scenarios {
+  scenarios.run(main, autostart: false, () => {
+    _ = output("init a b c --step 10 --stuck 30")
+    expect refusal("init a b c --step 10").contains("other settings")
+    expect output("log").contains("stuck 30,")
+  })
+}
+
 test "mistakes are refused" with scenarios {
   with_store(() => {
     expect refusal("deliver sonar radio in/radar.csv")

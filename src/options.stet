@@ -28,8 +28,9 @@ pub type Name = Text where not it.is_blank(), "can't be blank"
 pub type Numbers = List<Int> where it.size > 0
 
 pub data Settings {
-  step: Step = 60,              // the seconds between readings
-  stuck: StuckReadings = 30,    // this many equal readings in a row are stuck
+  step: Step = 60,  // the seconds between readings
+  // this many equal readings in a row are stuck (half an hour's by default, and at least 30)
+  stuck: StuckReadings?,
   spike: SpikeHeight = 300,     // a spike stands out by more than this many millimeters
   settle: SettleReadings = 30,  // return to a better gauge after this many good readings in a row
 }

@@ -20,6 +20,9 @@ pub type StuckReadings = Int where 2 <= it <= 100_000, "has to be 2 to 100000"
 pub type SettleReadings = Int where it >= 1, "has to be 1 or more"
 pub type SpikeHeight = Int where it >= 1, "has to be 1 or more"
 
+// The tide stands still for minutes as it turns, so a stuck run has to last longer than that.
+pub fn default_stuck(step: Step) -> StuckReadings { max(30 * 60 / step, 30) }
+
 pub data Station {
   names: [Text; gauge_count],
   step: Step,
