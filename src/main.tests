@@ -97,6 +97,14 @@ test "a store that has the old default keeps it, and init says that it differs" 
   })
 }
 
+test "a --stuck of two years' readings is a wrong command line" with scenarios {
+  scenarios.run(main, autostart: false, () => {
+    result = run_command("s init radar pressure float --step 600 --stuck 100000")
+    expect result.exit_code == 2 and result.stderr.contains("144")
+    expect files_below("s/") == []
+  })
+}
+
 test "mistakes are refused" with scenarios {
   with_store(() => {
     expect refusal("deliver sonar radio in/radar.csv")
