@@ -6,6 +6,7 @@ import io
 import system
 import ./journal { Delivery, Entry, Medium, Note, Offset, Preference, Tolerance }
 import ./options { Command, Mark, Options, Prefer, Settings }
+import ./quality
 import ./readings
 import ./reports
 import ./station { Gauge, Millimeters, Station, ToleranceHeight }
@@ -48,6 +49,12 @@ claim before Store.record(_, entries) {
   every entry in entries {
     if entry is :delivery(delivery) { delivery.last_line is :needs_end }
   }
+}
+
+// In a new store, a reading affects the quality of none that's more than three days away, or 90
+// steps. That's how far around a day its block has to read, and a delivery has to rebuild.
+claim before store.create(_, made) {
+  quality.margin(made) * made.step <= max(3 * 86_400, 90 * made.step)
 }
 
 data Refusal { message: Text }
