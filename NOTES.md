@@ -28,8 +28,8 @@
    height, since they may be published.
 10. A preference changes no height before its `--from`, and no dispute. Once it's withdrawn, every
     height and its gauge are what they'd be without it.
-11. A store that an older version wrote opens, passes `verify`, keeps its series, and can be given a
-    preference.
+11. A store that an older version wrote opens, passes `verify`, keeps its settings and its series
+    after `rebuild`, even with -9999 in it or a larger `--stuck`, and can be given a preference.
 12. No command loses or replaces an entry of any store, even if stores are moved while it runs. It
     acts wholly on one store, or fails and records nothing.
 13. A new delivery never gives a reading of -9999.
@@ -82,8 +82,9 @@
 - A reading with fewer than two neighbors is never a spike. Later readings can change the verdict on
   earlier ones, as when a run grows long enough to be stuck.
 - A gap doesn't change the gauge in use, but every gauge has to become steady again after it.
-- A height or an offset is within 1,000,000,000 mm of zero, a step divides a day evenly, and
-  `--stuck` is 2 to 100,000.
+- A height or an offset is within 1,000,000,000 mm of zero, and a step divides a day evenly.
+- An older store keeps a `--stuck` that's now too large, and stays as slow. Repeating its `init` is a
+  wrong command line. A `--stuck` that doesn't fit in 64 bits is only called out of range.
 - A change that needs a damaged sealed file is refused. Delivering a good copy mends the file. If
   there's none, withdraw its entry. `verify` goes on reporting the loss, and can check the series
   again. A withdrawn file is mended by copying it into sealed/, since a delivery would count anew.

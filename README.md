@@ -154,7 +154,8 @@ may not open it.
 
 The defaults suit the default `--step` of 60 seconds. With a longer one, keep `--spike` above what
 the tide can move in three steps. Coarse readings on a small tide need a larger `--stuck`: in whole
-centimeters on ±300 mm, each turn of the tide is a gap of 43 minutes.
+centimeters on ±300 mm, each turn of the tide is a gap of 43 minutes. `init` takes a `--stuck` from 2
+up to the number of steps in a day, or up to 30 if that's more.
 
 ## The files
 
@@ -195,7 +196,8 @@ Proved, for every input on which the code finishes:
   succeeds has saved its entry in the catalog.
 - **Blocks.** Each day is built from every entry in force that can affect it. Put end to end, the days
   are exactly the series and the disputes that the rules give, so midnight makes no difference.
-- **Rebuilding.** A partial rebuild gives the same blocks as a full one.
+- **Rebuilding.** A partial rebuild gives the same blocks as a full one. In a new store, whether a
+  reading is stuck or a spike depends on nothing more than three days away, or 90 steps if that's more.
 - **The series** has at most one height for a time, in order. Each is a delivered reading, and none
   is superseded, marked bad, stuck, a spike or outvoted. A time is a gap only if no gauge is usable.
   A working gauge is left only for a better one that's steady, and a steady one is never passed over
@@ -232,7 +234,7 @@ Only tested:
   into an entry.
 - That each file is saved under the right name in the right folder, that a rebuild reads the right
   sealed files, and that every new block is written.
-- The default `--stuck`, and that it keeps the turns of a smooth tide of ±200 mm or more.
+- The default and the largest `--stuck`, and that the default keeps the turns of a smooth tide of ±200 mm or more.
 - What `verify` reports.
 - Reading the blocks back for a range, giving them the journal's offsets, grouping disputes into
   rows, and what the commands print. After each step of random histories, `query`, `sources`,

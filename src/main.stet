@@ -66,6 +66,7 @@ fn main() -> u8 {
   var complaints = List<Text>()
   reply = run(given.store.path(), given.command, edit complaints) catch e {
     :failure(match e {
+      cli.Error(wrong) => return cli.report(wrong)
       Refusal(refusal) => refusal.message
       journal.CannotWithdraw(it) => "there's no entry numbered {it.number} that can be withdrawn"
       store.Problem(problem) => "{problem}"
@@ -122,11 +123,17 @@ fn run(folder: Path, command: Command, edit complaints: List<Text>) -> Reply {
 }
 
 fn init(folder: Path, names: [Text; 3], settings: Settings) {
+  stuck = settings.stuck else station.default_stuck(settings.step)
+  largest = station.largest_stuck(settings.step)
+  if not (2 <= stuck <= largest) {
+    fail cli.invalid("tide", "--stuck: has to be 2 to {largest} with a step of {settings.step} s")
+  }
+
   if Set.of(names).size < names.size { fail Refusal { message: "each gauge needs its own name" } }
   store.create(folder, Station {
     names,
     step: settings.step,
-    stuck_readings: settings.stuck else station.default_stuck(settings.step),
+    stuck_readings: stuck,
     spike_mm: settings.spike,
     settle_readings: settings.settle,
   })

@@ -105,6 +105,22 @@ test "a --stuck of two years' readings is a wrong command line" with scenarios {
   })
 }
 
+test "--stuck is at most the steps in a day, or 30 if that's more" with scenarios {
+  (step, largest) = each((1, 86_400), (60, 1440), (600, 144), (2700, 32), (3200, 30), (86_400, 30))
+  scenarios.run(main, autostart: false, () => {
+    for wrong in [1, largest + 1, 100_001, Int.max_value()] {
+      expect run_command("s init a b c --step {step} --stuck {wrong}") == CommandResult {
+        exit_code: 2,
+        stderr: "tide: --stuck: has to be 2 to {largest} with a step of {step} s (see --help)\n",
+      }
+    }
+
+    expect not scenarios.main_host().edit_disk(disk => disk.is_folder("s"))
+    _ = output("init a b c --step {step} --stuck {largest}")
+    expect output("log").contains("stuck {largest},")
+  })
+}
+
 test "mistakes are refused" with scenarios {
   with_store(() => {
     expect refusal("deliver sonar radio in/radar.csv")
@@ -812,6 +828,65 @@ test "by default, no turn of a tide is dropped, and a frozen gauge is" (seed: u3
     deliver_turn("radar", step, 0.0)
     deliver_turn("pressure", step, amplitude, turn: rng.below(600) - 300)
     expect output("sources").lines()[1..].map(row => row.split(',').last()) == ["pressure"]
+  })
+}
+
+test "a fast station keeps its high water, passes over -9999 and is warned of its clock"
+    with scenarios {
+  scenarios.run(main, autostart: false, () => {
+    too_long = run_command("s init radar pressure float --step 600 --stuck 145")
+    expect too_long.exit_code == 2 and too_long.stdout == "" and too_long.stderr.contains("144")
+    expect output("init radar pressure float --step 10") == ""
+    expect output("log")
+      == "gauges radar, pressure, float; step 10 s, stuck 180, spike 300 mm, settle 30\n"
+
+    var card = "time,height_mm\n"
+    levels = "1499 1499 {"1500 ".repeat(32)}1499 1499 {"-9999 ".repeat(4)}1498 1497"
+    for at, level in levels.words().list() {
+      card.add("2027-01-08T06:0{at / 6}:{at % 6}0Z,{level}\n")
+    }
+
+    write_file("radar.csv", card)
+    expect output("deliver radar card radar.csv") == "recorded as entry 1; rebuilt 1 block\n"
+    write_file(
+      "pressure.csv",
+      """
+        time,height_mm
+        2027-01-08T06:06:00Z,1501
+        2027-01-08T06:06:10Z,1501
+        2027-01-08T06:06:20Z,1500
+        2027-01-08T06:06:30Z,1500
+        2027-01-08T06:06:10Z,1501
+        2027-01-08T06:06:20Z,1502
+        2027-01-08T06:06:30Z,1499
+
+        """,
+    )
+    expect run_command("s deliver pressure card pressure.csv") == CommandResult {
+      stdout: "recorded as entry 2; rebuilt 1 block\n",
+      stderr: "pressure.csv: 2027-01-08T06:06:20Z {set_back}",
+    }
+
+    expect output("sources").lines()[1..] == [
+      "2027-01-08T06:00:00Z,2027-01-08T06:05:50Z,36,radar",
+      "2027-01-08T06:06:00Z,2027-01-08T06:06:30Z,4,pressure",
+      "2027-01-08T06:06:40Z,2027-01-08T06:06:50Z,2,radar",
+    ]
+
+    expect output("query --from 2027-01-08T06:05:30Z") == columns + """
+      2027-01-08T06:05:30Z,1500,radar,radar.csv,1,35,1500,0,
+      2027-01-08T06:05:40Z,1499,radar,radar.csv,1,36,1499,0,
+      2027-01-08T06:05:50Z,1499,radar,radar.csv,1,37,1499,0,
+      2027-01-08T06:06:00Z,1501,pressure,pressure.csv,2,2,1501,0,
+      2027-01-08T06:06:10Z,1501,pressure,pressure.csv,2,6,1501,0,
+      2027-01-08T06:06:20Z,1502,pressure,pressure.csv,2,7,1502,0,
+      2027-01-08T06:06:30Z,1499,pressure,pressure.csv,2,8,1499,0,
+      2027-01-08T06:06:40Z,1498,radar,radar.csv,1,42,1498,0,
+      2027-01-08T06:06:50Z,1497,radar,radar.csv,1,43,1497,0,
+
+      """
+    expect output("explain 2027-01-08T06:06:20Z").lines()[1..]
+      == ["pressure,pressure.csv,2,4,1500,superseded", "pressure,pressure.csv,2,7,1502,chosen"]
   })
 }
 

@@ -2,7 +2,7 @@
 import cli
 import time
 import ./journal { Medium }
-import ./station { Millimeters, SettleReadings, SpikeHeight, Step, StuckReadings, ToleranceHeight }
+import ./station { Millimeters, SettleReadings, SpikeHeight, Step, ToleranceHeight }
 import ./times { Period, Second }
 
 // Keeps three tide gauges' files intact in the folder STORE, and derives one series from them.
@@ -29,8 +29,8 @@ pub type Numbers = List<Int> where it.size > 0
 
 pub data Settings {
   step: Step = 60,  // the seconds between readings
-  // this many equal readings in a row are stuck (half an hour's by default, and at least 30)
-  stuck: StuckReadings?,
+  // this many equal readings in a row are stuck (by default half an hour's, or 30 if that's more)
+  stuck: Int?,
   spike: SpikeHeight = 300,     // a spike stands out by more than this many millimeters
   settle: SettleReadings = 30,  // return to a better gauge after this many good readings in a row
 }
