@@ -1,9 +1,7 @@
 # Notes
 
 ## Open questions
-- **Should a preferred gauge be used even when it's outvoted, or isn't yet steady?** It isn't, since
-  rules 3 and 5 forbid that. So two noisy gauges that happen to agree can outvote the float in a
-  storm, and it then has to settle again. A larger tolerance for the storm avoids that.
+None.
 
 ## Rules that must always hold
 1. A file that was delivered is kept byte for byte, and nothing that a keeper recorded is lost or
@@ -71,6 +69,8 @@
   if later ones cover all of it. With another reason it's a new one, as a note is.
 - The usual best gauge can be preferred too, which brings the usual ranking back inside an earlier
   preference.
+- A preferred gauge isn't used where it's outvoted, and doesn't take over from a working one until
+  it's steady. So after two noisy gauges outvote it in a storm, it has to settle again.
 - Readings from before a preference begins or ends count toward being steady after it.
 - A preference rebuilds the days that it touches, even where a later one covers it, and later days
   for as long as the day before ends differently.
