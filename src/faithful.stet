@@ -18,7 +18,8 @@ pub spec fn source_of(
 ) -> Frozen<Source> {
   some(:delivery(delivery)) = journal.entries.get(number - 1)
     else return Frozen.of(Source { delivery: number, gauge: 0, readings: [] })
-  found = readings.known(files.get(number) else [], station.step, delivery.dialect()) else []
+  dialect = readings.Dialect { last_line: delivery.last_line, no_value: delivery.no_value }
+  found = readings.known(files.get(number) else [], station.step, dialect) else []
   Frozen.of(Source { delivery: number, gauge: delivery.gauge, readings: found })
 }
 
