@@ -134,7 +134,7 @@ supersedes no other copy. No other code is known, and a true height of -9999 mm 
 Deliveries that were recorded before these rules keep every reading that they gave, even -9999 or one
 from a line that was cut off. Sending one again, with `--skip-damaged` if it was cut, is a repeat. To
 have it follow the rules, withdraw it first. Once this version has changed a store, an earlier one
-may not open it.
+can't open it.
 
 ## How a height is chosen
 
@@ -165,8 +165,8 @@ preferences that reach it change, or when the day before ends differently. Offse
 are read, but a day that has a tolerance is also rebuilt when its tolerances or offsets change.
 
 A store can be moved, or a link to it changed, at any time. A command that's running or waiting its
-turn stays with the store that it found. So after `mv s old; mv new s`, a delivery that had begun is
-in `old`, and has to be sent again. Copying files over a store, or moving it to another disk, isn't
+turn stays with the store that it found. So after `mv s old; mv new s`, a delivery that had begun may
+be in `old`, so send it again. Copying files over a store, or moving it to another disk, isn't
 safe while a command runs.
 
 With ten years of three gauges at one reading a minute, a full rebuild took 2.5 s and 125 MB, a note
@@ -234,7 +234,8 @@ Only tested:
   into an entry.
 - That each file is saved under the right name in the right folder, that a rebuild reads the right
   sealed files, and that every new block is written.
-- The default and the largest `--stuck`, and that the default keeps the turns of a smooth tide of ±200 mm or more.
+- The default and the largest `--stuck`, and that the default keeps the turns of a smooth tide of
+  ±200 to ±5,000 mm.
 - What `verify` reports.
 - Reading the blocks back for a range, giving them the journal's offsets, grouping disputes into
   rows, and what the commands print. After each step of random histories, `query`, `sources`,
