@@ -494,28 +494,31 @@ test "verify reports each thing that's wrong, whatever else is" with scenarios {
   })
 }
 
-// Delivers hourly heights from the start of 2027, with _ for an hour that has none.
-fn deliver_hours(gauge_and_medium: Str, levels: Str) {
-  var file = ""
-  for hour, level in levels.words().list() {
-    file.add("2027-01-01T{hour.zero_pad(2)}:00:00Z,{level.trim_prefix("_")}\n")
+// Delivers GAUGE.csv, which has a header and then a height for each of the store's steps from 06:00
+// on 2027-01-08. A step whose height is _ has a blank one.
+fn deliver_heights(gauge: Str, medium: Medium, levels: Str) -> Text {
+  start = times.parse("2027-01-08T06:00:00Z") else panic("it's a time")
+  step = saved_catalog().station.step
+  var file = "time,height_mm\n"
+  for at, level in levels.words().list() {
+    file.add("{time_text(start + at * step)},{level.trim_prefix("_")}\n")
   }
 
-  write_file("hours.csv", file)
-  _ = output("deliver {gauge_and_medium} hours.csv")
+  write_file("{gauge}.csv", file)
+  output("deliver {gauge} {medium.name} {gauge}.csv")
 }
 
 test "sources lists the switches and the gaps" with scenarios {
   with_store(() => {
-    deliver_hours("radar radio", "1 2 900 4 5 6 _ _ 9")
-    deliver_hours("float radio", "1 2 3 4 5 6")
+    _ = deliver_heights("radar", :radio, "1 2 900 4 5 6 _ _ 9")
+    _ = deliver_heights("float", :radio, "1 2 3 4 5 6")
     expect output("sources") == """
       first,last,steps,gauge
-      2027-01-01T00:00:00Z,2027-01-01T01:00:00Z,2,radar
-      2027-01-01T02:00:00Z,2027-01-01T03:00:00Z,2,float
-      2027-01-01T04:00:00Z,2027-01-01T05:00:00Z,2,radar
-      2027-01-01T06:00:00Z,2027-01-01T07:00:00Z,2,
-      2027-01-01T08:00:00Z,2027-01-01T08:00:00Z,1,radar
+      2027-01-08T06:00:00Z,2027-01-08T07:00:00Z,2,radar
+      2027-01-08T08:00:00Z,2027-01-08T09:00:00Z,2,float
+      2027-01-08T10:00:00Z,2027-01-08T11:00:00Z,2,radar
+      2027-01-08T12:00:00Z,2027-01-08T13:00:00Z,2,
+      2027-01-08T14:00:00Z,2027-01-08T14:00:00Z,1,radar
 
       """
   })
@@ -523,54 +526,43 @@ test "sources lists the switches and the gaps" with scenarios {
 
 test "explain accounts for every copy of a reading" with scenarios {
   with_store(() => {
-    deliver_hours("radar radio", "1 2 3 4 5")
-    deliver_hours("radar card", "_ _ 900")
-    deliver_hours("pressure radio", "7 7 7 7 8")
-    deliver_hours("float radio", "1 2 3 4 5")
-    _ = output("mark pressure --from 2027-01-01T04:00:00Z --until 2027-01-02 --why silt")
-    expect output("explain 2027-01-01T02:00:00Z") == """
+    _ = deliver_heights("radar", :radio, "1 2 3 4 5")
+    _ = deliver_heights("radar", :card, "_ _ 900")
+    _ = deliver_heights("pressure", :radio, "7 7 7 7 8")
+    _ = deliver_heights("float", :radio, "1 2 3 4 5")
+    _ = output("mark pressure --from 2027-01-08T10:00:00Z --until 2027-01-09 --why silt")
+    expect output("explain 2027-01-08T08:00:00Z") == """
       gauge,file,delivery,line,reading_mm,status
-      radar,hours.csv,1,3,3,superseded
-      radar,hours.csv,2,3,900,spike
-      pressure,hours.csv,3,3,7,stuck
-      float,hours.csv,4,3,3,chosen
+      radar,radar.csv,1,4,3,superseded
+      radar,radar.csv,2,4,900,spike
+      pressure,pressure.csv,3,4,7,stuck
+      float,float.csv,4,4,3,chosen
 
       """
-    expect output("explain 2027-01-01T04:00:00Z").lines()[1..] == [
-      "radar,hours.csv,1,5,5,chosen",
-      "pressure,hours.csv,3,5,8,marked bad",
-      "float,hours.csv,4,5,5,usable",
+    expect output("explain 2027-01-08T10:00:00Z").lines()[1..] == [
+      "radar,radar.csv,1,6,5,chosen",
+      "pressure,pressure.csv,3,6,8,marked bad",
+      "float,float.csv,4,6,5,usable",
     ]
 
     expect output("explain 2026-01-01").lines().size == 1
-    expect refusal("explain 2027-01-01T04:30:00Z")
+    expect refusal("explain 2027-01-08T10:30:00Z")
       == "tide: the time falls between the station's steps\n"
   })
 }
 
 const dispute_columns = "first,last,times,outvoted,spread_mm\n"
 
-// Delivers a card with a height for each minute from 06:00, or _ for one that has none.
-fn deliver_minutes(gauge: Str, levels: Str) -> Text {
-  var file = "time,height_mm\n"
-  for minute, level in levels.words().list() {
-    file.add("2027-01-08T06:{minute.zero_pad(2)}:00Z,{level.trim_prefix("_")}\n")
-  }
-
-  write_file("{gauge}.csv", file)
-  output("deliver {gauge} card {gauge}.csv")
-}
-
 test "two gauges that agree outvote the third, and disputes says when" with scenarios {
   scenarios.run(main, autostart: false, () => {
     expect output("init radar pressure float --settle 2") == ""
     expect output("tolerance 20 --from 2027-01-01") == "recorded as entry 1; rebuilt 0 blocks\n"
     expect output("disputes") == dispute_columns
-    expect deliver_minutes("radar", "1000 1110 1020 1071 1040 1050 1165 1170 1080")
+    expect deliver_heights("radar", :card, "1000 1110 1020 1071 1040 1050 1165 1170 1080")
       == "recorded as entry 2; rebuilt 1 block\n"
-    expect deliver_minutes("pressure", "1060 1050 1060 1070 1080 1090 1100 1110 1170")
+    expect deliver_heights("pressure", :card, "1060 1050 1060 1070 1080 1090 1100 1110 1170")
       == "recorded as entry 3; rebuilt 1 block\n"
-    expect deliver_minutes("float", "1040 1012 1022 1050 1042 1140 1062 _ 1200")
+    expect deliver_heights("float", :card, "1040 1012 1022 1050 1042 1140 1062 _ 1200")
       == "recorded as entry 4; rebuilt 1 block\n"
     expect output("offset pressure -40 --from 2027-01-01")
       == "recorded as entry 5; rebuilt 1 block\n"
@@ -640,9 +632,9 @@ test "with the largest --settle, one row of disputes can span the calendar" with
 test "the series follows the latest preference, and then the usual ranking" with scenarios {
   scenarios.run(main, autostart: false, () => {
     expect output("init radar pressure float --settle 2") == ""
-    _ = deliver_minutes("radar", "1000 1018 1012 1039 1031 1058 1052 1070 1080")
-    _ = deliver_minutes("pressure", "1003 1006 1027 1024 1042 1051 1066 1072 1083")
-    _ = deliver_minutes("float", "1001 1011 1021 1030 1041 1049 1061 1071 1081")
+    _ = deliver_heights("radar", :card, "1000 1018 1012 1039 1031 1058 1052 1070 1080")
+    _ = deliver_heights("pressure", :card, "1003 1006 1027 1024 1042 1051 1066 1072 1083")
+    _ = deliver_heights("float", :card, "1001 1011 1021 1030 1041 1049 1061 1071 1081")
     storm = "prefer float --from 2027-01-08T06:02:00Z --until 2027-01-08T06:07:00Z --why storm"
     work = "prefer pressure --from 2027-01-08T06:04:00Z --until 2027-01-08T06:06:00Z "
       + "--why 'work on the well'"
@@ -740,18 +732,18 @@ test "a card whose lines end with CR alone isn't taken for one comment" with sce
 test "a logger's -9999 isn't published, and the next gauge's heights are" with scenarios {
   scenarios.run(main, autostart: false, () => {
     _ = output("init radar pressure float")
-    _ = deliver_minutes("radar", "-9999 -9999 -9999 -9999")
-    _ = deliver_minutes("pressure", "1501 1503 1504 1506")
+    _ = deliver_heights("radar", :card, "-9999 -9999 -9999 -9999")
+    _ = deliver_heights("pressure", :card, "1501 1503 1504 1506")
     expect heights() == "1501 1503 1504 1506"
   })
 }
 
 test "a card's -9999 doesn't supersede the radio's copy" with scenarios {
   with_store(() => {
-    deliver_hours("radar radio", "1 2 3")
-    deliver_hours("radar card", "11 -9999 13")
+    _ = deliver_heights("radar", :radio, "1 2 3")
+    _ = deliver_heights("radar", :card, "11 -9999 13")
     expect heights() == "11 2 13"
-    expect output("explain 2027-01-01T01:00:00Z").lines()[1..] == ["radar,hours.csv,1,2,2,chosen"]
+    expect output("explain 2027-01-08T07:00:00Z").lines()[1..] == ["radar,radar.csv,1,3,2,chosen"]
   })
 }
 
@@ -840,14 +832,8 @@ test "a fast station keeps its high water, passes over -9999 and is warned of it
     expect output("log")
       == "gauges radar, pressure, float; step 10 s, stuck 180, spike 300 mm, settle 30\n"
 
-    var card = "time,height_mm\n"
     levels = "1499 1499 {"1500 ".repeat(32)}1499 1499 {"-9999 ".repeat(4)}1498 1497"
-    for at, level in levels.words().list() {
-      card.add("2027-01-08T06:0{at / 6}:{at % 6}0Z,{level}\n")
-    }
-
-    write_file("radar.csv", card)
-    expect output("deliver radar card radar.csv") == "recorded as entry 1; rebuilt 1 block\n"
+    expect deliver_heights("radar", :card, levels) == "recorded as entry 1; rebuilt 1 block\n"
     write_file(
       "pressure.csv",
       """
@@ -890,11 +876,19 @@ test "a fast station keeps its high water, passes over -9999 and is warned of it
   })
 }
 
+// The store starts as these files, which an earlier build wrote.
+fn with_old_store(files: [(Str, [u8])], scene: fn()) {
+  scenarios.run(main, autostart: false, () => {
+    for (name, contents) in files { write_file("s/{name}", contents) }
+    scene()
+  })
+}
+
 // This was written by a build that trusted a last line with no end, so don't make it again. Its
 // entries are whole_radio, cut_card, a file whose lines end with CR, and one unended reading.
-const old_store = embed "../test/old_store/"
+const unended_line_store = embed "../test/unended_line_store/"
 
-const old_series = columns + """
+const unended_line_series = columns + """
   2027-01-08T06:00:00Z,262,radar,card.csv,2,2,262,0,
   2027-01-08T06:01:00Z,259,radar,card.csv,2,3,259,0,
   2027-01-08T06:02:00Z,256,radar,card.csv,2,4,256,0,
@@ -903,37 +897,31 @@ const old_series = columns + """
 
   """
 
-fn with_old_store(scene: fn()) {
-  scenarios.run(main, autostart: false, () => {
-    for (name, contents) in old_store { write_file("s/{name}", contents) }
-    write_file("card.csv", cut_card)
-    scene()
-  })
-}
-
 test "an old store's deliveries keep their unended lines, whatever is rebuilt" with scenarios {
   change = each("log", "rebuild", "mark float --from 2027-01-08 --until 2027-01-10 --why weed")
-  with_old_store(() => {
+  with_old_store(unended_line_store, () => {
     _ = output(change)
-    expect output("query") == old_series
+    expect output("query") == unended_line_series
     expect copies_at_cut() == "radar,radio.csv,1,5,253,superseded radar,card.csv,2,5,25,chosen"
     expect output("verify") == all_is_well
   })
 }
 
 test "an old delivery that's sent again is a repeat, which mends its file" with scenarios {
-  with_old_store(() => {
+  with_old_store(unended_line_store, () => {
+    write_file("card.csv", cut_card)
     scenarios.remove_file("s/{sealed(cut_card)}")
     result = run_command("s deliver radar card card.csv --skip-damaged")
     expect (result.exit_code, result.stdout)
       == (0, "already recorded as entry 2; rebuilt 0 blocks\n")
     _ = output("rebuild")
-    expect output("query") == old_series
+    expect output("query") == unended_line_series
   })
 }
 
 test "an old delivery's bytes follow the new rule once it's withdrawn" with scenarios {
-  with_old_store(() => {
+  with_old_store(unended_line_store, () => {
+    write_file("card.csv", cut_card)
     expect refusal("deliver radar card card.csv") == "card.csv:5: {no_end}{has_damage}"
     _ = output("withdraw 2")
     expect refusal("deliver radar card card.csv") == "card.csv:5: {no_end}{has_damage}"
@@ -945,10 +933,11 @@ test "an old delivery's bytes follow the new rule once it's withdrawn" with scen
 }
 
 test "an old and a new delivery that share a sealed file each keep their rule" with scenarios {
-  with_old_store(() => {
+  with_old_store(unended_line_store, () => {
+    write_file("card.csv", cut_card)
     expect run_command("s deliver float card card.csv --skip-damaged").exit_code == 0
     expect copies_at_cut() == "radar,radio.csv,1,5,253,superseded radar,card.csv,2,5,25,chosen"
-    expect output("query") == old_series
+    expect output("query") == unended_line_series
     expect output("verify") == all_is_well
   })
 }
@@ -959,15 +948,8 @@ const uncompared_store = embed "../test/uncompared_store/"
 
 const uncompared_heights = "1000 1110 1020 1071 1040 1050 1165 1170 1080"
 
-fn with_uncompared_store(scene: fn()) {
-  scenarios.run(main, autostart: false, () => {
-    for (name, contents) in uncompared_store { write_file("s/{name}", contents) }
-    scene()
-  })
-}
-
 test "a store from before tolerances passes verify, and keeps its series" with scenarios {
-  with_uncompared_store(() => {
+  with_old_store(uncompared_store, () => {
     expect output("verify") == all_is_well
     expect heights() == uncompared_heights
     expect output("disputes") == dispute_columns
@@ -978,7 +960,7 @@ test "a store from before tolerances passes verify, and keeps its series" with s
 }
 
 test "a store from before tolerances can be given one, and have it withdrawn" with scenarios {
-  with_uncompared_store(() => {
+  with_old_store(uncompared_store, () => {
     expect output("tolerance 20 --from 2027-01-01") == "recorded as entry 5; rebuilt 1 block\n"
     expect heights() == "1000 1010 1020 1030 1040 1050 1060 1070 1080"
     expect output("explain 2027-01-08T06:01:00Z").lines()[1..] == [
@@ -1002,16 +984,9 @@ const fixed_ranking_heights = "1510 1562 1657 1700 1739 1774 1805 1831 "
 
 const boat_dispute = dispute_columns + "2027-01-09T06:40:00Z,2027-01-09T07:20:00Z,5,radar,911\n"
 
-fn with_fixed_ranking_store(scene: fn()) {
-  scenarios.run(main, autostart: false, () => {
-    for (name, contents) in fixed_ranking_store { write_file("s/{name}", contents) }
-    scene()
-  })
-}
-
 test "a store from before preferences passes verify, and keeps its series" with scenarios {
   change = each("log", "rebuild")
-  with_fixed_ranking_store(() => {
+  with_old_store(fixed_ranking_store, () => {
     _ = output(change)
     expect output("verify") == all_is_well
     expect heights() == fixed_ranking_heights
@@ -1022,7 +997,7 @@ test "a store from before preferences passes verify, and keeps its series" with 
 const prefer_morning = "prefer float --from 2027-01-09T06:30:00Z --until 2027-01-10 --why storm"
 
 test "a store from before preferences can be given one, and have it withdrawn" with scenarios {
-  with_fixed_ranking_store(() => {
+  with_old_store(fixed_ranking_store, () => {
     expect output(prefer_morning) == "recorded as entry 10; rebuilt 1 block\n"
     expect heights("--from 2027-01-09")
       == "1190 1246 1301 1344 1396 1446 1493 1537 1578 1615 1648 1677 1701"
@@ -1039,16 +1014,9 @@ const no_value_store = embed "../test/no_value_store/"
 
 const no_value_heights = "-9999 -9999 -9999 -9999 1688"
 
-fn with_no_value_store(scene: fn()) {
-  scenarios.run(main, autostart: false, () => {
-    for (name, contents) in no_value_store { write_file("s/{name}", contents) }
-    scene()
-  })
-}
-
 test "an old store keeps its -9999 and its large --stuck, whatever is rebuilt" with scenarios {
   change = each("log", "rebuild", "mark float --from 2027-01-08 --until 2027-01-09 --why weed")
-  with_no_value_store(() => {
+  with_old_store(no_value_store, () => {
     _ = output(change)
     expect output("verify") == all_is_well
     expect heights() == no_value_heights
@@ -1058,7 +1026,7 @@ test "an old store keeps its -9999 and its large --stuck, whatever is rebuilt" w
 }
 
 test "an old delivery with -9999 is a repeat until it's withdrawn" with scenarios {
-  with_no_value_store(() => {
+  with_old_store(no_value_store, () => {
     card = read_file("s/sealed/{store.sealed_name(saved_catalog().journal.delivery(1).digest)}")
     write_file("card.csv", card else panic("it's in the store"))
     expect output("deliver radar card card.csv")
@@ -1118,22 +1086,44 @@ fn random_preference(edit rng: random.Rng, step: Int) -> Event {
   :preferred(rng.below(3), from, until)
 }
 
+// A kind is drawn in proportion to its weight.
+table EventKind | weight: Size {
+  offset        | 1
+  note          | 2
+  withdrawal    | 1
+  echo          | 1
+  delivery      | 6
+  tolerance     | 1
+  preference    | 2
+}
+
+fn random_kind(edit rng: random.Rng) -> EventKind {
+  weighted = EventKind.all.flat_map(kind => List.filled(kind.weight, kind))
+  weighted[rng.below(weighted.size)]
+}
+
+// If there's nothing to withdraw or to echo, it returns a delivery.
 fn random_event(edit rng: random.Rng, events: [Event], step: Int) -> Event {
   gauge = rng.below(3)
   slot = rng.below(25) - 12
   from = random_time(edit rng, slot, step)
-  kind = rng.below(14)
-  if kind >= 12 { return random_preference(edit rng, step) }
-  if kind == 11 { return :tolerated(from, rng.below(10)) }
-  if kind == 0 { return :corrected(gauge, from, rng.below(21) - 10) }
-  if kind <= 2 {
-    return :marked(gauge, from, random_time(edit rng, slot + [1, 2, 3, 4, 11][rng.below(5)], step))
-  }
-
-  if kind <= 4 and not events.is_empty() {
-    at = rng.below(events.size)
-    if kind == 4 { return random_echo(edit rng, events[at]) }
-    if events[at] is not :withdrew(_) { return :withdrew(at + 1) }
+  match random_kind(edit rng) {
+    :offset => return :corrected(gauge, from, rng.below(21) - 10)
+    :note => {
+      end = slot + [1, 2, 3, 4, 11][rng.below(5)]
+      return :marked(gauge, from, random_time(edit rng, end, step))
+    }
+    :withdrawal => if not events.is_empty() {
+      at = rng.below(events.size)
+      if events[at] is not :withdrew(_) { return :withdrew(at + 1) }
+    }
+    :echo => if not events.is_empty() {
+      at = rng.below(events.size)
+      return random_echo(edit rng, events[at])
+    }
+    :delivery => {}
+    :tolerance => return :tolerated(from, rng.below(10))
+    :preference => return random_preference(edit rng, step)
   }
 
   :delivered(random_file(edit rng, gauge, slot))
@@ -1405,12 +1395,18 @@ test "whatever fails, entries are withdrawn together or not at all" with scenari
 
 test "whatever fails, a tolerance brings all of its disputes or none" with scenarios {
   set_time_limit(120s)
-  with_uncompared_store(() => check_all_or_nothing(Action.tolerance.arguments, reads: whole_state))
+  with_old_store(
+    uncompared_store,
+    () => check_all_or_nothing(Action.tolerance.arguments, reads: whole_state),
+  )
 }
 
 test "whatever fails, a preference changes all of its heights or none" with scenarios {
   set_time_limit(120s)
-  with_fixed_ranking_store(() => check_all_or_nothing("s {prefer_morning}", reads: whole_state))
+  with_old_store(
+    fixed_ranking_store,
+    () => check_all_or_nothing("s {prefer_morning}", reads: whole_state),
+  )
 }
 
 test "whatever fails, init can be run again" with scenarios {
@@ -1428,15 +1424,19 @@ test "two commands at once act as if one ran after the other" (first: Action, se
 test "a tolerance and another command at once agree on the disputes" with scenarios {
   set_time_limit(120s)
   other = each("s disputes", "s withdraw 4", "s tolerance 50 --from 2027-01-01")
-  with_uncompared_store(
-    () => check_concurrent(Action.tolerance.arguments, other, reads: whole_state)
+  with_old_store(
+    uncompared_store,
+    () => check_concurrent(Action.tolerance.arguments, other, reads: whole_state),
   )
 }
 
 test "a preference and another command at once agree on the series" with scenarios {
   set_time_limit(120s)
   other = each("s query", "s {prefer_morning}", "s {prefer_morning.replace("float", "pressure")}")
-  with_fixed_ranking_store(() => check_concurrent("s {prefer_morning}", other, reads: whole_state))
+  with_old_store(
+    fixed_ranking_store,
+    () => check_concurrent("s {prefer_morning}", other, reads: whole_state),
+  )
 }
 
 test "of two inits at once, one wins" with scenarios {
