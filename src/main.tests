@@ -1,6 +1,6 @@
 // These tests run the real main on a simulated machine.
 import codec
-import file_details
+import io
 import random
 import sha256
 import sim
@@ -8,35 +8,13 @@ import server/scenarios {
   CommandResult, check_all_or_nothing, check_concurrent, read_file, read_file_bytes, run_command,
   write_file,
 }
-import ./catalog
 import ./model { Event, File, Model, Rules, time_text }
-
-// The store reads hourly, and this crosses midnight.
-const radar = "time,height_mm\n2027-01-01T22:00:00Z,100\n2027-01-01T23:00:00Z,110\n"
-  + "2027-01-02T00:00:00Z,120\n"
-
-fn with_store(scene: fn()) {
-  scenarios.run(main, autostart: false, files: [("in/radar.csv", radar)], () => {
-    expect output("init radar pressure float --step 3600 --stuck 3 --settle 2") == ""
-    scene()
-  })
+import ./scenes/helpers {
+  Action, all_is_well, columns, copies_at_cut, cut_card, deliver_heights, dispute_columns,
+  files_below, has_damage, heights, link, mark_eleven, move, no_end, output, prefer_eleven, radar,
+  refusal, saved_catalog, sealed, set_back, whole_radio, with_no_store, with_one_delivery,
+  with_store,
 }
-
-// Runs a command on the store, which has to succeed.
-fn output(command: Str) -> Text {
-  result = run_command("s {command}")
-  expect (result.exit_code, result.stderr) == (0, "")
-  result.stdout
-}
-
-// Runs a command on the store, which has to fail, and returns its message.
-fn refusal(command: Str) -> Text {
-  result = run_command("s {command}")
-  expect (result.exit_code, result.stdout) == (1, "")
-  result.stderr
-}
-
-fn sealed(contents: Str) -> Text { "sealed/{codec.hex(sha256.sha256(contents))}.csv" }
 
 test "a delivery is sealed unchanged, and logged once" with scenarios {
   with_store(() => {
@@ -49,8 +27,6 @@ test "a delivery is sealed unchanged, and logged once" with scenarios {
         + "1: radar by radio, radar.csv, kept as {sealed(radar)}\n"
   })
 }
-
-const has_damage = "tide: the file has damaged lines. To use the rest, add --skip-damaged\n"
 
 test "a file with damaged lines is only sealed on request, and then with its damage"
     with scenarios {
@@ -82,7 +58,7 @@ test "init never replaces a store" with scenarios {
 
 test "--stuck is the whole steps in half an hour by default, or 30 if that's more" with scenarios {
   (step, stuck) = each((1, 1800), (10, 180), (54, 33), (60, 30), (64, 30), (86_400, 30))
-  scenarios.run(main, autostart: false, () => {
+  with_no_store(() => {
     _ = output("init a b c --step {step}")
     expect output("log")
       == "gauges a, b, c; step {step} s, stuck {stuck}, spike 300 mm, settle 30\n"
@@ -90,7 +66,7 @@ test "--stuck is the whole steps in half an hour by default, or 30 if that's mor
 }
 
 test "a store that has the old default keeps it, and init says that it differs" with scenarios {
-  scenarios.run(main, autostart: false, () => {
+  with_no_store(() => {
     _ = output("init a b c --step 10 --stuck 30")
     expect refusal("init a b c --step 10").contains("other settings")
     expect output("log").contains("stuck 30,")
@@ -98,7 +74,7 @@ test "a store that has the old default keeps it, and init says that it differs" 
 }
 
 test "a --stuck of two years' readings is a wrong command line" with scenarios {
-  scenarios.run(main, autostart: false, () => {
+  with_no_store(() => {
     result = run_command("s init radar pressure float --step 600 --stuck 100000")
     expect result.exit_code == 2 and result.stderr.contains("144")
     expect files_below("s/") == []
@@ -107,7 +83,7 @@ test "a --stuck of two years' readings is a wrong command line" with scenarios {
 
 test "--stuck is at most the steps in a day, or 30 if that's more" with scenarios {
   (step, largest) = each((1, 86_400), (60, 1440), (600, 144), (2700, 32), (3200, 30), (86_400, 30))
-  scenarios.run(main, autostart: false, () => {
+  with_no_store(() => {
     for wrong in [1, largest + 1, 100_001, Int.max_value()] {
       expect run_command("s init a b c --step {step} --stuck {wrong}") == CommandResult {
         exit_code: 2,
@@ -138,8 +114,6 @@ test "mistakes are refused" with scenarios {
   })
 }
 
-const columns = "time,height_mm,gauge,file,delivery,line,reading_mm,offset_mm,offset_entry\n"
-
 test "a card beats the radio even if it comes first, and each height is traced" with scenarios {
   with_store(() => {
     write_file("card, 7.csv", "2027-01-01T23:00:00Z,111\n")
@@ -158,7 +132,7 @@ const samples = embed "../examples/"
 
 test "the sample files give the series, the dispute and the storm that README.md shows"
     with scenarios {
-  scenarios.run(main, autostart: false, () => {
+  with_no_store(() => {
     for (name, contents) in samples { write_file(name, contents) }
     _ = output("init radar pressure float --step 600 --stuck 4 --settle 3")
     for gauge in ["radar", "pressure", "float"] {
@@ -198,11 +172,6 @@ test "the sample files give the series, the dispute and the storm that README.md
 
       """
   })
-}
-
-// Returns the second column of a query.
-fn heights(range: Str = "") -> Text {
-  output("query {range}").lines()[1..].map(row => "{row.split(',').get(1) else "?"}").join(" ")
 }
 
 test "a query includes --from, and leaves out --until" with scenarios {
@@ -261,8 +230,6 @@ test "a tolerance is recorded once, logged and withdrawn" with scenarios {
   })
 }
 
-const mark_eleven = "mark radar --from 2027-01-01T23:00:00Z --until 2027-01-02 --why weed"
-
 test "a note holds for files that arrive after it" with scenarios {
   with_store(() => {
     _ = output("deliver radar radio in/radar.csv")
@@ -276,8 +243,6 @@ test "a note holds for files that arrive after it" with scenarios {
     expect run_command("s mark radar --from 2027-01-02 --until 2027-01-01 --why x").exit_code == 2
   })
 }
-
-const prefer_eleven = "prefer float --from 2027-01-01T23:00:00Z --until 2027-01-02 --why storm"
 
 test "a preference is recorded once, logged and withdrawn" with scenarios {
   with_store(() => {
@@ -330,8 +295,6 @@ test "withdrawing undoes an entry's effect, and keeps its record and its file" w
   })
 }
 
-const all_is_well = "every sealed file is intact, and the series is what a full rebuild gives\n"
-
 test "a changed sealed file is never used, and a good copy mends it" with scenarios {
   with_store(() => {
     _ = output("deliver radar radio in/radar.csv")
@@ -358,10 +321,6 @@ test "files that are lost for good can be withdrawn together" with scenarios {
   })
 }
 
-fn saved_catalog() -> catalog.Catalog {
-  catalog.decode(read_file_bytes("s/catalog") else panic("no catalog")) else panic("bad catalog")
-}
-
 test "a damaged block is noticed, and rebuild mends it" with scenarios {
   with_store(() => {
     _ = output("deliver radar radio in/radar.csv")
@@ -382,17 +341,6 @@ test "a change leaves other people's things in blocks/, and isn't stopped by the
     write_file(path, "mine")
     _ = output("deliver radar radio in/radar.csv")
     expect read_file(path) == "mine"
-  })
-}
-
-fn move(from: Path, to: Path) {
-  scenarios.main_host().run_function(() => io.rename(from, to) catch e { panic("{e}") })
-}
-
-fn link(at: Path, target: Path) {
-  scenarios.main_host().run_function(() => {
-    io.remove(at) catch e { panic("{e}") }
-    file_details.make_symlink(target, at) catch e { panic("{e}") }
   })
 }
 
@@ -494,20 +442,6 @@ test "verify reports each thing that's wrong, whatever else is" with scenarios {
   })
 }
 
-// Delivers GAUGE.csv, which has a header and then a height for each of the store's steps from 06:00
-// on 2027-01-08. A step whose height is _ has a blank one.
-fn deliver_heights(gauge: Str, medium: Medium, levels: Str) -> Text {
-  start = times.parse("2027-01-08T06:00:00Z") else panic("it's a time")
-  step = saved_catalog().station.step
-  var file = "time,height_mm\n"
-  for at, level in levels.words().list() {
-    file.add("{time_text(start + at * step)},{level.trim_prefix("_")}\n")
-  }
-
-  write_file("{gauge}.csv", file)
-  output("deliver {gauge} {medium.name} {gauge}.csv")
-}
-
 test "sources lists the switches and the gaps" with scenarios {
   with_store(() => {
     _ = deliver_heights("radar", :radio, "1 2 900 4 5 6 _ _ 9")
@@ -551,10 +485,8 @@ test "explain accounts for every copy of a reading" with scenarios {
   })
 }
 
-const dispute_columns = "first,last,times,outvoted,spread_mm\n"
-
 test "two gauges that agree outvote the third, and disputes says when" with scenarios {
-  scenarios.run(main, autostart: false, () => {
+  with_no_store(() => {
     expect output("init radar pressure float --settle 2") == ""
     expect output("tolerance 20 --from 2027-01-01") == "recorded as entry 1; rebuilt 0 blocks\n"
     expect output("disputes") == dispute_columns
@@ -615,7 +547,7 @@ test "a row of disputes goes on past other kinds and midnight, but not past the 
 }
 
 test "with the largest --settle, one row of disputes can span the calendar" with scenarios {
-  scenarios.run(main, autostart: false, () => {
+  with_no_store(() => {
     _ = output("init a b c --settle {Int.max_value()}")
     _ = output("tolerance 1000000000 --from 0000-01-01")
     for (gauge, mm) in [("a", 1_000_000_000), ("b", -1_000_000_000)] {
@@ -630,7 +562,7 @@ test "with the largest --settle, one row of disputes can span the calendar" with
 }
 
 test "the series follows the latest preference, and then the usual ranking" with scenarios {
-  scenarios.run(main, autostart: false, () => {
+  with_no_store(() => {
     expect output("init radar pressure float --settle 2") == ""
     _ = deliver_heights("radar", :card, "1000 1018 1012 1039 1031 1058 1052 1070 1080")
     _ = deliver_heights("pressure", :card, "1003 1006 1027 1024 1042 1051 1066 1072 1083")
@@ -672,20 +604,8 @@ test "a preference holds for files that arrive after it" with scenarios {
   })
 }
 
-const whole_radio = "time,height_mm\n2027-01-08T06:00:00Z,262\n2027-01-08T06:01:00Z,259\n"
-  + "2027-01-08T06:02:00Z,256\n2027-01-08T06:03:00Z,253\n"
-
-const cut_card = whole_radio.trim_suffix("3\n")
-
-const no_end = "the line has no end, so the file may be cut off\n"
-
-// Returns what explain says of the time at which the card was cut off.
-fn copies_at_cut() -> Text {
-  output("explain 2027-01-08T06:03:00Z").lines()[1..].join(" ")
-}
-
 test "a card that's cut off is refused, and its last line never beats the radio" with scenarios {
-  scenarios.run(main, autostart: false, () => {
+  with_no_store(() => {
     write_file("radio.csv", whole_radio)
     write_file("card.csv", cut_card)
     _ = output("init radar pressure float")
@@ -730,7 +650,7 @@ test "a card whose lines end with CR alone isn't taken for one comment" with sce
 }
 
 test "a logger's -9999 isn't published, and the next gauge's heights are" with scenarios {
-  scenarios.run(main, autostart: false, () => {
+  with_no_store(() => {
     _ = output("init radar pressure float")
     _ = deliver_heights("radar", :card, "-9999 -9999 -9999 -9999")
     _ = deliver_heights("pressure", :card, "1501 1503 1504 1506")
@@ -747,14 +667,12 @@ test "a card's -9999 doesn't supersede the radio's copy" with scenarios {
   })
 }
 
-const set_back = "has different heights, so the logger's clock may have been set back\n"
-
 const repeated_hour =
   "2027-01-08T01:00:00Z,790\n2027-01-08T01:10:00Z,835\n" + "2027-01-08T01:10:00Z,1334\n"
 
 test "a card that repeats an hour is accepted with a warning, and the later line wins"
     with scenarios {
-  scenarios.run(main, autostart: false, () => {
+  with_no_store(() => {
     _ = output("init radar pressure float --step 600")
     write_file("card.csv", repeated_hour)
     expect run_command("s deliver radar card card.csv") == CommandResult {
@@ -767,7 +685,7 @@ test "a card that repeats an hour is accepted with a warning, and the later line
 }
 
 test "the warning comes after the damaged lines, and only if the file is accepted" with scenarios {
-  scenarios.run(main, autostart: false, () => {
+  with_no_store(() => {
     _ = output("init radar pressure float --step 600")
     write_file("card.csv", repeated_hour + "noise\n")
     damage = "card.csv:4: expected a time, a comma and a height\n"
@@ -799,7 +717,7 @@ fn deliver_turn(gauge: Str, step: Int, amplitude: F64, turn: Int = 0) {
 
 test "high and low water are published, with a reading every ten seconds" with scenarios {
   amplitude = each(1500.0, -1500.0)
-  scenarios.run(main, autostart: false, () => {
+  with_no_store(() => {
     _ = output("init radar pressure float --step 10")
     for gauge in ["radar", "pressure", "float"] { deliver_turn(gauge, 10, amplitude) }
     expect output("sources").lines()[1..] == ["1969-12-31T23:00:00Z,1970-01-01T01:00:00Z,721,radar"]
@@ -815,7 +733,7 @@ test "by default, no turn of a tide is dropped, and a frozen gauge is" (seed: u3
   var rng = random.new(seed)
   step = rng.choice(steps_up_to(225)) else panic("there are steps")
   amplitude = F64((200 + rng.below(5000)) * [-1, 1][rng.below(2)])
-  scenarios.run(main, autostart: false, () => {
+  with_no_store(() => {
     _ = output("init radar pressure float --step {step}")
     deliver_turn("radar", step, 0.0)
     deliver_turn("pressure", step, amplitude, turn: rng.below(600) - 300)
@@ -825,7 +743,7 @@ test "by default, no turn of a tide is dropped, and a frozen gauge is" (seed: u3
 
 test "a fast station keeps its high water, passes over -9999 and is warned of its clock"
     with scenarios {
-  scenarios.run(main, autostart: false, () => {
+  with_no_store(() => {
     too_long = run_command("s init radar pressure float --step 600 --stuck 145")
     expect too_long.exit_code == 2 and too_long.stdout == "" and too_long.stderr.contains("144")
     expect output("init radar pressure float --step 10") == ""
@@ -878,7 +796,7 @@ test "a fast station keeps its high water, passes over -9999 and is warned of it
 
 // The store starts as these files, which an earlier build wrote.
 fn with_old_store(files: [(Str, [u8])], scene: fn()) {
-  scenarios.run(main, autostart: false, () => {
+  with_no_store(() => {
     for (name, contents) in files { write_file("s/{name}", contents) }
     scene()
   })
@@ -1220,7 +1138,7 @@ test "after each change, every report is the model's, and the series a full rebu
     with scenarios {
   set_time_limit(120s)
   var rng = random.new(seed)
-  scenarios.run(main, autostart: false, () => {
+  with_no_store(() => {
     var expected = init_at_random(edit rng)
     for _ in 0..rng.below(4) {
       (gauge, slot) = (rng.below(3), rng.below(25) - 12)
@@ -1254,7 +1172,7 @@ fn calm_file(edit rng: random.Rng, gauge: model.Rank) -> File {
 test "the same holds where the gauges are often outvoted" (seed: u32) with scenarios {
   set_time_limit(120s)
   var rng = random.new(seed)
-  scenarios.run(main, autostart: false, () => {
+  with_no_store(() => {
     var expected = init_at_random(edit rng)
     step = expected.rules.step
     var opening = [0, 1, 2].map(gauge => Event.delivered(calm_file(edit rng, gauge)))
@@ -1283,7 +1201,7 @@ test "preferences change no earlier height and no dispute, and withdrawing undoe
     with scenarios {
   set_time_limit(120s)
   var rng = random.new(seed)
-  scenarios.run(main, autostart: false, () => {
+  with_no_store(() => {
     var expected = init_at_random(edit rng)
     step = expected.rules.step
     files = [0, 1, 2].map(gauge => Event.delivered(calm_file(edit rng, gauge)))
@@ -1310,31 +1228,7 @@ test "preferences change no earlier height and no dispute, and withdrawing undoe
   })
 }
 
-table Action | arguments: Str {
-  deliver    | "s deliver radar card card.csv"
-  redeliver  | "s deliver radar radio in/radar.csv"
-  offset     | "s offset radar 5 --from 2027-01-01"
-  tolerance  | "s tolerance 20 --from 2027-01-01"
-  mark       | "s {mark_eleven}"
-  prefer     | "s {prefer_eleven}"
-  withdraw   | "s withdraw 1"
-  rebuild    | "s rebuild"
-  query      | "s query"
-}
-
 const whole_state: List<Text> = ["s log", "s query", "s disputes", "s verify"]
-
-fn with_one_delivery(scene: fn()) {
-  with_store(() => {
-    _ = output("deliver radar radio in/radar.csv")
-    write_file("card.csv", "2027-01-01T23:00:00Z,111\n")
-    scene()
-  })
-}
-
-fn files_below(folder: Str) -> List<Text> {
-  scenarios.main_host().edit_disk(disk => disk.files.keys().filter(it => it.starts_with(folder)))
-}
 
 // Returns paths that could be mistaken for this one.
 fn lookalikes(path: Str) -> List<Text> {
@@ -1410,9 +1304,7 @@ test "whatever fails, a preference changes all of its heights or none" with scen
 }
 
 test "whatever fails, init can be run again" with scenarios {
-  scenarios.run(main, autostart: false, () => check_all_or_nothing("s init a b c", reads: [
-    "s log",
-  ]))
+  with_no_store(() => check_all_or_nothing("s init a b c", reads: ["s log"]))
 }
 
 test "two commands at once act as if one ran after the other" (first: Action, second: Action)
@@ -1440,11 +1332,7 @@ test "a preference and another command at once agree on the series" with scenari
 }
 
 test "of two inits at once, one wins" with scenarios {
-  scenarios.run(
-    main,
-    autostart: false,
-    () => check_concurrent("s init a b c", "s init c b a", reads: ["s log"]),
-  )
+  with_no_store(() => check_concurrent("s init a b c", "s init c b a", reads: ["s log"]))
 }
 
 // Returns a store's files, by their paths below its folder.
