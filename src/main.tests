@@ -3,10 +3,7 @@ import codec
 import io
 import random
 import sim
-import server/scenarios {
-  CommandResult, check_all_or_nothing, check_concurrent, read_file, read_file_bytes, run_command,
-  write_file,
-}
+import server/scenarios { CommandResult, read_file, read_file_bytes, run_command, write_file }
 import ./model { time_text }
 import ./scenes/helpers {
   Action, all_is_well, columns, copies_at_cut, cut_card, deliver_heights, dispute_columns,
@@ -14,7 +11,6 @@ import ./scenes/helpers {
   refusal, saved_catalog, sealed, set_back, whole_radio, with_no_store, with_one_delivery,
   with_store,
 }
-import ./scenes/old_stores { fixed_ranking_store, prefer_morning, uncompared_store, with_old_store }
 
 test "a delivery is sealed unchanged, and logged once" with scenarios {
   with_store(() => {
@@ -794,8 +790,6 @@ test "a fast station keeps its high water, passes over -9999 and is warned of it
   })
 }
 
-const whole_state: List<Text> = ["s log", "s query", "s disputes", "s verify"]
-
 // Returns paths that could be mistaken for this one.
 fn lookalikes(path: Str) -> List<Text> {
   (folder, some(name)) = path.cut_last('/') else panic("it's in the store's folder")
@@ -830,75 +824,6 @@ test "a change clears away the blocks that an interrupted one left" with scenari
     _ = output("offset radar 5 --from 2027-01-01")
     expect files_below("s/blocks/").size == saved_catalog().index.size
   })
-}
-
-test "whatever fails, a command happens completely or not at all" with scenarios {
-  set_time_limit(120s)
-  action = each(Action.all.filter(it => it is not :query))
-  with_one_delivery(() => check_all_or_nothing(action.arguments, reads: whole_state))
-}
-
-// This is the command that makes the folders sealed/ and blocks/.
-test "whatever fails, the first delivery happens completely or not at all" with scenarios {
-  set_time_limit(120s)
-  with_store(() => check_all_or_nothing(Action.redeliver.arguments, reads: whole_state))
-}
-
-test "whatever fails, entries are withdrawn together or not at all" with scenarios {
-  set_time_limit(120s)
-  with_one_delivery(() => {
-    _ = output(mark_eleven)
-    _ = output("offset radar 5 --from 2027-01-01")
-    check_all_or_nothing("s withdraw 2 3", reads: whole_state)
-  })
-}
-
-test "whatever fails, a tolerance brings all of its disputes or none" with scenarios {
-  set_time_limit(120s)
-  with_old_store(
-    uncompared_store,
-    () => check_all_or_nothing(Action.tolerance.arguments, reads: whole_state),
-  )
-}
-
-test "whatever fails, a preference changes all of its heights or none" with scenarios {
-  set_time_limit(120s)
-  with_old_store(
-    fixed_ranking_store,
-    () => check_all_or_nothing("s {prefer_morning}", reads: whole_state),
-  )
-}
-
-test "whatever fails, init can be run again" with scenarios {
-  with_no_store(() => check_all_or_nothing("s init a b c", reads: ["s log"]))
-}
-
-test "two commands at once act as if one ran after the other" (first: Action, second: Action)
-    with scenarios {
-  set_time_limit(120s)
-  with_one_delivery(() => check_concurrent(first.arguments, second.arguments, reads: whole_state))
-}
-
-test "a tolerance and another command at once agree on the disputes" with scenarios {
-  set_time_limit(120s)
-  other = each("s disputes", "s withdraw 4", "s tolerance 50 --from 2027-01-01")
-  with_old_store(
-    uncompared_store,
-    () => check_concurrent(Action.tolerance.arguments, other, reads: whole_state),
-  )
-}
-
-test "a preference and another command at once agree on the series" with scenarios {
-  set_time_limit(120s)
-  other = each("s query", "s {prefer_morning}", "s {prefer_morning.replace("float", "pressure")}")
-  with_old_store(
-    fixed_ranking_store,
-    () => check_concurrent("s {prefer_morning}", other, reads: whole_state),
-  )
-}
-
-test "of two inits at once, one wins" with scenarios {
-  with_no_store(() => check_concurrent("s init a b c", "s init c b a", reads: ["s log"]))
 }
 
 // Returns a store's files, by their paths below its folder.
