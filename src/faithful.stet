@@ -8,7 +8,7 @@ pub spec fn were_read(files: Files) -> Bool {
   every read_file(number, _) returned file { files.get(number) == file }
 }
 
-// In these three, a number that isn't of the right kind of entry only gets some answer or other.
+// In these four, a number that isn't of the right kind of entry only gets some answer or other.
 
 pub spec fn source_of(
   number: Int,
@@ -27,6 +27,12 @@ pub spec fn note_of(number: Int, journal: Journal) -> Note {
   some(:note(note)) = journal.entries.get(number - 1)
     else return Note { gauge: 0, period: Period { from: 0, until: 0 }, reason: "" }
   note
+}
+
+pub spec fn preference_of(number: Int, journal: Journal) -> Preference {
+  some(:preference(preference)) = journal.entries.get(number - 1)
+    else return Preference { gauge: 0, period: Period { from: 0, until: 0 }, reason: "" }
+  preference
 }
 
 pub spec fn revision_of(number: Int, journal: Journal) -> Revision {
@@ -48,7 +54,7 @@ pub spec fn evidence_of(
     sources: deliveries.map(number => source_of(number, station, journal, files)),
     notes: notes.map(number => note_of(number, journal)),
     revisions,
-    preferences: preferences.map(number => journal.preference_numbered(number)),
+    preferences: preferences.map(number => preference_of(number, journal)),
   }
 }
 

@@ -144,8 +144,8 @@ fn Journal.find_repeat(self, entry: Entry) -> Int? {
     :note(new) => for number, had in @notes() {
       if had == new { return number }
     }
-    :preference(new) => for number in @preference_numbers() {
-      if @preference(number) == new { return number }
+    :preference(new) => for number, had in @preferences() {
+      if had == new { return number }
     }
     :withdrawal(_) => return 1 + try @entries.find(entry)
   }
@@ -183,13 +183,6 @@ pub fn Journal.revision(self, number: Int) -> Revision {
   @entries[number - 1].revision(number) else panic("a recipe's revisions are offsets or tolerances")
 }
 
-pub fn Journal.preference(self, number: Int) -> read Preference {
-  claim result == @preference_numbered(number)
-
-  :preference(found) = @entries[number - 1] else panic("the number is from preference_numbers")
-  found
-}
-
 pub fn Journal.withdrawn(self) -> Set<Int> {
   claim every number: Int { result.has(number) == @entries.has(:withdrawal(number)) }
 
@@ -215,27 +208,15 @@ pub spec fn Journal.note_in_force(self, number: Int) -> Note? {
   if @entries.has(:withdrawal(number)) { none } else { found }
 }
 
-// A number that isn't a preference's gets one that covers no time.
-pub spec fn Journal.preference_numbered(self, number: Int) -> Preference {
-  some(:preference(found)) = @entries.get(number - 1)
-    else return Preference { gauge: 0, period: Period { from: 0, until: 0 }, reason: "" }
-  found
+pub spec fn Journal.preference_in_force(self, number: Int) -> Preference? {
+  some(:preference(found)) = @entries.get(number - 1) else return none
+  if @entries.has(:withdrawal(number)) { none } else { found }
 }
 
-pub spec fn Journal.is_preference_in_force(self, number: Int) -> Bool {
-  @entries.get(number - 1) is some(:preference(_)) and not @entries.has(:withdrawal(number))
-}
-
-// Returns the numbers of the preferences in force, up to `last`, in order.
-pub spec fn Journal.preferences_through(self, last: Int) -> List<Int> {
-  decreases last
-  claim every number: Int {
-    result.has(number) == (number <= last and @is_preference_in_force(number))
+pub spec fn are_rising(numbers: [Int]) -> Bool {
+  every i in 0..numbers.size {
+    every j in i + 1..numbers.size { numbers[i] < numbers[j] }
   }
-
-  if last <= 0 { return [] }
-  earlier = @preferences_through(last - 1)
-  if @is_preference_in_force(last) { earlier + [last] } else { earlier }
 }
 
 pub spec fn Journal.revision_numbered(self, number: Int) -> Revision? {
@@ -281,7 +262,7 @@ pub spec fn Journal.revisions_through(self, last: Int) -> List<Revision> {
   if @revision_in_force(last) is some(it) { earlier + [it] } else { earlier }
 }
 
-// The entries that haven't been withdrawn, by their numbers.
+// The entries that haven't been withdrawn, by their numbers, in the order that they were recorded.
 
 pub fn Journal.deliveries(self) -> Map<Int, Delivery> {
   claim every number: Int { result.get(number) == @delivery_in_force(number) }
@@ -315,14 +296,19 @@ pub fn Journal.notes(self) -> Map<Int, Note> {
   found
 }
 
-// They're in the order in which they were recorded.
-pub fn Journal.preference_numbers(self) -> List<Int> {
-  claim result == @preferences_through(@entries.size)
+pub fn Journal.preferences(self) -> Map<Int, Preference> {
+  claim every number: Int { result.get(number) == @preference_in_force(number) }
+  claim are_rising(result.keys())
 
   withdrawn = @withdrawn()
-  var found = List<Int>()
+  var found = Map<Int, Preference>()
   for index, entry in @entries {
-    if entry is :preference(_) and not withdrawn.has(index + 1) { found.push(index + 1) }
+    invariant are_rising(found.keys())
+    invariant every number: Int {
+      found.get(number) == if number <= index { @preference_in_force(number) } else { none }
+    }
+
+    if entry is :preference(it) and not withdrawn.has(index + 1) { found[index + 1] = it }
   }
 
   found

@@ -49,7 +49,7 @@ test "a preference is a repeat even under a later one, unless it has another rea
   expect journal.record(preference_of(1)).is_new
   expect journal.record(preference_of(2)) == Recorded { number: 1, is_new: false }
   expect journal.record(preference_of(2, "swell")).is_new
-  expect journal.preference_numbers() == [1, 2, 3]
+  expect journal.preferences().keys() == [1, 2, 3]
 }
 
 test "a withdrawn entry stays in the journal, counts no more, and can be recorded again" {
@@ -66,7 +66,7 @@ test "a withdrawn entry stays in the journal, counts no more, and can be recorde
   expect journal.record(:withdrawal(1)) == Recorded { number: 2, is_new: false }
   expect journal.entries == [entry, :withdrawal(1)]
   expect journal.notes().size + journal.deliveries().size + journal.schedule().all.size == 0
-  expect journal.preference_numbers() == []
+  expect journal.preferences().keys() == []
   expect journal.record(entry) == Recorded { number: 3, is_new: true }
   expect journal.record(entry) == Recorded { number: 3, is_new: false }
 }

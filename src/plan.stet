@@ -2,8 +2,7 @@
 //
 // Journal entries never change, so a block is up to date as long as it has the same recipe, and the
 // day before hands it the same selector. Nothing has to track which command spoiled which block.
-import ./blocks
-import ./journal { Delivery, Journal }
+import ./journal { Delivery, Journal, are_rising }
 import ./quality
 import ./schedule { Parameter, Revision, Schedule }
 import ./station { Station, ranks }
@@ -32,18 +31,8 @@ pub spec fn note_reaches(journal: Journal, number: Int, day: Int) -> Bool {
   journal.note_in_force(number) is some(note) and touches(note.period.from, note.period.until, day)
 }
 
-// Returns those of these preferences that touch the day.
-pub spec fn preferences_on(day: Int, numbers: [Int], journal: Journal) -> List<Int> {
-  numbers.filter(number => {
-    period = journal.preference_numbered(number).period
-    touches(period.from, period.until, day)
-  })
-}
-
-pub spec fn lists_preferences(numbers: [Int], day: Int, journal: Journal) -> Bool {
-  opaque
-
-  numbers == preferences_on(day, journal.preferences_through(journal.entries.size), journal)
+pub spec fn preference_reaches(journal: Journal, number: Int, day: Int) -> Bool {
+  journal.preference_in_force(number) is some(it) and touches(it.period.from, it.period.until, day)
 }
 
 spec fn is_card(journal: Journal, number: Int) -> Bool {
@@ -106,11 +95,12 @@ proof fn order_is_ignored(numbers: [Int], day: Int, a: [Revision], b: [Revision]
 pub spec fn is_complete(recipe: Recipe, station: Station, journal: Journal) -> Bool {
   margin = quality.margin(station) * station.step
   lists_revisions(recipe.revisions, recipe.day, journal.revisions_in_force())
-    and lists_preferences(recipe.preferences, recipe.day, journal)
     and are_ranked(journal, recipe.deliveries)
+    and are_rising(recipe.preferences)
     and every number: Int {
       recipe.deliveries.has(number) == delivery_reaches(journal, number, recipe.day, margin)
         and recipe.notes.has(number) == note_reaches(journal, number, recipe.day)
+        and recipe.preferences.has(number) == preference_reaches(journal, number, recipe.day)
     }
 }
 
@@ -130,81 +120,83 @@ pub fn recipes(station: Station, journal: Journal) -> List<Recipe> {
   claim is_plan(result, station, journal)
 
   deliveries = journal.deliveries()
-  var found = with_revisions(days_touched(deliveries), journal)
-  add_preferences(edit found, journal)
-  spec preferences = found.map(it => it.preferences)
-  spec revisions = found.map(it => it.revisions)
-  spec days = found.map(it => it.day)
-  prove every day: Day, number: Int {
-    if delivery_reaches(journal, number, day, 0) { days.has(day) }
+  days = days_touched(deliveries)
+  margin = quality.margin(station) * station.step
+  daily_deliveries = deliveries_by_day(days, deliveries, margin, journal)
+  daily_notes = notes_by_day(days, journal)
+  daily_preferences = preferences_by_day(days, journal)
+  daily_revisions = revisions_by_day(days, journal)
+  List.filled_by(days.size, at => Recipe {
+    day: days[at],
+    deliveries: daily_deliveries[at],
+    notes: daily_notes[at],
+    revisions: daily_revisions[at],
+    preferences: daily_preferences[at],
+  })
+}
+
+// Each of these four returns one of a recipe's lists for each day.
+
+fn deliveries_by_day(
+  days: [Day],
+  deliveries: Map<Int, Delivery>,
+  margin: Int,
+  journal: Journal,
+) -> List<List<Int>> {
+  proved require are_rising(days)
+  proved require every number: Int { deliveries.get(number) == journal.delivery_in_force(number) }
+  claim result.size == days.size and every numbers in result { are_ranked(journal, numbers) }
+  claim every at, day in days {
+    every number: Int {
+      result[at].has(number) == delivery_reaches(journal, number, day, margin)
+    }
   }
 
-  spec margin = quality.margin(station) * station.step
   ranked = deliveries.keys().sorted_by(number => (Int(deliveries[number].medium), number))
   prove are_ranked(journal, ranked)
   prove every number: Int {
     ranked.has(number) == (journal.delivery_in_force(number) is not none)
   }
 
-  for done, number in ranked {
-    invariant found.size == days.size and are_by_day(found)
-    invariant every at, recipe in found {
-      recipe.day == days[at]
-        and recipe.revisions == revisions[at]
-        and recipe.preferences == preferences[at]
-        and recipe.notes == []
-    }
-
-    invariant every recipe in found { are_ranked(journal, recipe.deliveries) }
-    invariant every recipe in found {
-      every it: Int {
-        recipe.deliveries.has(it)
-          == (ranked[..done].has(it) and delivery_reaches(journal, it, recipe.day, margin))
-      }
-    }
-
-    add_delivery(edit found, number, deliveries[number].spans, station)
-  }
-
-  spec before = found
-  notes = journal.notes()
-  for number, note in notes {
-    invariant found.size == days.size and are_by_day(found)
-    invariant every at, recipe in found {
-      recipe.day == days[at]
-        and recipe.revisions == revisions[at]
-        and recipe.preferences == preferences[at]
-        and recipe.deliveries == before[at].deliveries
-    }
-
-    invariant every recipe in found {
-      every it: Int {
-        recipe.notes.has(it) == (not _rest.has(it) and note_reaches(journal, it, recipe.day))
-      }
-    }
-
-    add_note(edit found, number, note.period)
-  }
-
-  found
+  by_day(days, ranked, number => deliveries[number].spans, margin)
 }
 
-// Returns a recipe for each day, which has no deliveries, notes or preferences yet.
-fn with_revisions(days: [Day], journal: Journal) -> List<Recipe> {
+fn notes_by_day(days: [Day], journal: Journal) -> List<List<Int>> {
+  proved require are_rising(days)
   claim result.size == days.size
-  claim every at, it in result {
-    it.day == days[at]
-      and it.deliveries == []
-      and it.notes == []
-      and it.preferences == []
-      and lists_revisions(it.revisions, it.day, journal.revisions_in_force())
+  claim every at, day in days {
+    every number: Int { result[at].has(number) == note_reaches(journal, number, day) }
+  }
+
+  notes = journal.notes()
+  by_day(days, notes.keys(), number => [notes[number].period])
+}
+
+fn preferences_by_day(days: [Day], journal: Journal) -> List<List<Int>> {
+  proved require are_rising(days)
+  claim result.size == days.size and every numbers in result { are_rising(numbers) }
+  claim every at, day in days {
+    every number: Int {
+      result[at].has(number) == preference_reaches(journal, number, day)
+    }
+  }
+
+  preferences = journal.preferences()
+  by_day(days, preferences.keys(), number => [preferences[number].period])
+}
+
+// A revision has no period of its own, since it lasts until the next, so each day looks them up.
+fn revisions_by_day(days: [Day], journal: Journal) -> List<List<Int>> {
+  claim result.size == days.size
+  claim every at, day in days {
+    lists_revisions(result[at], day, journal.revisions_in_force())
   }
 
   recorded = journal.schedule()
   days.map(day => {
     revisions = revisions_on(day, recorded)
     proof order_is_ignored(revisions, day, recorded.all, journal.revisions_in_force())
-    Recipe { day, revisions }
+    revisions
   })
 }
 
@@ -220,10 +212,7 @@ fn revisions_on(day: Day, recorded: Schedule) -> List<Int> {
 }
 
 fn days_touched(deliveries: Map<Int, Delivery>) -> List<Day> {
-  claim every i in 0..result.size {
-    every j in i + 1..result.size { result[i] < result[j] }
-  }
-
+  claim are_rising(result)
   claim every _, delivery in deliveries {
     every span in delivery.spans {
       every day: Day {
@@ -264,77 +253,69 @@ fn add_days(edit days: Set<Day>, spans: [Period]) {
   }
 }
 
-fn add_delivery(edit found: List<Recipe>, number: Int, spans: [Period], station: Station) {
-  spec margin = quality.margin(station) * station.step
-  proved require are_by_day(found), every recipe in found { not recipe.deliveries.has(number) }
-  claim found.size == (old found).size
-  claim every at, was in old found {
-    found[at].day == was.day
-      and found[at].revisions == was.revisions
-      and found[at].preferences == was.preferences
-      and found[at].notes == was.notes
-      and found[at].deliveries
-        == if any span in spans { touches(span.from - margin, span.until + margin, was.day) } {
-          was.deliveries + [number]
-        } else {
-          was.deliveries
-        }
-  }
-
-  for span in spans {
-    (first, end) = positions_touching(found, blocks.with_margin(span, station))
-    for at in first..end { found[at].deliveries.push_unique(number) }
-  }
+spec fn any_touches(periods: [Period], margin: Int, day: Int) -> Bool {
+  any period in periods { touches(period.from - margin, period.until + margin, day) }
 }
 
-fn add_note(edit found: List<Recipe>, number: Int, period: Period) {
-  proved require are_by_day(found)
-  claim found.size == (old found).size
-  claim every at, was in old found {
-    found[at].day == was.day
-      and found[at].revisions == was.revisions
-      and found[at].preferences == was.preferences
-      and found[at].deliveries == was.deliveries
-      and found[at].notes
-        == if touches(period.from, period.until, was.day) {
-          was.notes + [number]
-        } else {
-          was.notes
-        }
+// Returns a list for each day, of the entries with a period that touches it, or comes within
+// `margin` seconds. The numbers keep their order.
+fn by_day(
+  days: [Day],
+  numbers: [Int],
+  periods_of: fn(Int) -> List<Period>,
+  margin: Int = 0,
+) -> List<List<Int>> {
+  proved require are_rising(days)
+  proved require every at, number in numbers { not numbers[..at].has(number) }
+  claim result.size == days.size
+  claim every at, day in days {
+    result[at] == numbers.filter(number => any_touches(periods_of(number), margin, day))
   }
 
-  (first, end) = positions_touching(found, period)
-  for at in first..end { found[at].notes.push(number) }
-}
-
-fn add_preferences(edit found: List<Recipe>, journal: Journal) {
-  proved require are_by_day(found), every recipe in found { recipe.preferences == [] }
-  claim found.size == (old found).size
-  claim every at, was in old found {
-    found[at] == Recipe { ..was, preferences: found[at].preferences }
-      and lists_preferences(found[at].preferences, was.day, journal)
-  }
-
-  numbers = journal.preference_numbers()
+  var found = List<List<Int>>.filled(days.size, [])
   for done, number in numbers {
-    invariant every at, was in old found {
-      found[at] == Recipe { ..was, preferences: found[at].preferences }
-        and found[at].preferences == preferences_on(was.day, numbers[..done], journal)
+    invariant found.size == days.size
+    invariant every at, day in days {
+      found[at] == numbers[..done].filter(it => any_touches(periods_of(it), margin, day))
     }
 
-    (first, end) = positions_touching(found, journal.preference(number).period)
-    for at in first..end { found[at].preferences.push(number) }
+    add_number(edit found, days, number, periods_of(number), margin)
+  }
+
+  found
+}
+
+fn add_number(
+  edit found: List<List<Int>>,
+  days: [Day],
+  number: Int,
+  periods: [Period],
+  margin: Int,
+) {
+  proved require are_rising(days), found.size == days.size
+  proved require every numbers in found { not numbers.has(number) }
+  claim found.size == days.size
+  claim every at, was in old found {
+    found[at] == if any_touches(periods, margin, days[at]) { was + [number] } else { was }
+  }
+
+  for period in periods {
+    reach = Period { from: period.from - margin, until: period.until + margin }
+    (first, end) = positions_touching(days, reach)
+    for at in first..end {
+      if found[at].last() != number { found[at].push(number) }
+    }
   }
 }
 
-fn positions_touching(in_order: [Recipe], period: Period) -> (Int, Int) {
-  proved require are_by_day(in_order)
-  claim 0 <= result.0 and result.1 <= in_order.size
-  claim every at, recipe in in_order {
-    (result.0 <= at < result.1) == touches(period.from, period.until, recipe.day)
+fn positions_touching(days: [Day], period: Period) -> (Int, Int) {
+  proved require are_rising(days)
+  claim 0 <= result.0 and result.1 <= days.size
+  claim every at, day in days {
+    (result.0 <= at < result.1) == touches(period.from, period.until, day)
   }
 
-  first = in_order.partition_point(recipe => times.whole_day(recipe.day).until <= period.from)
-  end = in_order.partition_point(recipe => times.whole_day(recipe.day).from < period.until)
+  first = days.partition_point(day => times.whole_day(day).until <= period.from)
+  end = days.partition_point(day => times.whole_day(day).from < period.until)
   (first, end)
 }

@@ -3,7 +3,7 @@ import sha256
 import ./block_file
 import ./blocks { Sample, Source }
 import ./comparison { Dispute }
-import ./journal { Digest, Journal, Note }
+import ./journal { Digest, Journal, Note, Preference }
 import ./plan { Recipe }
 import ./readings
 import ./rules { Evidence }
@@ -55,6 +55,7 @@ pub fn refresh<E>(
 
   reusable = Map.of(old_index, built => (built.recipe.day, built))
   notes = journal.notes()
+  preferences = journal.preferences()
   var index = List<Built>(), loaded = Map<Int, Frozen<Source>>()
   recipes = plan.recipes(station, journal)
   for done, recipe in recipes {
@@ -79,12 +80,17 @@ pub fn refresh<E>(
     }
 
     prove is_recorded(recipe, journal)
-        and every it in recipe.notes { notes.get(it) == note_of(it, journal) } by {
+        and (every it in recipe.notes { notes.get(it) == note_of(it, journal) })
+        and every it in recipe.preferences {
+          preferences.get(it) == preference_of(it, journal)
+        } by {
       plan_is_recorded(recipes, done, station, journal)
     }
 
     sources = gather(edit loaded, recipe, station, journal, load)
-    built = build(recipe, start, station, journal, sources, recipe.notes.map(it => notes[it]), keep)
+    own_notes = recipe.notes.map(it => notes[it])
+    own_preferences = recipe.preferences.map(it => preferences[it])
+    built = build(recipe, start, station, journal, sources, own_notes, own_preferences, keep)
     index.push(built)
   }
 
@@ -130,10 +136,12 @@ fn build<E>(
   journal: Journal,
   sources: [Frozen<Source>],
   notes: [Note],
+  preferences: [Preference],
   keep: fn(Day, Digest, [u8]) fails E,
 ) -> Built {
   proved require rules.are_on_steps(sources, station.step), is_recorded(recipe, journal)
   proved require notes == recipe.notes.map(number => note_of(number, journal))
+  proved require preferences == recipe.preferences.map(number => preference_of(number, journal))
   claim if succeeds { result.recipe == recipe and result.start == start }
   claim every files: Files {
     if succeeds
@@ -144,8 +152,6 @@ fn build<E>(
 
   revisions = recipe.revisions.map(number => journal.revision(number))
   prove revisions == recipe.revisions.map(number => revision_of(number, journal))
-  preferences = recipe.preferences.map(number => copy journal.preference(number))
-  prove preferences == recipe.preferences.map(number => journal.preference_numbered(number))
   block = blocks.build(station, recipe.day, start, sources, notes, revisions, preferences)
   file = block_file.encode(block.samples, block.disputes)
   digest = sha256.sha256(file)

@@ -1,7 +1,7 @@
 // Proves that the blocks, put end to end, are the series that the rules give for all that's in
 // force. So nothing is lost by dividing time into days, or by giving each day only its recipe.
 import ./blocks { Sample }
-import ./journal { Journal, Medium, Preference }
+import ./journal { Journal, Medium, Preference, are_rising }
 import ./plan { Recipe }
 import ./quality
 import ./readings
@@ -24,6 +24,11 @@ spec fn notes_in_force(journal: Journal) -> List<Int> {
     .filter(number => journal.note_in_force(number) is not none)
 }
 
+spec fn preferences_in_force(journal: Journal) -> List<Int> {
+  range_list(1, journal.entries.size + 1)
+    .filter(number => journal.preference_in_force(number) is not none)
+}
+
 // All that's in force. The cards come last, so they beat the radio.
 pub spec fn everything(station: Station, journal: Journal, files: Files) -> Evidence {
   deliveries = deliveries_by(:radio, journal) + deliveries_by(:card, journal)
@@ -31,7 +36,7 @@ pub spec fn everything(station: Station, journal: Journal, files: Files) -> Evid
     deliveries,
     notes_in_force(journal),
     journal.revisions_in_force(),
-    journal.preferences_through(journal.entries.size),
+    preferences_in_force(journal),
     station,
     journal,
     files,
@@ -100,15 +105,14 @@ pub proof fn withdrawing_undoes_a_preference(
 
   claim everything(station, later, files) == everything(station, earlier, files)
 
-  same_lists(earlier, later, earlier.entries.size)
+  same_revisions(earlier, later, earlier.entries.size)
   lists_are_complete(earlier)
   lists_are_complete(later)
   same_numbers(deliveries_by(:radio, earlier), deliveries_by(:radio, later))
   same_numbers(deliveries_by(:card, earlier), deliveries_by(:card, later))
   same_numbers(notes_in_force(earlier), notes_in_force(later))
+  same_numbers(preferences_in_force(earlier), preferences_in_force(later))
   prove later.revisions_in_force() == earlier.revisions_in_force()
-  prove later.preferences_through(later.entries.size)
-    == earlier.preferences_through(earlier.entries.size)
   (now, was) = (everything(station, later, files), everything(station, earlier, files))
   prove now.sources == was.sources
   prove now.notes == was.notes

@@ -7,6 +7,10 @@ proof fn plan_is_recorded(recipes: [Recipe], at: Int, station: Station, journal:
   claim every number in recipes[at].notes {
     journal.note_in_force(number) == note_of(number, journal)
   }
+
+  claim every number in recipes[at].preferences {
+    journal.preference_in_force(number) == preference_of(number, journal)
+  }
 }
 
 proof fn stays_faithful(
@@ -26,8 +30,8 @@ proof fn stays_faithful(
   prove notes.map(number => note_of(number, earlier)) == notes.map(number => note_of(number, later))
   prove revisions.map(number => revision_of(number, earlier))
     == revisions.map(number => revision_of(number, later))
-  prove preferences.map(number => earlier.preference_numbered(number))
-    == preferences.map(number => later.preference_numbered(number))
+  prove preferences.map(number => preference_of(number, earlier))
+    == preferences.map(number => preference_of(number, later))
 }
 
 proof fn agree_so_far(

@@ -15,6 +15,11 @@ proof fn lists_are_complete(journal: Journal) {
     notes_in_force(journal).has(number) == (journal.note_in_force(number) is not none)
   }
 
+  claim are_rising(preferences_in_force(journal))
+  claim every number: Int {
+    preferences_in_force(journal).has(number) == (journal.preference_in_force(number) is not none)
+  }
+
   numbers = range_list(1, journal.entries.size + 1)
   prove every number in 1..journal.entries.size + 1 {
     numbers[number - 1] == number and numbers.has(number)
@@ -219,16 +224,34 @@ proof fn recipe_has_the_revision(
   schedule.still_applies(all, own, parameter, time)
 }
 
+spec fn best_among(numbers: [Int], time: Int, journal: Journal) -> Gauge {
+  rules.best_at(numbers.map(number => rebuild.preference_of(number, journal)), time)
+}
+
 // Leaving out the preferences that don't touch a day doesn't change which gauge is best on it.
 proof fn same_best(numbers: [Int], day: Int, time: Int, journal: Journal) {
-  spec kept = plan.preferences_on(day, numbers, journal)
+  spec kept = numbers.filter(number => plan.preference_reaches(journal, number, day))
 
   require day * times.day_seconds <= time < (day + 1) * times.day_seconds
+  require every number in numbers { journal.preference_in_force(number) is not none }
 
-  claim rules.best_at(numbers.map(number => journal.preference_numbered(number)), time)
-    == rules.best_at(kept.map(number => journal.preference_numbered(number)), time)
+  claim best_among(numbers, time, journal) == best_among(kept, time, journal)
 
   if numbers.size > 0 { same_best(numbers[..numbers.size - 1], day, time, journal) }
+}
+
+proof fn recipe_has_the_best(recipe: Recipe, time: Int, station: Station, journal: Journal) {
+  spec all = preferences_in_force(journal)
+
+  require plan.is_complete(recipe, station, journal)
+  require recipe.day * times.day_seconds <= time < (recipe.day + 1) * times.day_seconds
+
+  claim best_among(all, time, journal) == best_among(recipe.preferences, time, journal)
+
+  lists_are_complete(journal)
+  kept = all.filter(number => plan.preference_reaches(journal, number, recipe.day))
+  same_numbers(recipe.preferences, kept)
+  same_best(all, recipe.day, time, journal)
 }
 
 proof fn recipe_settles_the_slot(
@@ -254,7 +277,7 @@ proof fn recipe_settles_the_slot(
   recipe_is_enough(recipe, 1, slot, station, journal, files)
   recipe_is_enough(recipe, 2, slot, station, journal, files)
   time = slot * station.step
-  same_best(journal.preferences_through(journal.entries.size), recipe.day, time, journal)
+  recipe_has_the_best(recipe, time, station, journal)
   recipe_has_the_revision(recipe, :tolerance, time, journal)
   if schedule.applying(all.revisions, :tolerance, time) is none { return }
   recipe_has_the_revision(recipe, :offset(0), time, journal)
@@ -422,25 +445,15 @@ proof fn block_is_right(built: Built, station: Station, journal: Journal, files:
   same_series(all, own, built.start, from, until)
 }
 
-// Journals that have the same entries in force list them alike.
-proof fn same_lists(a: Journal, b: Journal, last: Int) {
-  require every number in 1..last + 1 {
-    a.revision_in_force(number) == b.revision_in_force(number)
-      and a.is_preference_in_force(number) == b.is_preference_in_force(number)
-  }
+// Journals that have the same revisions in force list them alike.
+proof fn same_revisions(a: Journal, b: Journal, last: Int) {
+  require every number in 1..last + 1 { a.revision_in_force(number) == b.revision_in_force(number) }
 
   decreases last
 
   claim a.revisions_through(last) == b.revisions_through(last)
-  claim a.preferences_through(last) == b.preferences_through(last)
 
-  if last > 0 { same_lists(a, b, last - 1) }
-}
-
-spec fn are_rising(numbers: [Int]) -> Bool {
-  every i in 0..numbers.size {
-    every j in i + 1..numbers.size { numbers[i] < numbers[j] }
-  }
+  if last > 0 { same_revisions(a, b, last - 1) }
 }
 
 proof fn same_numbers(a: [Int], b: [Int]) {
