@@ -121,6 +121,9 @@ fn open_folder(path: Path, access: Access) -> io.Folder {
 fn locate(folder: io.Folder, name: Str) -> Text {
   if folder.stat(name)?.kind != :link { return name }
   target = system.decode_file_name(file_details.link_target_in(folder, name))
+
+  // A shell may complete a target as ./moved/, but a Folder refuses a path with a . or an empty
+  // name.
   target.trim_prefix("./").trim_suffix("/")
 }
 
@@ -194,6 +197,7 @@ pub fn Store.sources_for(self, day: Day) -> List<Frozen<Source>> {
   })
 }
 
+// Returns none if the file is damaged or missing.
 fn Store.read_sealed(self, digest: Digest) -> List<u8>? {
   @read_intact(@sealed_path(digest), digest)
 }
@@ -219,6 +223,11 @@ fn Store.in_blocks(self, name: Str) -> Text { "{@blocks_at}/{name}" }
 
 fn Store.block_path(self, day: Day, digest: Digest) -> Text { @in_blocks(block_name(day, digest)) }
 
+// Returns none if the block is damaged or missing.
+fn Store.read_block(self, day: Day, digest: Digest) -> List<u8>? {
+  @read_intact(@block_path(day, digest), digest)
+}
+
 fn Store.save_block(self, day: Day, digest: Digest, file: [u8], durable: Bool) {
   claim never uses files except [io.Folder.save]
   claim before io.Folder.save(_, path, saved, _, is_durable) {
@@ -239,31 +248,35 @@ pub fn Store.excerpt(self, period: Period) -> Excerpt {
   for built in @catalog.index {
     day = built.recipe.day
     if not times.whole_day(day).overlaps(period) { continue }
-    file = @read_intact(@block_path(day, built.digest), built.digest)
-      else fail Problem.damaged_block(day)
+    file = @read_block(day, built.digest) else fail Problem.damaged_block(day)
     files.push((day, file))
   }
 
   Excerpt { catalog: @catalog, period, files }
 }
 
-// Passes on the preferred samples, in order.
+// Passes on the chosen samples, in order.
 pub fn Excerpt.each_sample<E>(self, visit: fn(Sample) fails E) {
-  for (day, file) in @files {
-    contents = block_file.decode(file) else fail Problem.damaged_block(day)
+  @each_block(contents => {
     for sample in contents.samples {
       if @period.has(sample.reading.time) { visit(sample) }
     }
-  }
+  })
 }
 
 // Passes on the disputes, in order.
 pub fn Excerpt.each_dispute(self, visit: fn(Dispute)) {
-  for (day, file) in @files {
-    contents = block_file.decode(file) else fail Problem.damaged_block(day)
+  @each_block(contents => {
     for dispute in contents.disputes {
       if @period.has(dispute.time) { visit(dispute) }
     }
+  })
+}
+
+// The first block and the last may have times that are outside the period.
+fn Excerpt.each_block<E>(self, visit: fn(block_file.Contents) fails E) {
+  for (day, file) in @files {
+    visit(block_file.decode(file) else fail Problem.damaged_block(day))
   }
 }
 
@@ -318,9 +331,7 @@ pub fn Store.verify(self) -> List<Problem> {
 
   for built in @catalog.index {
     day = built.recipe.day
-    if @read_intact(@block_path(day, built.digest), built.digest) is none {
-      problems.push(:damaged_block(day))
-    }
+    if @read_block(day, built.digest) is none { problems.push(:damaged_block(day)) }
   }
 
   // A full rebuild needs every file that's in force, and nothing else.
@@ -418,7 +429,7 @@ fn Store.commit(self, journal: Journal, reusable: [Built]) -> Int {
 fn Store.keep_block(self, day: Day, digest: Digest, file: [u8], is_in_use: Bool) {
   claim if succeeds and not is_in_use { Store.save_block(_, day, digest, file) returned _ }
 
-  if is_in_use and @read_intact(@block_path(day, digest), digest) is not none { return }
+  if is_in_use and @read_block(day, digest) is not none { return }
   @save_block(day, digest, file, durable: is_in_use)
 }
 
