@@ -4,14 +4,16 @@
 import cli
 import io
 import system
+import ./excerpts { Excerpt }
 import ./journal { Delivery, Entry, Medium, Note, Offset, Preference, Tolerance }
 import ./options { Command, Mark, Options, Prefer, Settings }
 import ./quality
 import ./readings
 import ./reports
 import ./station { Gauge, Millimeters, Station, ToleranceHeight }
-import ./store { Excerpt, Store }
+import ./store { Store }
 import ./times { Period, Second }
+import ./verification
 
 // These are the only ways to change a store, and each has claims of its own.
 claim never uses files except [
@@ -112,9 +114,9 @@ fn run(folder: Path, command: Command, edit complaints: List<Text>) -> Reply {
     :mark(gauge, bad) => mark(folder, gauge, bad)
     :prefer(gauge, given) => prefer(folder, gauge, given)
     :withdraw(numbers) => withdraw(folder, numbers)
-    :query(range) => return :heights(store.open(folder, :reading).excerpt(range.period()))
-    :sources(range) => reports.sources(store.open(folder, :reading).excerpt(range.period()))
-    :disputes(range) => reports.disputes(store.open(folder, :reading).excerpt(range.period()))
+    :query(range) => return :heights(Excerpt(store.open(folder, :reading), range.period()))
+    :sources(range) => reports.sources(Excerpt(store.open(folder, :reading), range.period()))
+    :disputes(range) => reports.disputes(Excerpt(store.open(folder, :reading), range.period()))
     :explain(time) => explain(store.open(folder, :reading), time.second)
     :log => reports.log(store.open(folder, :reading).catalog)
     :verify => verify(store.open(folder, :reading), edit complaints)
@@ -234,7 +236,7 @@ fn explain(opened: Store, time: Second) -> Text {
 }
 
 fn verify(opened: Store, edit complaints: List<Text>) -> Text {
-  problems = opened.verify()
+  problems = verification.find_problems(opened)
   for problem in problems { complaints.push("{problem}") }
   if not problems.is_empty() {
     fail Refusal { message: "found {problems.size.with_noun("problem", "problems")}" }

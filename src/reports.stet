@@ -5,10 +5,11 @@ import printf
 import ./blocks { Candidate, Sample }
 import ./catalog { Catalog }
 import ./episodes { Episodes }
+import ./excerpts { Excerpt }
 import ./journal { Entry }
 import ./series { Point, Stretch }
 import ./station { Gauge, Station, ranks }
-import ./store { Excerpt, Store }
+import ./store { Store }
 import ./times { Period, Second }
 
 // Prints a row for each preferred height. A gap has no rows.
@@ -79,7 +80,7 @@ pub fn explain(opened: Store, time: Second) -> Text {
 
   Catalog { station, journal, .. } = opened.catalog
   period = Period { from: time, until: time + station.step }
-  excerpt = opened.excerpt(period)
+  excerpt = Excerpt(opened, period)
   var chosen: Sample? = none, outvoted: Gauge? = none
   excerpt.each_sample(sample => chosen = sample)
   excerpt.each_dispute(dispute => outvoted = dispute.outvoted)

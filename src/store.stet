@@ -16,15 +16,13 @@ import io
 import sha256
 import system
 import time
-import ./block_file
-import ./blocks { Sample, Source }
+import ./blocks { Source }
 import ./catalog { Catalog }
-import ./comparison { Dispute }
 import ./journal { Digest, Entry, Journal, Recorded }
 import ./rebuild { Built }
 import ./rules
 import ./station { Station }
-import ./times { Day, Period }
+import ./times { Day }
 import ./whole
 
 pub type Problem =
@@ -179,7 +177,7 @@ pub fn Store.seal(self, contents: [u8]) -> Digest {
 }
 
 // Reads a delivery's sealed file, after checking that it hasn't changed.
-fn Store.load_delivery(self, journal: Journal, number: Int) -> List<u8> {
+pub fn Store.load_delivery(self, journal: Journal, number: Int) -> List<u8> {
   claim if succeeds { sha256.sha256(result) == journal.delivery(number).digest }
 
   @read_sealed(journal.delivery(number).digest) else fail Problem.damaged_delivery(number)
@@ -198,7 +196,7 @@ pub fn Store.sources_for(self, day: Day) -> List<Frozen<Source>> {
 }
 
 // Returns none if the file is damaged or missing.
-fn Store.read_sealed(self, digest: Digest) -> List<u8>? {
+pub fn Store.read_sealed(self, digest: Digest) -> List<u8>? {
   @read_intact(@sealed_path(digest), digest)
 }
 
@@ -224,7 +222,7 @@ fn Store.in_blocks(self, name: Str) -> Text { "{@blocks_at}/{name}" }
 fn Store.block_path(self, day: Day, digest: Digest) -> Text { @in_blocks(block_name(day, digest)) }
 
 // Returns none if the block is damaged or missing.
-fn Store.read_block(self, day: Day, digest: Digest) -> List<u8>? {
+pub fn Store.read_block(self, day: Day, digest: Digest) -> List<u8>? {
   @read_intact(@block_path(day, digest), digest)
 }
 
@@ -237,47 +235,6 @@ fn Store.save_block(self, day: Day, digest: Digest, file: [u8], durable: Bool) {
   claim if succeeds { io.Folder.save returned _ }
 
   @folder.save(@block_path(day, digest), file, durable: durable)
-}
-
-// A period of the series, which can be read after the store is closed. Its blocks are still
-// encoded, to save memory.
-pub type Excerpt { pub readonly catalog: Catalog, period: Period, files: List<(Day, List<u8>)> }
-
-pub fn Store.excerpt(self, period: Period) -> Excerpt {
-  var files = List<(Day, List<u8>)>()
-  for built in @catalog.index {
-    day = built.recipe.day
-    if not times.whole_day(day).overlaps(period) { continue }
-    file = @read_block(day, built.digest) else fail Problem.damaged_block(day)
-    files.push((day, file))
-  }
-
-  Excerpt { catalog: @catalog, period, files }
-}
-
-// Passes on the chosen samples, in order.
-pub fn Excerpt.each_sample<E>(self, visit: fn(Sample) fails E) {
-  @each_block(contents => {
-    for sample in contents.samples {
-      if @period.has(sample.reading.time) { visit(sample) }
-    }
-  })
-}
-
-// Passes on the disputes, in order.
-pub fn Excerpt.each_dispute(self, visit: fn(Dispute)) {
-  @each_block(contents => {
-    for dispute in contents.disputes {
-      if @period.has(dispute.time) { visit(dispute) }
-    }
-  })
-}
-
-// The first block and the last may have times that are outside the period.
-fn Excerpt.each_block<E>(self, visit: fn(block_file.Contents) fails E) {
-  for (day, file) in @files {
-    visit(block_file.decode(file) else fail Problem.damaged_block(day))
-  }
 }
 
 pub data Outcome { recorded: List<Recorded>, rebuilt: Int }
@@ -312,41 +269,6 @@ pub fn Store.record(take self, entries: [Entry]) -> Outcome {
 
 // Builds every block again, and returns how many there are.
 pub fn Store.rebuild(take self) -> Int { @commit(@catalog.journal, []) }
-
-// Returns all that's wrong with the store, and changes nothing.
-pub fn Store.verify(self) -> List<Problem> {
-  journal = @catalog.journal
-  withdrawn = journal.withdrawn()
-  var problems = List<Problem>()
-  for index, entry in journal.entries {
-    :delivery(delivery) = entry else continue
-    if @read_sealed(delivery.digest) is not none { continue }
-    number = index + 1
-    if withdrawn.has(number) {
-      problems.push(:damaged_withdrawn(number, delivery.digest))
-    } else {
-      problems.push(:damaged_delivery(number))
-    }
-  }
-
-  for built in @catalog.index {
-    day = built.recipe.day
-    if @read_block(day, built.digest) is none { problems.push(:damaged_block(day)) }
-  }
-
-  // A full rebuild needs every file that's in force, and nothing else.
-  if problems.any(it => it is :damaged_delivery(_)) { return problems }
-  from_scratch = rebuild.refresh(
-    @catalog.station,
-    journal,
-    [],
-    number => @load_delivery(journal, number),
-    (_, _, _) => {},
-  )
-
-  if from_scratch != @catalog.index { problems.push(:stale_index) }
-  problems
-}
 
 // Saves a journal with its blocks, and returns how many of them had to be built.
 fn Store.commit(self, journal: Journal, reusable: [Built]) -> Int {
