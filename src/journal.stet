@@ -18,9 +18,25 @@ pub data Delivery {
   digest: Digest,
   spans: List<Period>,  // Where it has readings, so that it's only opened when it's needed.
 
-  // These defaults are for entries that were saved without the fields.
+  // These two are its Dialect, which `new` takes apart and `dialect` puts together. They stay
+  // separate because stores were saved that way, and an older entry lacks one or both. The defaults
+  // are the rules that such an entry was read by.
   last_line: LastLine = :trusted,
   no_value: NoValue = :height,
+}
+
+pub fn Delivery.new(
+  gauge: Gauge,
+  medium: Medium,
+  name: Str,
+  digest: Digest,
+  spans: [Period],
+  dialect: Dialect,
+) -> Delivery {
+  claim result.dialect() == dialect
+
+  Dialect { last_line, no_value } = dialect
+  Delivery { gauge, medium, name, digest, spans, last_line, no_value }
 }
 
 pub fn Delivery.dialect(self) -> Dialect { Dialect { last_line: @last_line, no_value: @no_value } }

@@ -8,9 +8,9 @@ import ./excerpts { Excerpt }
 import ./journal { Delivery, Entry, Medium, Note, Offset, Preference, Tolerance }
 import ./options { Command, Mark, Options, Prefer, Settings }
 import ./quality
-import ./readings
+import ./readings { Dialect }
 import ./reports
-import ./station { Gauge, Millimeters, Station, ToleranceHeight }
+import ./station { Gauge, Millimeters, Station, Step, ToleranceHeight }
 import ./store { Store }
 import ./times { Period, Second }
 import ./verification
@@ -158,7 +158,32 @@ fn deliver(
   contents = io.read(file.path())
   opened = store.open(folder, :writing)
   gauge = find_gauge(opened, gauge_name)
-  parsed = readings.parse(contents, opened.catalog.station.step, readings.current)
+  dialect = readings.latest_dialect
+  summary =
+    check_file(file, contents, opened.catalog.station.step, dialect, skip_damaged, edit complaints)
+  digest = opened.seal(contents)
+  delivery = Delivery(gauge, medium, base_name(file), digest, summary.spans, dialect)
+  reply = record(opened, [:delivery(delivery)])
+
+  // This comes last, since only a file that was accepted gets the warning.
+  if summary.first_clash is some(time) { complaints.push(clock_warning(file, time)) }
+  reply
+}
+
+// All that a delivery needs from its file's readings. They aren't kept themselves, since they're
+// about as large as the file, and the rebuild reads them again.
+data Summary { spans: List<Period>, first_clash: Second? }
+
+// Complains of each damaged line, and refuses a file that has any unless they're to be skipped.
+fn check_file(
+  file: cli.File,
+  contents: [u8],
+  step: Step,
+  dialect: Dialect,
+  skip_damaged: Bool,
+  edit complaints: List<Text>,
+) -> Summary {
+  parsed = readings.parse(contents, step, dialect)
   for damaged in parsed.damaged {
     complaints.push("{file.text()}:{damaged.line}: {damaged.flaw.message}")
   }
@@ -167,20 +192,19 @@ fn deliver(
     fail Refusal { message: "the file has damaged lines. To use the rest, add --skip-damaged" }
   }
 
-  digest = opened.seal(contents)
-  name = file.text().split('/').last() else panic("a split has at least one part")
-  spans = readings.spans(parsed.readings)
-  readings.Dialect { last_line, no_value } = readings.current
-  delivery = Delivery { gauge, medium, name, digest, spans, last_line, no_value }
-  reply = record(opened, [:delivery(delivery)])
-  if readings.first_clash(parsed.readings) is some(time) {
-    complaints.push(
-      "{file.text()}: {times.format(time)} has different heights, "
-        + "so the logger's clock may have been set back"
-    )
+  Summary {
+    spans: readings.spans(parsed.readings),
+    first_clash: readings.first_clash(parsed.readings),
   }
+}
 
-  reply
+fn base_name(file: cli.File) -> Text {
+  file.text().split('/').last() else panic("a split has at least one part")
+}
+
+fn clock_warning(file: cli.File, time: Second) -> Text {
+  "{file.text()}: {times.format(time)} has different heights, "
+    + "so the logger's clock may have been set back"
 }
 
 fn offset(folder: Path, gauge_name: Str, mm: Millimeters, from: Second) -> Text {

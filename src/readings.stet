@@ -25,7 +25,9 @@ pub type NoValue = height | blank
 
 // The rules for reading a file that have changed over time. Each delivery keeps its own.
 pub data Dialect { last_line: LastLine, no_value: NoValue }
-pub const current = Dialect { last_line: :needs_end, no_value: :blank }
+
+// Every new delivery is read by these.
+pub const latest_dialect = Dialect { last_line: :needs_end, no_value: :blank }
 
 pub data DamagedLine { line: Int, flaw: Flaw }
 
@@ -183,8 +185,8 @@ pub fn parse(file: [u8], step: Step, dialect: Dialect) -> Parsed {
 pub proof fn cutting_adds_no_reading(file: [u8], size: Size, step: Step) {
   require size <= file.size
 
-  claim every reading in parse(file[..size], step, current).readings {
-    parse(file, step, current).readings.has(reading)
+  claim every reading in parse(file[..size], step, latest_dialect).readings {
+    parse(file, step, latest_dialect).readings.has(reading)
   }
 
   ended_lines_stay(body_of(file[..size]), body_of(file))
