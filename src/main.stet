@@ -6,11 +6,11 @@ import io
 import system
 import ./excerpts { Excerpt }
 import ./journal { Delivery, Entry, Medium, Note, Offset, Preference, Tolerance }
-import ./options { Command, Mark, Options, Prefer, Settings }
+import ./options { Command, Options, Range, Settings, period }
 import ./quality
 import ./readings { Dialect }
 import ./reports
-import ./station { Gauge, Millimeters, Station, Step, ToleranceHeight }
+import ./station { Gauge, Station, Step }
 import ./store { Store }
 import ./times { Period, Second }
 import ./verification
@@ -109,14 +109,21 @@ fn run(folder: Path, command: Command, edit complaints: List<Text>) -> Reply {
     }
     :deliver(gauge, medium, file, how) =>
       deliver(folder, gauge, medium, file, how.skip_damaged, edit complaints)
-    :offset(gauge, mm, start) => offset(folder, gauge, mm, start.from.second)
-    :tolerance(mm, start) => tolerance(folder, mm, start.from.second)
-    :mark(gauge, bad) => mark(folder, gauge, bad)
-    :prefer(gauge, given) => prefer(folder, gauge, given)
+    :offset(name, mm, start) => record_for_gauge(folder, name, gauge => {
+      :offset(Offset { gauge, from: start.from.second, mm })
+    })
+    :tolerance(mm, start) =>
+      record(store.open(folder, :writing), [:tolerance(Tolerance { from: start.from.second, mm })])
+    :mark(name, given) => record_for_gauge(folder, name, gauge => {
+      :note(Note { gauge, period: period(given.from, given.until), reason: given.why })
+    })
+    :prefer(name, given) => record_for_gauge(folder, name, gauge => {
+      :preference(Preference { gauge, period: period(given.from, given.until), reason: given.why })
+    })
     :withdraw(numbers) => withdraw(folder, numbers)
-    :query(range) => return :heights(Excerpt(store.open(folder, :reading), range.period()))
-    :sources(range) => reports.sources(Excerpt(store.open(folder, :reading), range.period()))
-    :disputes(range) => reports.disputes(Excerpt(store.open(folder, :reading), range.period()))
+    :query(range) => return :heights(read_range(folder, range))
+    :sources(range) => reports.sources(read_range(folder, range))
+    :disputes(range) => reports.disputes(read_range(folder, range))
     :explain(time) => explain(store.open(folder, :reading), time.second)
     :log => reports.log(store.open(folder, :reading).catalog)
     :verify => verify(store.open(folder, :reading), edit complaints)
@@ -125,16 +132,17 @@ fn run(folder: Path, command: Command, edit complaints: List<Text>) -> Reply {
 }
 
 fn init(folder: Path, names: [Text; 3], settings: Settings) {
-  stuck = settings.stuck else station.default_stuck(settings.step)
-  largest = station.largest_stuck(settings.step)
-  if not (2 <= stuck <= largest) {
-    fail cli.invalid("tide", "--stuck: has to be 2 to {largest} with a step of {settings.step} s")
+  step = settings.step
+  (smallest, largest) = station.stuck_range(step)
+  stuck = settings.stuck else station.default_stuck(step)
+  if not (smallest <= stuck <= largest) {
+    fail cli.invalid("tide", "--stuck: has to be {smallest} to {largest} with a step of {step} s")
   }
 
   if Set.of(names).size < names.size { fail Refusal { message: "each gauge needs its own name" } }
   store.create(folder, Station {
     names,
-    step: settings.step,
+    step,
     stuck_readings: stuck,
     spike_mm: settings.spike,
     settle_readings: settings.settle,
@@ -207,33 +215,16 @@ fn clock_warning(file: cli.File, time: Second) -> Text {
     + "so the logger's clock may have been set back"
 }
 
-fn offset(folder: Path, gauge_name: Str, mm: Millimeters, from: Second) -> Text {
-  opened = store.open(folder, :writing)
-  gauge = find_gauge(opened, gauge_name)
-  record(opened, [:offset(Offset { gauge, from, mm })])
-}
-
-fn tolerance(folder: Path, mm: ToleranceHeight, from: Second) -> Text {
-  record(store.open(folder, :writing), [:tolerance(Tolerance { from, mm })])
-}
-
-fn mark(folder: Path, gauge_name: Str, bad: Mark) -> Text {
-  opened = store.open(folder, :writing)
-  gauge = find_gauge(opened, gauge_name)
-  period = Period { from: bad.from.second, until: bad.until.second }
-  record(opened, [:note(Note { gauge, period, reason: bad.why })])
-}
-
-fn prefer(folder: Path, gauge_name: Str, given: Prefer) -> Text {
-  opened = store.open(folder, :writing)
-  gauge = find_gauge(opened, gauge_name)
-  period = Period { from: given.from.second, until: given.until.second }
-  record(opened, [:preference(Preference { gauge, period, reason: given.why })])
-}
-
 // Several can go at once, since withdrawing one lost file may rebuild a block that needs another.
 fn withdraw(folder: Path, numbers: [Int]) -> Text {
   record(store.open(folder, :writing), numbers.map(number => Entry.withdrawal(number)))
+}
+
+// Only the store knows which gauge has the name, so the entry is made once that's open.
+fn record_for_gauge(folder: Path, gauge_name: Str, entry_for: fn(Gauge) -> Entry) -> Text {
+  opened = store.open(folder, :writing)
+  gauge = find_gauge(opened, gauge_name)
+  record(opened, [entry_for(gauge)])
 }
 
 fn record(take opened: Store, entries: [Entry]) -> Text {
@@ -250,6 +241,10 @@ fn record(take opened: Store, entries: [Entry]) -> Text {
 }
 
 fn rebuilt(count: Int) -> Text { "rebuilt {count.with_noun("block", "blocks")}\n" }
+
+fn read_range(folder: Path, range: Range) -> Excerpt {
+  Excerpt(store.open(folder, :reading), period(range.from, range.until))
+}
 
 fn explain(opened: Store, time: Second) -> Text {
   if time % opened.catalog.station.step != 0 {

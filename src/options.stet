@@ -43,27 +43,34 @@ pub data Start {
   from: When,  // the first time that it applies to
 }
 
+// Mark and Prefer take the same options. Each has its own type only because the comment on a field
+// is its help, and a keeper is told what the period means for that command.
+
 pub data Mark {
   from: When,   // the first bad time
   until: When,  // the first time that isn't bad
   why: Text,    // what was wrong
-} where from.second < until.second, "--until has to be after --from"
+} where is_period(from, until), "--until has to be after --from"
 
 pub data Prefer {
   from: When,   // the first time that the gauge is preferred
   until: When,  // the first time that it isn't
   why: Text,    // why it's the best then
-} where from.second < until.second, "--until has to be after --from"
+} where is_period(from, until), "--until has to be after --from"
 
 pub data Range {
   from: When?,   // the first time to include
   until: When?,  // the first time to leave out
-}
-  where not (from is some(first) and until is some(end) and end.second <= first.second),
-    "--until has to be after --from"
+} where is_period(from, until), "--until has to be after --from"
 
-pub fn Range.period(self) -> Period {
-  Period { from: @from?.second else times.earliest, until: @until?.second else times.latest + 1 }
+// An end that's left out is never wrong.
+fn is_period(from: When?, until: When?) -> Bool {
+  not (from is some(first) and until is some(end) and end.second <= first.second)
+}
+
+// An end that's left out is that of the calendar.
+pub fn period(from: When?, until: When?) -> Period {
+  Period { from: from?.second else times.earliest, until: until?.second else times.latest + 1 }
 }
 
 // A time, or a date that stands for its first second in UTC.

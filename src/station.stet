@@ -15,16 +15,22 @@ pub type ToleranceHeight = Int where 0 <= it <= 1_000_000_000
 pub type Step = Int
   where 1 <= it <= times.day_seconds and times.day_seconds % it == 0, "has to divide a day evenly"
 
-// An older store may have any of these. A new one is held to `largest_stuck`.
-pub type StuckReadings = Int where 2 <= it <= 100_000, "has to be 2 to 100000"
+const smallest_stuck = 2
+
+// All that a saved store may have, since older versions took more than `stuck_range` does.
+pub type StuckReadings = Int where smallest_stuck <= it <= 100_000
+
 pub type SettleReadings = Int where it >= 1, "has to be 1 or more"
 pub type SpikeHeight = Int where it >= 1, "has to be 1 or more"
 
 // The tide stands still for minutes as it turns, so a stuck run has to last longer than that.
 pub fn default_stuck(step: Step) -> StuckReadings { max(30 * 60 / step, 30) }
 
-// A block is built with a margin that grows with the length of a stuck run, so that has a limit.
-pub fn largest_stuck(step: Step) -> StuckReadings { max(times.day_seconds / step, 30) }
+// Returns the smallest and the largest that a new store may have. A block is built with a margin
+// that grows with the length of a stuck run, which is why that has a limit.
+pub fn stuck_range(step: Step) -> (StuckReadings, StuckReadings) {
+  (smallest_stuck, max(times.day_seconds / step, 30))
+}
 
 pub data Station {
   names: [Text; gauge_count],

@@ -68,6 +68,13 @@ test "a preference is recorded once, logged and withdrawn" with scenarios {
   })
 }
 
+test "mark and prefer each say in their help what the period means" with scenarios {
+  with_no_store(() => {
+    expect output("mark --help").contains("the first bad time")
+    expect output("prefer --help").contains("the first time that the gauge is preferred")
+  })
+}
+
 test "prefer refuses what mark does" with scenarios {
   (arguments, exit_code) = each(
     ("sonar --from 2027-01-01 --until 2027-01-02 --why x", 1),
