@@ -1,4 +1,4 @@
-// Builds one day of the preferred series from the readings around it.
+// Builds one day of the series from the readings around it.
 //
 // A block holds heights as they were sent, and offsets are added as it's read. So an offset, which
 // may reach years ahead, matters here only where there's a tolerance to compare the gauges by.

@@ -51,7 +51,7 @@ test "a steep tide and a lasting jump aren't spikes" {
   expect picture("1 2 3 4 901 902 903 904") == "........"
 }
 
-// NOTES.md asks the owner about the next two.
+// The next two are faults that the rules let through, as NOTES.md says.
 
 test "one spike ends a stuck run" { expect picture("5 5 5 900 5 5 5") == "...^..." }
 

@@ -12,7 +12,7 @@ import ./station { Gauge, Station, ranks }
 import ./store { Store }
 import ./times { Period, Second }
 
-// Prints a row for each preferred height. A gap has no rows.
+// Prints a row for each chosen height. A gap has no rows.
 pub fn query(excerpt: Excerpt) {
   catalog = excerpt.catalog
   schedule = catalog.journal.schedule()

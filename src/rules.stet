@@ -1,5 +1,5 @@
-// What the preferred series has to be, said a step at a time, with no blocks or recipes. None of
-// this runs: claims compare the code with it. A slot is a number of steps from the start of 1970.
+// What the series has to be, said a step at a time, with no blocks or recipes. None of this runs:
+// claims compare the code with it. A slot is a number of steps from the start of 1970.
 import ./blocks { Candidate, Sample, Source }
 import ./comparison { Dispute, Height }
 import ./journal { Note, Preference }
@@ -143,7 +143,7 @@ pub spec fn Evidence.selector(self, start: Selector, from: Int, until: Int) -> S
   @selector(start, from, slot).after_step(usable, @best(slot), @station.settle_readings)
 }
 
-pub spec fn Evidence.preferred(self, start: Selector, from: Int, slot: Int) -> Sample? {
+pub spec fn Evidence.chosen(self, start: Selector, from: Int, slot: Int) -> Sample? {
   gauge = @selector(start, from, slot + 1).in_use else return none
   @usable(gauge, slot)
 }
@@ -154,7 +154,7 @@ pub spec fn Evidence.series(self, start: Selector, from: Int, until: Int) -> Lis
 
   if until <= from { return [] }
   earlier = @series(start, from, until - 1)
-  if @preferred(start, from, until - 1) is some(sample) { earlier + [sample] } else { earlier }
+  if @chosen(start, from, until - 1) is some(sample) { earlier + [sample] } else { earlier }
 }
 
 // The rest is the harm that must never happen, in case the rules above have a slip of their own.
@@ -284,8 +284,8 @@ pub spec fn Evidence.is_steady(self, gauge: Gauge, from: Int, slot: Int) -> Bool
 // The series never leaves a gauge that still works, except for a better one that's steady.
 pub proof fn no_flicker(evidence: Evidence, from: Int, slot: Int, earlier: Sample, later: Sample) {
   require from < slot < from + Size.largest()
-  require evidence.preferred(Selector {}, from, slot - 1) == earlier
-  require evidence.preferred(Selector {}, from, slot) == later
+  require evidence.chosen(Selector {}, from, slot - 1) == earlier
+  require evidence.chosen(Selector {}, from, slot) == later
   require later.gauge != earlier.gauge, evidence.is_usable(earlier.gauge, slot)
 
   claim selection.outranks(later.gauge, earlier.gauge, evidence.best(slot))
@@ -298,7 +298,7 @@ pub proof fn no_flicker(evidence: Evidence, from: Int, slot: Int, earlier: Sampl
 pub proof fn best_is_favored(evidence: Evidence, from: Int, slot: Int, gauge: Gauge) {
   require slot < from + Size.largest(), evidence.is_steady(gauge, from, slot)
 
-  claim evidence.preferred(Selector {}, from, slot) is some(sample)
+  claim evidence.chosen(Selector {}, from, slot) is some(sample)
     and not selection.outranks(gauge, sample.gauge, evidence.best(slot))
 
   streak_is_counted(evidence, gauge, from, slot + 1)
@@ -315,7 +315,7 @@ pub proof fn preference_is_followed(evidence: Evidence, at: Int, from: Int, slot
 
   require evidence.is_steady(evidence.preferences[at].gauge, from, slot)
 
-  claim evidence.preferred(Selector {}, from, slot)?.gauge == evidence.preferences[at].gauge
+  claim evidence.chosen(Selector {}, from, slot)?.gauge == evidence.preferences[at].gauge
 
   later_ones_miss(evidence.preferences, at + 1, time)
   best_is_favored(evidence, from, slot, evidence.preferences[at].gauge)

@@ -58,7 +58,7 @@ pub spec fn Selector.after_step(
   Selector { in_use, streaks }
 }
 
-// Returns the gauge whose reading is preferred at the next step, or none for a gap.
+// Returns the gauge whose reading is chosen at the next step, or none for a gap.
 pub fn Selector.choose(
   edit self,
   usable: [Bool; gauge_count],

@@ -20,7 +20,7 @@ test "a best gauge that comes and goes is left alone" {
   expect choices("x.x.xx.xx.", "xxxxxxxxxx", "..........") == "abbbbbbbbb"
 }
 
-// NOTES.md asks the owner about this.
+// The series doesn't look ahead, as NOTES.md says.
 test "a best gauge that fails just after it's steady is used for a single step" {
   expect choices(".xxx.xxx.", "xxxxxxxxx", ".........") == "bbbabbbab"
 }

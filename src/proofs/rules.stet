@@ -25,7 +25,7 @@ proof fn gap_is_exact(evidence: Evidence, start: Selector, from: Int, slot: Int)
 
   require from <= slot
 
-  claim match evidence.preferred(start, from, slot) {
+  claim match evidence.chosen(start, from, slot) {
     some(sample) => not is_gap and sample.reading.time == slot * evidence.station.step
     none => is_gap
   }
