@@ -73,8 +73,7 @@ None.
 - A gap doesn't change the gauge in use, but every gauge has to become steady again after it.
 
 ### A store's files
-- An offset, a tolerance or a preference rebuilds the days on which it applies, and later ones for as
-  long as the day before ends differently. A preference does so even where a later one covers it.
+- A preference rebuilds the days that it touches, even where a later one covers it.
 - A change that needs a damaged sealed file is refused. Delivering a good copy mends the file. If
   there's none, withdraw its entry. `verify` goes on reporting the loss, and can check the series
   again. A withdrawn file is mended by copying it into sealed/, since a delivery would count anew.
@@ -86,5 +85,3 @@ None.
   though it has happened. Repeating it is safe.
 - A change waits while other commands read the store, and they wait for a running change. Nothing
   waits for a command that's only printing.
-- The catalog, sealed/ or blocks/ may be a link, if it leads straight to a place within the store by
-  a relative path with no `..`. No other link inside a store is followed.
