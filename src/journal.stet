@@ -319,7 +319,6 @@ pub fn Journal.preferences(self) -> Map<Int, Preference> {
   withdrawn = @withdrawn()
   var found = Map<Int, Preference>()
   for index, entry in @entries {
-    invariant are_rising(found.keys())
     invariant every number: Int {
       found.get(number) == if number <= index { @preference_in_force(number) } else { none }
     }

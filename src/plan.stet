@@ -274,7 +274,6 @@ fn by_day(
 
   var found = List<List<Int>>.filled(days.size, [])
   for done, number in numbers {
-    invariant found.size == days.size
     invariant every at, day in days {
       found[at] == numbers[..done].filter(it => any_touches(periods_of(it), margin, day))
     }
