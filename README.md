@@ -166,7 +166,7 @@ be in `old`, and you should send it again.
 A store that an older version wrote still opens, and keeps its series. Its deliveries keep every
 reading that they gave, even -9999 or one from a line that was cut off. Sending such a file again,
 with `--skip-damaged` if it was cut, is a repeat. To have it follow today's rules, withdraw it first.
-Once this version has changed a store, a version from before the rule on -9999 can't open it.
+Once this version has changed a store, a version from before the rule on -9999 may refuse it.
 
 ## Limits
 
